@@ -1,0 +1,25 @@
+// The table of troubleshooting cases, and what it means.
+//
+// Questions, answers and actions are known by their positions in the table's lists. A
+// *combination* is a list with one answer for each question.
+
+pub data Question { text: Text, answers: List<Text> }
+
+// What a row demands of one question's answer.
+pub type Condition = anything | one_of(List<Size>)
+
+pub data Row {
+  number: Size,                 // as a spreadsheet shows it
+  conditions: List<Condition>,  // one for each question
+  action: Size,
+  calls: u64,
+}
+
+pub data Table { questions: List<Question>, actions: List<Text>, rows: List<Row> }
+
+pub fn Condition.allows(self, answer: Size) -> Bool {
+  match self {
+    :anything => true
+    :one_of(answers) => answers.has(answer)
+  }
+}

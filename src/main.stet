@@ -1,0 +1,36 @@
+// The command: reads a table of troubleshooting cases, and says what's in it.
+import cli
+import io
+import ./sheet
+
+// Turns a table of troubleshooting cases into a question chart.
+data Options {
+  cases: cli.FileOrDash,  // the table, as CSV, or - for standard input
+}
+
+Options is cli.Cli { cases as "TABLE" }
+
+table Exit  | code: u8 {
+  bad_table | 1
+  bad_input | 2
+}
+
+type Failure { exit: Exit, message: Text }
+
+fn read_input(file: cli.FileOrDash) -> List<u8> { io.reader_or_stdin(file.path()).read_all() }
+
+fn run(options: Options) {
+  input = read_input(options.cases) catch e { fail Failure { exit: :bad_input, message: "{e}" } }
+  table = sheet.read_table(input) catch e { fail Failure { exit: :bad_table, message: e.message } }
+  io.print_error("Read {table.rows.size.with_noun("case", "cases")}.")
+}
+
+fn main() -> u8 {
+  options = cli.read<Options>("question-chart") catch e { return cli.report(e) }
+  run(options) catch failure {
+    io.print_error("question-chart: {failure.message}")
+    return failure.exit.code
+  }
+
+  0
+}

@@ -1,0 +1,204 @@
+// Reads the supervisor's spreadsheet, saved as CSV, into a table of cases.
+import csv
+import unicode
+import ./cases { Condition, Question, Row, Table }
+
+// Something in the spreadsheet that the supervisor has to put right.
+pub data Mistake { message: Text }
+
+fn mistake(row: Size, problem: Str) -> Mistake { Mistake { message: "row {row}: {problem}" } }
+
+// Line breaks and runs of spaces in a cell are only there for the spreadsheet's looks.
+fn tidy(cell: Str) -> Text { unicode.words(cell).join(" ") }
+
+// Two answers are the same if they have the same key.
+fn answer_key(answer: Str) -> Text {
+  key = unicode.name_key(answer)
+  match key[..] {
+    "y" | "true" => "yes"
+    "n" | "false" => "no"
+    else => key
+  }
+}
+
+fn means_any_answer(cell: Str) -> Bool { unicode.name_key(cell)[..] is "" | "-" | "*" | "any" }
+
+// Names in the order that they were first seen, each as it was first spelled.
+type Names { spellings: List<Text> = [], positions: Map<Text, Size> = Map() }
+
+fn Names.add(edit self, key: Str, spelling: Str) -> Size {
+  if @positions.get(key) is some(position) { return position }
+  @positions[key] = @spellings.size
+  @spellings.push(spelling)
+  @spellings.size - 1
+}
+
+// A question's column, with the answers that have been seen so far.
+type Column { at: Size, text: Text, answers: Names = Names {}, is_listed: Bool = false }
+
+// Splits a cell such as "Airtime | Bill".
+fn split_answers(cell: Str, row: Size) -> List<Text> {
+  answers = cell.split('|').map(answer => tidy(answer))
+  if answers.any(answer => means_any_answer(answer)) {
+    fail mistake(row, "each answer in \"{cell}\" needs a name other than -, * or any")
+  }
+
+  answers
+}
+
+// Reads a heading such as "Did a message arrive?" or "What was bought? [Airtime | Bill]".
+fn read_heading(heading: Str, at: Size, row: Size) -> Column {
+  var column = Column { at, text: heading }
+  if heading.strip_suffix("]") is some(open)
+      and open.cut_last('[') is (text, some(list))
+      and list.has('|') {
+    column = Column { at, text: tidy(text), is_listed: true }
+    for answer in split_answers(list, row) { _ = column.answers.add(answer_key(answer), answer) }
+  }
+
+  if column.text.is_empty() { fail mistake(row, "column {at + 1} has no question") }
+  column
+}
+
+fn Column.read_condition(edit self, cell: Str, row: Size) -> Condition {
+  if means_any_answer(cell) { return :anything }
+
+  var allowed = List<Size>()
+  for answer in split_answers(cell, row) {
+    key = answer_key(answer)
+    if @is_listed and not @answers.positions.has(key) {
+      fail mistake(row, "\"{answer}\" isn't one of the answers listed for \"{@text}\"")
+    }
+
+    allowed.push_unique(@answers.add(key, answer))
+  }
+
+  :one_of(allowed)
+}
+
+// Adds the answers that a caller could give though no row names them, so that the chart has
+// somewhere to send that caller.
+fn Column.question(self) -> Question {
+  var answers = @answers
+  if answers.positions.all((key, _) => key[..] is "yes" | "no") {
+    _ = answers.add("yes", "yes")
+    _ = answers.add("no", "no")
+  } else if not @is_listed and not answers.positions.has("other") {
+    _ = answers.add("anything else", "Anything else")
+  }
+
+  Question { text: @text, answers: answers.spellings }
+}
+
+type Header { columns: List<Column>, action_at: Size, count_at: Size? }
+
+fn read_header(cells: [Text], row: Size) -> Header {
+  var columns = List<Column>(), action_at: Size? = none, count_at: Size? = none
+  var seen = Set<Text>()
+  for at, cell in cells {
+    // Spreadsheets often save empty columns. A row that has something in one is refused later.
+    if cell.is_empty() { continue }
+
+    column = read_heading(cell, at, row)
+    key = unicode.name_key(column.text)
+    if not seen.add(key) {
+      fail mistake(row, "two columns are headed \"{column.text}\"")
+    }
+
+    match key[..] {
+      "action" => action_at = at
+      "count" => count_at = at
+      "notes" => {}
+      else => columns.push(column)
+    }
+  }
+
+  action = action_at else fail mistake(row, "no column is headed Action")
+  Header { columns, action_at: action, count_at }
+}
+
+fn read_count(cell: Str, row: Size) -> u64 {
+  cell.to_u64() else fail mistake(row, "the count has to be a whole number, not \"{cell}\"")
+}
+
+// The cells of a row that isn't blank.
+type Line { number: Size, cells: List<Text> }
+
+// Excel separates cells with semicolons in some countries. `csv.guess_separator` won't do, since it
+// can take the bars between answers for separators.
+fn find_separator(text: Str) -> csv.Separator {
+  separators: [csv.Separator; 3] = [',', ';', '\t']
+  for separator in separators {
+    var reader = csv.reader(text, separator)
+
+    // If the text can't be read with any separator, `read_lines` says why.
+    while (reader.next() catch _ { false }) {
+      if reader.row.any(cell => unicode.name_key(cell) == "action") { return separator }
+      if reader.row.any(cell => not cell.is_blank()) and reader.row.size > 1 { break }
+    }
+  }
+
+  ','
+}
+
+fn read_lines(text: Str) -> List<Line> {
+  var reader = csv.reader(text, find_separator(text)), lines = List<Line>()
+  loop {
+    has_row = reader.next() catch e { fail Mistake { message: "{e}" } }
+    if not has_row { return lines }
+
+    cells = reader.row.map(cell => tidy(cell))
+    if cells.any(cell => not cell.is_empty()) {
+      lines.push(Line { number: reader.row_number, cells })
+    }
+  }
+}
+
+// A cell that's missing, or has no heading, usually means that the others have slipped sideways.
+fn check_shape(line: Line, headings: [Text]) {
+  if line.cells.size != headings.size {
+    fail mistake(
+      line.number,
+      "it has {line.cells.size.with_noun("cell", "cells")}, but the first row has {headings.size}",
+    )
+  }
+
+  for at, cell in line.cells {
+    if headings[at].is_empty() and not cell.is_empty() {
+      fail mistake(line.number, "column {at + 1} has no heading")
+    }
+  }
+}
+
+pub fn read_table(bytes: [u8]) -> Table {
+  text = bytes.utf8() else fail Mistake { message: "the table has to be saved as CSV in UTF-8" }
+  lines = read_lines(text)
+  [first, _, ..] = lines
+    else fail Mistake { message: "the table needs a row of headings, and at least one case" }
+
+  var header = read_header(first.cells, first.number), actions = Names {}, rows = List<Row>()
+  for line in lines[1..] {
+    check_shape(line, first.cells)
+    var conditions = List<Condition>()
+    for edit column in header.columns {
+      conditions.push(column.read_condition(line.cells[column.at], line.number))
+    }
+
+    action = line.cells[header.action_at]
+    if action.is_empty() { fail mistake(line.number, "it has no action") }
+
+    rows.push(Row {
+      number: line.number,
+      conditions,
+      action: actions.add(unicode.name_key(action), action),
+      calls: if header.count_at is some(at) { read_count(line.cells[at], line.number) } else { 1 },
+    })
+  }
+
+  if rows.all(row => row.calls == 0) {
+    fail Mistake { message: "every count is 0, so fill them in or leave out the Count column" }
+  }
+
+  questions = header.columns.map(column => column.question())
+  Table { questions, actions: actions.spellings, rows }
+}

@@ -1,0 +1,86 @@
+fn answers_of(text: Str) -> List<Text> { read_table(text).questions[0].answers }
+
+fn refusal(text: [u8]) -> Text {
+  _ = read_table(text) catch e { return e.message }
+  "accepted"
+}
+
+test "a table has questions, actions and counts, and its notes are ignored" {
+  text = "Paid?,Notes,Action,What [A | B | C],Count\nyes,x,Wait,a|C,12\n\n-,,wait,B,0\n"
+  expect read_table(text) == Table {
+    questions: [
+      Question { text: "Paid?", answers: ["yes", "no"] },
+      Question { text: "What", answers: ["A", "B", "C"] },
+    ],
+    actions: ["Wait"],
+    rows: [
+      Row { number: 2, conditions: [:one_of([0]), :one_of([0, 2])], action: 0, calls: 12 },
+      Row { number: 4, conditions: [:anything, :one_of([1])], action: 0, calls: 0 },
+    ],
+  }
+}
+
+test "without counts, rows are equally common" {
+  expect read_table("Q,Action\nyes,A\nno,B").rows.map(row => row.calls) == [1, 1]
+}
+
+test "there are four ways to allow any answer" {
+  expect read_table("Q,Action\n{each("", " - ", "*", "Any")},A").rows[0].conditions == [:anything]
+}
+
+test "answers that no row names are added" {
+  expect answers_of("Q,Action\nNo,A") == ["No", "yes"]
+  expect answers_of("Q,Action\n,A") == ["yes", "no"]
+  expect answers_of("Q,Action\nE1,A\nE2,B") == ["E1", "E2", "Anything else"]
+  expect answers_of("Q,Action\nE1,A\nOther,B") == ["E1", "Other"]
+  expect answers_of("Q,Action\nanything else,A\nE1,B") == ["anything else", "E1"]
+  expect answers_of("Q [E1|E2|E3],Action\nE2,A") == ["E1", "E2", "E3"]
+}
+
+test "spellings of one answer are the same answer" {
+  expect answers_of("Q,Action\nYes,A\ny,A\nTRUE,A\n no ,B\nN,B") == ["Yes", "no"]
+  expect answers_of("Q,Action\nCash out,A\n\"cash\n OUT\",A") == ["Cash out", "Anything else"]
+}
+
+test "brackets without a bar are part of the question" {
+  expect read_table("Over 500 [KES],Action\nyes,A").questions[0].text == "Over 500 [KES]"
+}
+
+test "a spreadsheet's own ways of saving are read" {
+  gap = each(",", ";", "\t")
+  text = "\u{feff}{gap}{gap}\r\n\"Paid, or not?\"{gap}Action{gap}\r\nyes|no{gap}\"A; b\"{gap}\r\n"
+  table = read_table(text)
+  expect table.questions.map(question => question.text) == ["Paid, or not?"]
+  expect table.actions == ["A; b"] and table.rows.map(row => row.number) == [3]
+}
+
+test "mistakes are explained" {
+  expect refusal(each("", "Q,Action\n"))
+    == "the table needs a row of headings, and at least one case"
+  expect refusal([0xff]) == "the table has to be saved as CSV in UTF-8"
+  expect refusal("Q,Do\nyes,A") == "row 1: no column is headed Action"
+  expect refusal("Q,q [a|b],Action\n,,A") == "row 1: two columns are headed \"q\""
+  expect refusal("[a|b],Action\n,A") == "row 1: column 1 has no question"
+  expect refusal("Q,Action\nyes,") == "row 2: it has no action"
+  expect refusal("Q,Action\nyes,A,b") == "row 2: it has 3 cells, but the first row has 2"
+  expect refusal("Q,Action,\nyes,A,b") == "row 2: column 3 has no heading"
+  expect refusal("Q [a|b],Action\nc,A") == "row 2: \"c\" isn't one of the answers listed for \"Q\""
+  expect refusal("Q,Action\na|,A")
+    == "row 2: each answer in \"a|\" needs a name other than -, * or any"
+  expect refusal("Action,Count\nA,0")
+    == "every count is 0, so fill them in or leave out the Count column"
+  expect refusal("Q,Action\nyes,\"A") == "a quote isn't closed, on line 2"
+}
+
+test "a count is a whole number" {
+  count = each("", "-1", "1.5", "many", "18446744073709551616")
+  expect refusal("Action,Count\nA,{count}")
+    == "row 2: the count has to be a whole number, not \"{count}\""
+}
+
+test "damaged text is read or refused, without a panic" (position: u8, byte: u8?) {
+  var text = copy "Q,R [a|b],Action,Count\nyes,a|b,\"A\",3\n-,b,B,4\n".bytes
+  at = Int(position) % text.size
+  if byte is some(replacement) { text[at] = replacement } else { text.truncate(at) }
+  _ = refusal(text)
+}
