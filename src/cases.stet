@@ -23,3 +23,15 @@ pub fn Condition.allows(self, answer: Size) -> Bool {
     :one_of(answers) => answers.has(answer)
   }
 }
+
+pub spec fn Table.is_combination(self, answers: [Size]) -> Bool {
+  answers.size == @questions.size
+    and every question, answer in answers { answer < @questions[question].answers.size }
+}
+
+// Whether a caller who gives these answers is one of the row's cases.
+pub spec fn Row.fits(self, answers: [Size]) -> Bool {
+  answers.size == @conditions.size and every question, condition in @conditions {
+    condition is not :one_of(allowed) or allowed.has(answers[question])
+  }
+}

@@ -22,3 +22,20 @@ test "a mistake in the table exits with 1, and a missing file with 2" with scena
       == CommandResult { exit_code: 2, stderr: "question-chart: \"x\": no such file or folder\n" }
   })
 }
+
+test "conflicting rows are reported" with scenarios {
+  with_tool(() => {
+    expect run_command("-", input: "Paid?,Action\nyes,Wait\n-,Refund\n") == CommandResult {
+      exit_code: 1,
+      stderr: """
+        Rows 2 and 3 demand different actions.
+          Row 2: Wait
+          Row 3: Refund
+          Both fit a caller who answers:
+            Paid? = yes
+        question-chart: nothing was drawn, because rows conflict
+
+        """,
+    }
+  })
+}

@@ -1,0 +1,51 @@
+// Small generated tables, and a slow, obvious reading of them, for other modules' tests.
+import random
+import ./cases { Condition, Question, Row, Table }
+
+fn random_condition(edit rng: random.Rng, answer_count: Size) -> Condition {
+  if rng.below(3) == 0 { return :anything }
+  var answers: List<Size> = [rng.below(answer_count)]
+  if rng.below(4) == 0 { answers.push_unique(rng.below(answer_count)) }
+  :one_of(answers)
+}
+
+// Its rows may conflict. It has few actions, so that branches often end alike.
+pub fn any_table(seed: u32, max_questions: Size = 5) -> Table {
+  var rng = random.new(seed)
+  questions = List.filled_by(rng.below(max_questions + 1), at => Question {
+    text: "Q{at}",
+    answers: List.filled_by(if rng.below(3) == 0 { 3 } else { 2 }, answer => "a{answer}"),
+  })
+
+  actions = List.filled_by(1 + rng.below(4), at => "Action {at}")
+  rows = List.filled_by(1 + rng.below(4 * max_questions), at => Row {
+    number: at + 2,
+    conditions: questions.map(question => random_condition(edit rng, question.answers.size)),
+    action: rng.below(actions.size),
+    calls: u64(if at > 0 and rng.below(5) == 0 { 0 } else { 1 + rng.below(100) }),
+  })
+
+  Table { questions, actions, rows }
+}
+
+pub fn combinations(table: Table) -> List<List<Size>> {
+  var all: List<List<Size>> = [[]]
+  for question in table.questions {
+    all = all.flat_map(start => List.filled_by(question.answers.size, answer => start + [answer]))
+  }
+
+  all
+}
+
+pub fn row_fits(row: Row, answers: [Size]) -> Bool {
+  for question, condition in row.conditions {
+    if condition is :one_of(allowed) and not allowed.has(answers[question]) { return false }
+  }
+
+  true
+}
+
+pub fn rows_clash(all: [List<Size>], first: Row, second: Row) -> Bool {
+  first.action != second.action
+    and all.any(answers => row_fits(first, answers) and row_fits(second, answers))
+}
