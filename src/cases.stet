@@ -17,16 +17,13 @@ pub data Row {
 
 pub data Table { questions: List<Question>, actions: List<Text>, rows: List<Row> }
 
+pub type Outcome = action(Size) | not_covered
+
 pub fn Condition.allows(self, answer: Size) -> Bool {
   match self {
     :anything => true
     :one_of(answers) => answers.has(answer)
   }
-}
-
-pub spec fn Table.is_combination(self, answers: [Size]) -> Bool {
-  answers.size == @questions.size
-    and every question, answer in answers { answer < @questions[question].answers.size }
 }
 
 // Whether a caller who gives these answers is one of the row's cases.

@@ -1,6 +1,6 @@
 // Small generated tables, and a slow, obvious reading of them, for other modules' tests.
 import random
-import ./cases { Condition, Question, Row, Table }
+import ./cases { Condition, Outcome, Question, Row, Table }
 
 fn random_condition(edit rng: random.Rng, answer_count: Size) -> Condition {
   if rng.below(3) == 0 { return :anything }
@@ -48,4 +48,27 @@ pub fn row_fits(row: Row, answers: [Size]) -> Bool {
 pub fn rows_clash(all: [List<Size>], first: Row, second: Row) -> Bool {
   first.action != second.action
     and all.any(answers => row_fits(first, answers) and row_fits(second, answers))
+}
+
+// A table with no conflicts, though rows with the same action may overlap.
+pub fn sound_table(seed: u32, max_questions: Size = 5) -> Table {
+  table = any_table(seed, max_questions)
+  all = combinations(table)
+  var rows = List<Row>()
+  for row in table.rows {
+    if not rows.any(kept => rows_clash(all, kept, row)) { rows.push(row) }
+  }
+
+  Table { ..table, rows }
+}
+
+pub fn look_up(table: Table, answers: [Size]) -> Outcome {
+  row = table.rows.first_where(each_row => row_fits(each_row, answers)) else return :not_covered
+  :action(row.action)
+}
+
+pub fn with_answer(answers: [Size], question: Size, answer: Size) -> List<Size> {
+  var changed = copy answers
+  changed[question] = answer
+  changed
 }
