@@ -3,7 +3,7 @@
 // Questions, answers and actions are known by their positions in the table's lists. A
 // *combination* is a list with one answer for each question.
 
-pub data Question { text: Text, answers: List<Text> }
+pub data Question { text: Text, answers: List<Text> } where answers.size > 0
 
 // What a row demands of one question's answer.
 pub type Condition = anything | one_of(List<Size>)
@@ -16,6 +16,7 @@ pub data Row {
 }
 
 pub data Table { questions: List<Question>, actions: List<Text>, rows: List<Row> }
+  where every row in rows { row.conditions.size == questions.size }
 
 pub type Outcome = action(Size) | not_covered
 

@@ -1,7 +1,7 @@
 // The command: reads a table of troubleshooting cases, and says what's in it.
 import cli
 import io
-import ./conflicts
+import ./chart { Chart }
 import ./sheet
 
 // Turns a table of troubleshooting cases into a question chart.
@@ -23,13 +23,12 @@ fn read_input(file: cli.FileOrDash) -> List<u8> { io.reader_or_stdin(file.path()
 fn run(options: Options) {
   input = read_input(options.cases) catch e { fail Failure { exit: :bad_input, message: "{e}" } }
   table = sheet.read_table(input) catch e { fail Failure { exit: :bad_table, message: e.message } }
-  found = conflicts.find_all(table.rows)
-  if not found.is_empty() {
-    for conflict in found { io.print_error(conflict.explain(table)) }
+  chart = Chart.new(table) catch e {
+    for conflict in e.conflicts { io.print_error(conflict.explain(table)) }
     fail Failure { exit: :bad_table, message: "nothing was drawn, because rows conflict" }
   }
 
-  io.print_error("Read {table.rows.size.with_noun("case", "cases")}.")
+  io.print_error("The chart has {chart.diagram.nodes.size.with_noun("box", "boxes")}.")
 }
 
 fn main() -> u8 {

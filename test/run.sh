@@ -20,7 +20,7 @@ expect_text() {
 
 printf 'Paid?,Action\nyes,Wait\nno,Try again\n' > cases.csv
 expect_exit 0 "$PROGRAM" cases.csv
-expect_text err 'Read 2 cases'
+expect_text err 'The chart has 3 boxes'
 
 expect_exit 2 "$PROGRAM" missing
 expect_text err 'no such file or folder'

@@ -1,0 +1,124 @@
+// Makes the question chart for a table.
+import ./cases { Outcome, Table }
+import ./conflicts { Conflict, contradict }
+import ./diagram {
+  Diagram, Id, asked, asks, grew, has_no_repeats, is_combination, is_order, outcome,
+}
+
+// Each node of the diagram is one box of the chart.
+pub type Chart { pub readonly diagram: Diagram, pub readonly start: Id }
+
+pub data RowsConflict { conflicts: List<Conflict> }
+
+// Puts the questions that most rows care about first, which tends to keep a diagram small.
+fn standard_order(table: Table) -> List<Size> {
+  claim is_order(result, table.questions.size)
+
+  uses = List.filled_by(
+    table.questions.size,
+    question => table.rows.count(row => row.conditions[question] is :one_of(_)),
+  )
+  List.filled_by(uses.size, question => Size(question)).sorted_by(question => -uses[question])
+}
+
+// Copies the nodes that the chart needs out of a draft, which also holds all the rough work.
+type Builder { draft: Diagram, boxes: Diagram, built: Map<Id, Id> = Map() }
+  claim @boxes.answer_counts == @draft.answer_counts
+  claim every id, box in @built { stands_for(@boxes, box, @draft, id) }
+
+// `box` leads every caller where `id` does, and asks nothing that `id` doesn't.
+spec fn stands_for(boxes: Diagram, box: Int, draft: Diagram, id: Int) -> Bool {
+  0 <= box < boxes.nodes.size
+    and 0 <= id < draft.nodes.size
+    and (every question in 0..draft.answer_counts.size {
+      if asks(boxes.nodes, box, question) { asks(draft.nodes, id, question) }
+    })
+    and every answers: List<Size> {
+      if is_combination(draft.answer_counts, answers) {
+        outcome(boxes.nodes, box, answers) == outcome(draft.nodes, id, answers)
+      }
+    }
+}
+
+fn Builder.build(edit self, id: Id) -> Id {
+  proved require id < @draft.nodes.size
+  claim grew(old @draft, @draft) and grew(old @boxes, @boxes)
+  claim stands_for(@boxes, result, @draft, id)
+
+  if @built.get(id) is some(box) { return box }
+  question = match @draft.nodes[id].shape {
+    :ending(found) => return @boxes.ending(found)
+    :fork(first, _) => first
+  }
+
+  var branches = List<Id>()
+  spec var rests = List<Id>()
+  for answer in 0..@draft.answer_counts[question] {
+    invariant grew(old @draft, @draft) and grew(old @boxes, @boxes)
+    invariant branches.size == answer and rests.size == answer
+    invariant every done in 0..answer {
+      diagram.is_given(@draft.answer_counts, @draft.nodes, rests[done], id, question, done)
+        and stands_for(@boxes, branches[done], @draft, rests[done])
+    }
+
+    rest = @draft.given(id, question, answer)
+    branches.push(@build(rest))
+    spec rests = rests + [rest]
+  }
+
+  box = @boxes.fork(question, branches)
+  @built[id] = box
+  box
+}
+
+spec fn is_combination_for(table: Table, answers: [Size]) -> Bool {
+  answers.size == table.questions.size
+    and every at, question in table.questions { answers[at] < question.answers.size }
+}
+
+spec fn Chart.leads_to(self, answers: [Size], found: Outcome) -> Bool {
+  outcome(@diagram.nodes, @start, answers) == found
+}
+
+pub fn Chart.new(table: Table) -> Chart fails RowsConflict {
+  // There's a chart exactly when no two rows contradict each other.
+  claim fails == any late in 0..table.rows.size {
+    any early in 0..late { contradict(table.rows[early], table.rows[late]) }
+  }
+
+  // A caller gets the action of every row that fits, and "not covered" if none does.
+  claim if succeeds {
+    every answers: List<Size> {
+      if is_combination_for(table, answers) {
+        (every row in table.rows {
+          if row.fits(answers) { result.leads_to(answers, :action(row.action)) }
+        })
+          and ((any row in table.rows { row.fits(answers) })
+            or result.leads_to(answers, :not_covered))
+      }
+    }
+  }
+
+  // Nobody is asked the same question twice.
+  claim if succeeds {
+    every answers: List<Size> {
+      has_no_repeats(asked(result.diagram.nodes, result.start, answers))
+    }
+  }
+
+  found = conflicts.find_all(table.rows)
+  if not found.is_empty() { fail RowsConflict { conflicts: found } }
+
+  answer_counts = table.questions.map(question => Size(question.answers.size))
+  var draft = Diagram.new(answer_counts)
+  whole = draft.from_rows(table.rows, standard_order(table))
+  var builder = Builder { draft, boxes: Diagram.new(answer_counts) }
+  start = builder.build(whole)
+  prove every answers: List<Size> {
+    has_no_repeats(asked(builder.boxes.nodes, start, answers))
+  } by {
+    diagram.never_asks_twice(builder.boxes, start, answers)
+  }
+
+  Chart { diagram: builder.boxes, start }
+}

@@ -1,0 +1,64 @@
+import ./samples
+import ./sheet
+
+// The boxes that a caller passes through, from the start to an ending.
+fn Chart.route(self, answers: [Size]) -> List<Id> {
+  var route: List<Id> = [@start]
+  while @diagram.nodes[route[route.size - 1]].shape is :fork(question, branches) {
+    route.push(branches[answers[question]])
+  }
+
+  route
+}
+
+fn Chart.follow(self, id: Id, answers: [Size]) -> Outcome {
+  match @diagram.nodes[id].shape {
+    :ending(found) => found
+    :fork(question, branches) => @follow(branches[answers[question]], answers)
+  }
+}
+
+test "every combination ends where the table says, and every box is on a route" (seed: u32) {
+  table = samples.sound_table(seed)
+  chart = Chart.new(table)
+  var visited = Set<Id>()
+  for answers in samples.combinations(table) {
+    expect chart.follow(chart.start, answers) == samples.look_up(table, answers)
+    visited.extend(chart.route(answers))
+  }
+
+  expect visited.size == chart.diagram.nodes.size
+}
+
+test "no two boxes decide the same thing" (seed: u32) {
+  table = samples.sound_table(seed)
+  chart = Chart.new(table)
+  all = samples.combinations(table)
+  outcomes =
+    List.filled_by(chart.diagram.nodes.size, id => all.map(answers => chart.follow(id, answers)))
+  expect Set.of(outcomes).size == outcomes.size
+}
+
+test "a question is only asked where its answer can change the outcome" (seed: u32) {
+  table = samples.sound_table(seed)
+  chart = Chart.new(table)
+  all = samples.combinations(table)
+  for id, node in chart.diagram.nodes {
+    :fork(question, _) = node.shape else continue
+    expect all.any(answers => {
+      chart.follow(id, answers) != chart.follow(id, samples.with_answer(answers, question, 0))
+    })
+  }
+}
+
+test "a question that the rows spell out but that changes nothing is skipped" {
+  chart = Chart.new(sheet.read_table("A,B,Action\nyes,yes,X\nno,yes,X\nyes,no,Y\nno,no,Y"))
+  expect chart.diagram.nodes.size == 3
+  expect chart.diagram.nodes[chart.start].shape is :fork(1, _)
+}
+
+test "rows that conflict have no chart" {
+  expect Chart.new(sheet.read_table("A,Action\nyes,X\n,Y")) fails RowsConflict {
+    conflicts: [Conflict { row: 1, earlier: [0] }],
+  }
+}
