@@ -1,16 +1,6 @@
 import ./samples
 import ./sheet
 
-// The boxes that a caller passes through, from the start to an ending.
-fn Chart.route(self, answers: [Size]) -> List<Id> {
-  var route: List<Id> = [@start]
-  while @diagram.nodes[route[route.size - 1]].shape is :fork(question, branches) {
-    route.push(branches[answers[question]])
-  }
-
-  route
-}
-
 fn Chart.follow(self, id: Id, answers: [Size]) -> Outcome {
   match @diagram.nodes[id].shape {
     :ending(found) => found
@@ -24,7 +14,7 @@ test "every combination ends where the table says, and every box is on a route" 
   var visited = Set<Id>()
   for answers in samples.combinations(table) {
     expect chart.follow(chart.start, answers) == samples.look_up(table, answers)
-    visited.extend(chart.route(answers))
+    visited.extend(samples.route(chart, answers))
   }
 
   expect visited.size == chart.diagram.nodes.size

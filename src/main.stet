@@ -3,6 +3,7 @@ import cli
 import io
 import ./chart { Chart }
 import ./sheet
+import ./usage { Usage }
 
 // Turns a table of troubleshooting cases into a question chart.
 data Options {
@@ -20,6 +21,11 @@ type Failure { exit: Exit, message: Text }
 
 fn read_input(file: cli.FileOrDash) -> List<u8> { io.reader_or_stdin(file.path()).read_all() }
 
+fn summary(chart: Chart, use: Usage) -> Text {
+  boxes = chart.diagram.nodes.size.with_noun("box", "boxes")
+  "The chart has {boxes}. The average call is asked {use.questions_per_call.to_fixed(1)} questions."
+}
+
 fn run(options: Options) {
   input = read_input(options.cases) catch e { fail Failure { exit: :bad_input, message: "{e}" } }
   table = sheet.read_table(input) catch e { fail Failure { exit: :bad_table, message: e.message } }
@@ -28,7 +34,7 @@ fn run(options: Options) {
     fail Failure { exit: :bad_table, message: "nothing was drawn, because rows conflict" }
   }
 
-  io.print_error("The chart has {chart.diagram.nodes.size.with_noun("box", "boxes")}.")
+  io.print_error(summary(chart, usage.measure(chart, table)))
 }
 
 fn main() -> u8 {

@@ -9,7 +9,10 @@ fn with_tool(scene: fn()) {
 
 test "a table is read from a file or from standard input" with scenarios {
   with_tool(() => {
-    expect run_command("cases.csv") == CommandResult { stderr: "The chart has 3 boxes.\n" }
+    expect run_command("cases.csv") == CommandResult {
+      stderr: "The chart has 3 boxes. The average call is asked 1.0 questions.\n",
+    }
+
     expect run_command("-", input: small_table) == run_command("cases.csv")
   })
 }

@@ -1,6 +1,8 @@
 // Small generated tables, and a slow, obvious reading of them, for other modules' tests.
 import random
 import ./cases { Condition, Outcome, Question, Row, Table }
+import ./chart { Chart }
+import ./diagram { Id }
 
 fn random_condition(edit rng: random.Rng, answer_count: Size) -> Condition {
   if rng.below(3) == 0 { return :anything }
@@ -72,3 +74,30 @@ pub fn with_answer(answers: [Size], question: Size, answer: Size) -> List<Size> 
   changed[question] = answer
   changed
 }
+
+// The boxes that a caller passes through, from the start to an ending.
+pub fn route(chart: Chart, answers: [Size]) -> List<Id> {
+  var boxes: List<Id> = [chart.start]
+  while chart.diagram.nodes[boxes[boxes.size - 1]].shape is :fork(question, branches) {
+    boxes.push(branches[answers[question]])
+  }
+
+  boxes
+}
+
+// The share of all calls that each combination has, in the order of `combinations`.
+pub fn shares(table: Table) -> List<F64> {
+  all = combinations(table)
+  total = table.rows.sum(row => F64(row.calls))
+  var found = List.filled(all.size, 0.0)
+  for row in table.rows {
+    fitting = all.count(answers => row_fits(row, answers))
+    for at, answers in all {
+      if row_fits(row, answers) { found[at] += F64(row.calls) / total / F64(fitting) }
+    }
+  }
+
+  found
+}
+
+pub fn is_close(first: F64, second: F64) -> Bool { (first - second).abs() < 1e-8 }
