@@ -1,29 +1,36 @@
 // Makes the question chart for a table.
-import ./cases { Outcome, Table }
+import ./cases { Outcome, Row, Table }
 import ./conflicts { Conflict, contradict }
 import ./diagram {
   Diagram, Id, asked, asks, grew, has_no_repeats, is_combination, is_order, outcome,
 }
+import ./planner
 
 // Each node of the diagram is one box of the chart.
 pub type Chart { pub readonly diagram: Diagram, pub readonly start: Id }
 
 pub data RowsConflict { conflicts: List<Conflict> }
 
-// Puts the questions that most rows care about first, which tends to keep a diagram small.
+// Puts the questions that most rows care about first, and otherwise keeps a row's questions
+// together. Both tend to keep a diagram small.
 fn standard_order(table: Table) -> List<Size> {
   claim is_order(result, table.questions.size)
 
-  uses = List.filled_by(
-    table.questions.size,
-    question => table.rows.count(row => row.conditions[question] is :one_of(_)),
-  )
-  List.filled_by(uses.size, question => Size(question)).sorted_by(question => -uses[question])
+  ranks = List.filled_by(table.questions.size, question => rank(table.rows, question))
+  List.filled_by(ranks.size, question => Size(question)).sorted_by(question => ranks[question])
 }
 
-// Copies the nodes that the chart needs out of a draft, which also holds all the rough work.
-type Builder { draft: Diagram, boxes: Diagram, built: Map<Id, Id> = Map() }
+fn rank(rows: [Row], question: Size) -> (Int, Int) {
+  uses = rows.count(row => row.conditions[question] is :one_of(_))
+  first_use = rows.find_where(row => row.conditions[question] is :one_of(_)) else rows.size
+  (-uses, first_use)
+}
+
+// Makes a box for each node of the draft that the plan leads to. The rest of the draft is rough
+// work.
+type Builder { draft: Diagram, plan: Map<Id, Size>, boxes: Diagram, built: Map<Id, Id> = Map() }
   claim @boxes.answer_counts == @draft.answer_counts
+  claim every id, question in @plan { asks(@draft.nodes, id, question) }
   claim every id, box in @built { stands_for(@boxes, box, @draft, id) }
 
 // `box` leads every caller where `id` does, and asks nothing that `id` doesn't.
@@ -46,10 +53,8 @@ fn Builder.build(edit self, id: Id) -> Id {
   claim stands_for(@boxes, result, @draft, id)
 
   if @built.get(id) is some(box) { return box }
-  question = match @draft.nodes[id].shape {
-    :ending(found) => return @boxes.ending(found)
-    :fork(first, _) => first
-  }
+  if @draft.nodes[id].shape is :ending(found) { return @boxes.ending(found) }
+  question = @plan.get(id) else panic("the plan has a question for each fork that it leads to")
 
   var branches = List<Id>()
   spec var rests = List<Id>()
@@ -112,7 +117,8 @@ pub fn Chart.new(table: Table) -> Chart fails RowsConflict {
   answer_counts = table.questions.map(question => Size(question.answers.size))
   var draft = Diagram.new(answer_counts)
   whole = draft.from_rows(table.rows, standard_order(table))
-  var builder = Builder { draft, boxes: Diagram.new(answer_counts) }
+  plan = planner.choose_questions(edit draft, whole, table)
+  var builder = Builder { draft, plan, boxes: Diagram.new(answer_counts) }
   start = builder.build(whole)
   prove every answers: List<Size> {
     has_no_repeats(asked(builder.boxes.nodes, start, answers))

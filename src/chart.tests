@@ -1,19 +1,12 @@
 import ./samples
 import ./sheet
 
-fn Chart.follow(self, id: Id, answers: [Size]) -> Outcome {
-  match @diagram.nodes[id].shape {
-    :ending(found) => found
-    :fork(question, branches) => @follow(branches[answers[question]], answers)
-  }
-}
-
 test "every combination ends where the table says, and every box is on a route" (seed: u32) {
   table = samples.sound_table(seed)
   chart = Chart.new(table)
   var visited = Set<Id>()
   for answers in samples.combinations(table) {
-    expect chart.follow(chart.start, answers) == samples.look_up(table, answers)
+    expect samples.follow(chart, chart.start, answers) == samples.look_up(table, answers)
     visited.extend(samples.route(chart, answers))
   }
 
@@ -24,8 +17,10 @@ test "no two boxes decide the same thing" (seed: u32) {
   table = samples.sound_table(seed)
   chart = Chart.new(table)
   all = samples.combinations(table)
-  outcomes =
-    List.filled_by(chart.diagram.nodes.size, id => all.map(answers => chart.follow(id, answers)))
+  outcomes = List.filled_by(
+    chart.diagram.nodes.size,
+    id => all.map(answers => samples.follow(chart, id, answers)),
+  )
   expect Set.of(outcomes).size == outcomes.size
 }
 
@@ -36,7 +31,8 @@ test "a question is only asked where its answer can change the outcome" (seed: u
   for id, node in chart.diagram.nodes {
     :fork(question, _) = node.shape else continue
     expect all.any(answers => {
-      chart.follow(id, answers) != chart.follow(id, samples.with_answer(answers, question, 0))
+      samples.follow(chart, id, answers)
+        != samples.follow(chart, id, samples.with_answer(answers, question, 0))
     })
   }
 }

@@ -123,8 +123,8 @@ pub fn Diagram.fork(edit self, question: Size, branches: [Id]) -> Id {
 
 // Returns what's left to decide of `id`, once `question` has this answer.
 pub fn Diagram.given(edit self, id: Id, question: Size, answer: Size) -> Id {
-  proved require id < @nodes.size
-  proved require question < @answer_counts.size and answer < @answer_counts[question]
+  require id < @nodes.size
+  require question < @answer_counts.size and answer < @answer_counts[question]
   claim grew(old self, self)
   claim is_given(@answer_counts, @nodes, result, id, question, answer)
 

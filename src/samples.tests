@@ -101,3 +101,11 @@ pub fn shares(table: Table) -> List<F64> {
 }
 
 pub fn is_close(first: F64, second: F64) -> Bool { (first - second).abs() < 1e-8 }
+
+// Where a caller ends up, starting from any box.
+pub fn follow(chart: Chart, box: Id, answers: [Size]) -> Outcome {
+  match chart.diagram.nodes[box].shape {
+    :ending(found) => found
+    :fork(question, branches) => follow(chart, branches[answers[question]], answers)
+  }
+}

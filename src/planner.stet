@@ -1,0 +1,177 @@
+// Chooses the question to ask at each fork.
+//
+// The aim is the fewest questions for the average call, and then the fewest boxes. Finding the very
+// best order takes exponential time, so the search looks one question ahead, then two, and so on,
+// until it has seen every order or used up its allowance. Past that horizon it guesses. The
+// allowance counts steps and not seconds, so a table always gives the same chart.
+import ./cases { Row, Table }
+import ./diagram { Diagram, Id, Node, asks, grew }
+import ./traffic { Arrow, Traffic }
+
+// A fork's allowance is its share of the calls times the first of these, plus the second.
+const steps_for_all_calls = 1_000_000.0
+const steps_for_any_fork = 20_000.0
+
+// `boxes` counts a box again for each fork that leads to it, so it's only good for breaking ties.
+type Cost { questions: F64, boxes: F64 }
+
+fn Cost.beats(self, other: Cost) -> Bool {
+  // The same sum can be rounded differently in another order, and that's still a tie.
+  rounding = 1e-12 * other.questions
+  if (@questions - other.questions).abs() > rounding { return @questions < other.questions }
+  @boxes < other.boxes
+}
+
+type Choice { question: Size, cost: Cost }
+
+// What's left to decide, how far to look ahead, and each row's share of the calls, as bits.
+type Situation { id: Id, horizon: Int, flows: List<(Size, u64)> }
+
+type OutOfSteps {}
+
+type Search {
+  table: read Table,
+  costs: Map<Situation, Cost> = Map(),
+  box_guesses: Map<Id, F64> = Map(),
+  splits: Int = 0,
+  step_limit: Int? = none,
+}
+
+// New nodes count as steps, so the allowance limits the search's memory too.
+fn Search.steps(self, draft: Diagram) -> Int { @splits + draft.nodes.size }
+
+fn open_count(draft: Diagram, id: Id) -> Int { draft.nodes[id].asks.count(is_asked => is_asked) }
+
+// A guess at how many more questions a row's callers will be asked: those that the row cares about.
+fn guess_questions(row: Row, node: Node) -> F64 {
+  var count = 0
+  for question, condition in row.conditions {
+    if node.asks[question] and condition is :one_of(_) { count += 1 }
+  }
+
+  F64(count)
+}
+
+// A guess at how many more boxes are needed: as many as in the standard order.
+fn Search.guess_boxes(edit self, draft: Diagram, id: Id) -> F64 {
+  :fork(_, branches) = draft.nodes[id].shape else return 0.0
+  if @box_guesses.get(id) is some(size) { return size }
+
+  size = 1.0 + traffic.arrows(branches).sum(exit => @guess_boxes(draft, exit.to))
+  @box_guesses[id] = size
+  size
+}
+
+// The arrows that `id` would have if it asked this question first.
+fn exits_for(edit draft: Diagram, id: Id, question: Size) -> List<Arrow> {
+  claim grew(old draft, draft)
+
+  var branches = List<Id>()
+  for answer in 0..draft.answer_counts[question] {
+    branches.push(draft.given(id, question, answer))
+  }
+
+  traffic.arrows(branches)
+}
+
+fn Search.cost(edit self, edit draft: Diagram, id: Id, calls: Traffic, horizon: Int) -> Cost {
+  claim grew(old draft, draft)
+
+  ahead = min(horizon, open_count(draft, id))
+  if ahead == 0 {
+    return Cost {
+      questions: calls.flows.sum(
+        flow => flow.share * guess_questions(@table.rows[flow.row], draft.nodes[id])
+      ),
+      boxes: @guess_boxes(draft, id),
+    }
+  }
+
+  situation = Situation {
+    id,
+    horizon: ahead,
+    flows: calls.flows.map(flow => (flow.row, flow.share.bits())),
+  }
+
+  if @costs.get(situation) is some(known) { return known }
+  if @step_limit is some(limit) and @steps(draft) > limit { fail OutOfSteps {} }
+
+  cost = @best_within(edit draft, id, calls, ahead).cost
+  @costs[situation] = cost
+  cost
+}
+
+// A tie goes to the question that comes first in the table.
+fn Search.best_within(
+  edit self,
+  edit draft: Diagram,
+  id: Id,
+  calls: Traffic,
+  horizon: Int,
+) -> Choice {
+  claim grew(old draft, draft)
+  claim if succeeds { asks(draft.nodes, id, result.question) }
+
+  var best: Choice? = none
+  for question in 0..draft.answer_counts.size {
+    invariant grew(old draft, draft)
+    invariant best is not some(chosen) or asks(draft.nodes, id, chosen.question)
+
+    if not draft.nodes[id].asks[question] { continue }
+
+    @splits += calls.flows.size + draft.answer_counts[question]
+    exits = exits_for(edit draft, id, question)
+    var cost = Cost { questions: calls.share(), boxes: 1.0 }
+    for at, part in calls.split(@table, question, exits) {
+      rest = @cost(edit draft, exits[at].to, part, horizon - 1)
+      cost = Cost { questions: cost.questions + rest.questions, boxes: cost.boxes + rest.boxes }
+    }
+
+    if best is not some(so_far) or cost.beats(so_far.cost) { best = Choice { question, cost } }
+  }
+
+  best else panic("a fork asks something")
+}
+
+fn Search.best_question(edit self, edit draft: Diagram, id: Id, calls: Traffic) -> Size {
+  claim grew(old draft, draft) and asks(draft.nodes, id, result)
+
+  @step_limit = none
+  var best = @best_within(edit draft, id, calls, 1) catch _ { panic("there's no limit yet") }
+
+  allowance = (steps_for_all_calls * calls.share() + steps_for_any_fork).to_int()
+    else panic("a share is from 0 to 1")
+  @step_limit = @steps(draft) + allowance
+  for horizon in 2..=open_count(draft, id) {
+    best = @best_within(edit draft, id, calls, horizon) catch _ { break }
+  }
+
+  best.question
+}
+
+// Returns the question to ask for `start`, and for each fork that those questions lead to.
+pub fn choose_questions(edit draft: Diagram, start: Id, table: Table) -> Map<Id, Size> {
+  claim grew(old draft, draft)
+  claim every id, question in result { asks(draft.nodes, id, question) }
+
+  // Forks wait by how many questions they have left. Each answer leaves fewer, so a fork that
+  // several routes share has all of its calls by the time that it's planned.
+  var waiting = List.filled(open_count(draft, start) + 1, Map<Id, List<Traffic>>())
+  waiting[open_count(draft, start)][start] = [Traffic.all(table)]
+
+  var search = Search { table }, chosen = Map<Id, Size>()
+  for left in reverse 1..waiting.size {
+    for id, arrivals in replace(edit waiting[left], Map()) {
+      calls = Traffic.join(arrivals)
+      question = search.best_question(edit draft, id, calls)
+      chosen[id] = question
+      exits = exits_for(edit draft, id, question)
+      for at, part in calls.split(table, question, exits) {
+        next = exits[at].to
+        waiting[open_count(draft, next)].get_or_insert(next, []).push(part)
+      }
+    }
+  }
+
+  chosen
+}

@@ -1,0 +1,106 @@
+import random
+import ./cases { Outcome }
+import ./chart { Chart }
+import ./samples { is_close }
+import ./sheet
+import ./usage
+
+fn first_question(text: Str) -> Text {
+  table = sheet.read_table(text)
+  chart = Chart.new(table)
+  :fork(question, _) = chart.diagram.nodes[chart.start].shape else panic("it asks something")
+  table.questions[question].text
+}
+
+test "the counts decide which question comes first" {
+  expect first_question("A,B,Action,Count\nyes,,X,90\n,yes,X,5\nno,no,Y,5") == "A"
+  expect first_question("A,B,Action,Count\nyes,,X,5\n,yes,X,90\nno,no,Y,5") == "B"
+}
+
+test "when calls take as long either way, the smaller chart wins" {
+  // Every real call needs both questions. Asking A first would take two boxes for B.
+  expect first_question("A,B [x|y|z],Action,Count\nyes,x,P,5\nno,x,Q,5\n,y,R,0\n,z,S,0") == "B"
+}
+
+test "a full tie goes to the first column" {
+  expect first_question("A,B,Action\nyes,yes,X\nno,no,X\nyes,no,Y\nno,yes,Y") == "A"
+}
+
+// The model: a combination, what the table says to do for it, and its share of the calls.
+type Caller { answers: List<Size>, outcome: Outcome, share: F64 }
+
+// Tries every order. `callers` has every combination of the `open` questions' answers.
+fn fewest_questions(callers: [Caller], open: [Size]) -> F64 {
+  if callers.all(caller => caller.outcome == callers[0].outcome) { return 0.0 }
+  var fewest = F64.infinity()
+  for question in open {
+    fewest = min(fewest, fewest_starting_with(callers, open, question))
+  }
+
+  fewest
+}
+
+// Answers that leave the same outcomes share an arrow, so their callers go on together.
+fn fewest_starting_with(callers: [Caller], open: [Size], question: Size) -> F64 {
+  var arrows = Map<List<Text>, List<Caller>>()
+  for _, group in callers.group_by(caller => caller.answers[question]) {
+    arrows.get_or_insert(group.map(caller => "{caller.outcome}"), []).extend(group)
+  }
+
+  rest = open.filter(other => other != question)
+  callers.sum(caller => caller.share) + arrows.values().sum(group => fewest_questions(group, rest))
+}
+
+// Every combination, with no share for those whose route misses the box, and with the outcome
+// that it would get from there.
+fn callers_at(chart: Chart, table: Table, box: Id) -> List<Caller> {
+  shares = samples.shares(table)
+  var callers = List<Caller>()
+  for at, answers in samples.combinations(table) {
+    share = if samples.route(chart, answers).has(box) { shares[at] } else { 0.0 }
+    callers.push(Caller { answers, outcome: samples.follow(chart, box, answers), share })
+  }
+
+  callers
+}
+
+test "each fork asks a question that begins a quickest way for its own calls" (seed: u32) {
+  table = samples.sound_table(seed, 4)
+  chart = Chart.new(table)
+  for id, node in chart.diagram.nodes {
+    :fork(question, _) = node.shape else continue
+    callers = callers_at(chart, table, id)
+    open = List.filled_by(table.questions.size, at => Size(at)).filter(at => node.asks[at])
+    expect is_close(fewest_starting_with(callers, open, question), fewest_questions(callers, open))
+  }
+}
+
+test "with too many orders to try, common causes are still asked about first" {
+  // Any of 24 warning signs means fraud, and each is twice as common as the one before.
+  var text = List.filled_by(24, sign => "Sign {sign},").join("") + "Action,Count\n"
+  for sign in 0..24 {
+    text.add("{",".repeat(sign)}yes{",".repeat(24 - sign)}Escalate,{1 << sign}\n")
+  }
+
+  table = sheet.read_table(text)
+  chart = Chart.new(table)
+  expect chart.diagram.nodes.size == 26
+  expect chart.diagram.nodes[chart.start].shape is :fork(23, _)
+  expect usage.measure(chart, table).questions_per_call < 1.34
+}
+
+test "a large table that was written from a flowchart needs no more boxes than the flowchart" {
+  var rng = random.new(1), routes: List<List<Text>> = [List.filled(16, "")]
+  while routes.size < 60 {
+    at = rng.below(routes.size)
+    question = rng.below(16)
+    if not routes[at][question].is_empty() { continue }
+    routes[at][question] = "no"
+    routes.push(routes[at])
+    routes[at][question] = "yes"
+  }
+
+  var text = List.filled_by(16, question => "Q{question},").join("") + "Action\n"
+  for at, cells in routes { text.add("{cells.join(",")},Action {at % 8}\n") }
+  expect Chart.new(sheet.read_table(text)).diagram.nodes.size <= 59 + 8
+}
