@@ -1,0 +1,97 @@
+// What each box of the chart says, and how large it is. A question's card has a row of tabs along
+// its bottom, one for each arrow that leaves it. Sizes are in pixels.
+import ./cases { Question, Table }
+import ./diagram { Id, Shape }
+import ./lettering
+import ./traffic { Arrow }
+
+// Every width is a multiple of this, so that vertical lines either coincide or are well apart.
+pub const grid = 16
+
+// A line meets a card or a tab this far from its left edge.
+pub const line_inset = 2 * grid
+
+pub const usual_width = 12 * grid
+pub const padding = 10
+pub const font_size = 14
+pub const line_height = 18
+pub const small_font_size = 13
+pub const small_line_height = 16
+
+const min_tab_width = 4 * grid
+const tab_room = 130
+
+pub type Kind = question | action | not_covered
+
+pub data Tab { lines: List<Text>, to: Id, width: Int }
+
+pub data Card {
+  kind: Kind,
+  lines: List<Text>,
+  note: Text? = none,
+  tabs: List<Tab> = [],
+  width: Int,
+}
+
+pub fn Card.text_height(self) -> Int {
+  2 * padding + @lines.size * line_height + if @note is none { 0 } else { small_line_height + 2 }
+}
+
+pub fn Card.tab_height(self) -> Int {
+  lines = @tabs.map(tab => tab.lines.size).max() else return 0
+  padding + lines * small_line_height
+}
+
+pub fn Card.height(self) -> Int { @text_height() + @tab_height() }
+
+// How far a tab is from the card's left edge.
+pub fn Card.tab_offset(self, at: Size) -> Int { @tabs[..at].sum(tab => tab.width) }
+
+// Never rounds to 0% or 100%, since those would say that something never or always happens.
+pub fn share_of_calls(share: F64) -> Text {
+  if share == 0.0 { return "no counted calls" }
+  if share < 0.01 { return "under 1% of calls" }
+  if 0.99 < share < 1.0 - 1e-12 { return "over 99% of calls" }
+  "{(share * 100.0).to_fixed(0)}% of calls"
+}
+
+fn width_for(lines: [Text], size: Int, at_least: Int) -> Int {
+  max(lettering.widest(lines, size) + 2 * padding, at_least).round_up(grid)
+}
+
+fn tab_for(question: Question, exit: Arrow) -> Tab {
+  var lines = List<Text>()
+  for at, answer in exit.answers {
+    label = if at == 0 { question.answers[answer] } else { "or {question.answers[answer]}" }
+    lines.append(lettering.wrap(label, small_font_size, tab_room))
+  }
+
+  Tab { lines, to: exit.to, width: width_for(lines, small_font_size, min_tab_width) }
+}
+
+fn question_card(question: Question, branches: [Id]) -> Card {
+  var tabs = traffic.arrows(branches).map(exit => tab_for(question, exit))
+  needed = tabs.sum(tab => tab.width)
+  lines = lettering.wrap(question.text, font_size, max(needed, usual_width) - 2 * padding)
+  width = width_for(lines, font_size, max(needed, usual_width))
+  for _ in 0..(width - needed) / grid {
+    narrowest = tabs.find_min_by(tab => tab.width) else panic("a fork has arrows")
+    tabs[narrowest].width += grid
+  }
+
+  Card { kind: :question, lines, tabs, width }
+}
+
+fn ending_card(kind: Kind, text: Str, note: Str) -> Card {
+  lines = lettering.wrap(text, font_size, usual_width - 2 * padding)
+  Card { kind, lines, note, width: width_for(lines, font_size, usual_width) }
+}
+
+// `share` is the share of all calls that reach the box.
+pub fn Card.new(table: Table, shape: Shape, share: F64) -> Card {
+  match shape {
+    :fork(question, branches) => question_card(table.questions[question], branches)
+    :ending(:action(action)) => ending_card(:action, table.actions[action], share_of_calls(share))
+    :ending(:not_covered) => ending_card(:not_covered, "Not covered", "The table has no action")
+  }
+}

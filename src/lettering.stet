@@ -1,0 +1,61 @@
+// Measures and wraps text. The viewer chooses the font, so widths are generous estimates for Arial
+// and its look-alikes, in bold.
+import unicode
+import unicode/wrapping
+
+// In hundredths of the font's size.
+fn letter_width(letter: Char) -> Int {
+  match letter {
+    ' ' | 'i' | 'j' | 'l' | 'I' | '.' | ',' | '\'' | '/' | '|' => 28
+    'f' | 't' | '!' | ':' | ';' | '(' | ')' | '[' | ']' | '-' => 34
+    'r' | '*' => 39
+    'a' | 'c' | 'e' | 'k' | 's' | 'v' | 'x' | 'y' | 'z' | '0'..='9' => 56
+    'm' | 'w' | 'M' | 'W' | '%' | '@' => 98
+    'A'..='Z' | '&' => 78
+    '!'..='~' => 62
+    else => match unicode.char_width(letter) {
+      0 => 0
+      1 => if unicode.is_letter(letter) and not unicode.is_upper(letter) { 72 } else { 100 }
+      else => 125
+    }
+  }
+}
+
+// In pixels.
+pub fn width(text: Str, font_size: Int) -> Int {
+  var hundredths = 0
+  for letter in text.chars { hundredths += letter_width(letter) }
+  (hundredths * font_size).ceil_div(100)
+}
+
+pub fn widest(lines: [Text], font_size: Int) -> Int {
+  lines.map(line => width(line, font_size)).max() else 0
+}
+
+fn cut_up(line: Str, font_size: Int, room: Int) -> List<Text> {
+  var pieces = List<Text>(), piece = ""
+  for grapheme in unicode.graphemes(line) {
+    if not piece.is_empty() and width("{piece}{grapheme}", font_size) > room {
+      pieces.push(replace(edit piece, ""))
+    }
+
+    piece.add(grapheme)
+  }
+
+  pieces + [piece]
+}
+
+// Breaks text at its spaces, into lines that fit in `room`. A word such as a USSD code is easier to
+// read out whole, so it's only cut if it needs more than twice that.
+pub fn wrap(text: Str, font_size: Int, room: Int) -> List<Text> {
+  lines = wrapping.at_spaces(text, F64(room), word => F64(width(word, font_size)))
+  lines.flat_map(line => if width(line, font_size) > 2 * room {
+    cut_up(line, font_size, room)
+  } else {
+    [line]
+  })
+}
+
+expect wrap("Ask the caller to try again", 14, 100) == ["Ask the caller", "to try again"]
+expect wrap("Dial *150*00*1234#", 14, 70) == ["Dial", "*150*00*1234#"]
+expect wrap("请确认短信是否已经收到", 14, 70) == ["请确认短", "信是否已", "经收到"]
