@@ -1,40 +1,63 @@
-// The command: reads a table of troubleshooting cases, and says what's in it.
+// The command: reads a table of troubleshooting cases, and prints or saves its chart.
 import cli
 import io
 import ./chart { Chart }
+import ./layout { Layout }
+import ./picture
 import ./sheet
 import ./usage { Usage }
 
-// Turns a table of troubleshooting cases into a question chart.
+// Turns a table of troubleshooting cases into a question chart, drawn as SVG.
 data Options {
-  cases: cli.FileOrDash,  // the table, as CSV, or - for standard input
+  cases: cli.FileOrDash,                    // the table, as CSV, or - for standard input
+  out: cli.FileOrDash?,                     // save the chart here, and don't print it
+  title: Text = "Helpline question chart",  // the heading above the chart
 }
 
-Options is cli.Cli { cases as "TABLE" }
+Options is cli.Cli {
+  cases as "TABLE", out as "-o --out FILE", title as "--title TEXT"
+}
 
-table Exit  | code: u8 {
-  bad_table | 1
-  bad_input | 2
+table Exit    | code: u8 {
+  bad_table   | 1
+  bad_input   | 2
+  lost_output | 3
 }
 
 type Failure { exit: Exit, message: Text }
 
-fn read_input(file: cli.FileOrDash) -> List<u8> { io.reader_or_stdin(file.path()).read_all() }
+fn read_input(options: Options) -> List<u8> {
+  if options.cases.path() is some(input)
+      and options.out?.path() is some(output)
+      and io.is_same_file(input, output) {
+    fail Failure { exit: :bad_input, message: "the chart would overwrite the table" }
+  }
+
+  io.reader_or_stdin(options.cases.path()).read_all()
+}
 
 fn summary(chart: Chart, use: Usage) -> Text {
   boxes = chart.diagram.nodes.size.with_noun("box", "boxes")
   "The chart has {boxes}. The average call is asked {use.questions_per_call.to_fixed(1)} questions."
 }
 
+fn write_chart(out: cli.FileOrDash?, svg: Str) { io.save_or_print(out?.path(), add => add(svg)) }
+
 fn run(options: Options) {
-  input = read_input(options.cases) catch e { fail Failure { exit: :bad_input, message: "{e}" } }
+  input = read_input(options) catch io.Error(e) {
+    fail Failure { exit: :bad_input, message: "{e}" }
+  }
+
   table = sheet.read_table(input) catch e { fail Failure { exit: :bad_table, message: e.message } }
   chart = Chart.new(table) catch e {
     for conflict in e.conflicts { io.print_error(conflict.explain(table)) }
     fail Failure { exit: :bad_table, message: "nothing was drawn, because rows conflict" }
   }
 
-  io.print_error(summary(chart, usage.measure(chart, table)))
+  use = usage.measure(chart, table)
+  svg = picture.draw(Layout.new(chart, table, use), use, options.title)
+  write_chart(options.out, svg) catch e { fail Failure { exit: :lost_output, message: "{e}" } }
+  io.print_error(summary(chart, use))
 }
 
 fn main() -> u8 {

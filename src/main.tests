@@ -1,5 +1,5 @@
 // These tests run the real main on a simulated machine.
-import server/scenarios { CommandResult, run_command }
+import server/scenarios { CommandResult, check_all_or_nothing, read_file, run_command, write_file }
 
 const small_table = "Paid?,Action,Count\nyes,Wait,3\nno,Try again,1\n"
 
@@ -7,13 +7,56 @@ fn with_tool(scene: fn()) {
   scenarios.run(main, autostart: false, files: [("cases.csv", small_table)], scene)
 }
 
-test "a table is read from a file or from standard input" with scenarios {
+const small_summary = "The chart has 3 boxes. The average call is asked 1.0 questions.\n"
+
+test "the chart is printed or saved, from a file or from standard input" with scenarios {
   with_tool(() => {
-    expect run_command("cases.csv") == CommandResult {
-      stderr: "The chart has 3 boxes. The average call is asked 1.0 questions.\n",
+    printed = run_command("cases.csv")
+    expect printed.exit_code == 0 and printed.stderr == small_summary
+    expect printed.stdout.starts_with("<svg ") and printed.stdout.ends_with("</svg>\n")
+    expect run_command("-", input: small_table) == printed
+    expect run_command("cases.csv -o chart.svg") == CommandResult { stderr: small_summary }
+    expect read_file("chart.svg") == printed.stdout
+  })
+}
+
+test "text can't become markup" with scenarios {
+  with_tool(() => {
+    svg = run_command("- --title <i>", input: "<q>,Action\n<a>,<script>\u{1}&\n").stdout
+    expect svg.contains("<title>&lt;i&gt;</title>") and svg.contains("&lt;script&gt;\u{fffd}&amp;")
+    expect not svg.contains(each("<i>", "<q>", "<a>", "<script>"))
+  })
+}
+
+test "the chart never overwrites its table" with scenarios {
+  with_tool(() => {
+    expect run_command("cases.csv -o ./cases.csv") == CommandResult {
+      exit_code: 2,
+      stderr: "question-chart: the chart would overwrite the table\n",
     }
 
-    expect run_command("-", input: small_table) == run_command("cases.csv")
+    expect read_file("cases.csv") == small_table
+  })
+}
+
+test "a chart that can't be saved exits with 3" with scenarios {
+  with_tool(() => {
+    expect run_command("cases.csv -o none/chart.svg") == CommandResult {
+      exit_code: 3,
+      stderr: "question-chart: \"none/chart.svg\": no such file or folder\n",
+    }
+  })
+}
+
+test "whatever fails, the saved chart is whole or isn't there" with scenarios {
+  with_tool(() => check_all_or_nothing("cases.csv -o chart.svg"))
+}
+
+test "conflicts leave the last chart as it was" with scenarios {
+  with_tool(() => {
+    write_file("chart.svg", "last week's")
+    expect run_command("- -o chart.svg", input: "Action\nWait\nRefund\n").exit_code == 1
+    expect read_file("chart.svg") == "last week's"
   })
 }
 

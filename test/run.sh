@@ -21,6 +21,11 @@ expect_text() {
 printf 'Paid?,Action\nyes,Wait\nno,Try again\n' > cases.csv
 expect_exit 0 "$PROGRAM" cases.csv
 expect_text err 'The chart has 3 boxes'
+expect_text out '<svg '
+mv out printed.svg
+expect_exit 0 "$PROGRAM" cases.csv --out saved.svg
+cmp printed.svg saved.svg
+expect_exit 2 "$PROGRAM" cases.csv --out cases.csv
 
 expect_exit 2 "$PROGRAM" missing
 expect_text err 'no such file or folder'

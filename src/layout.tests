@@ -1,0 +1,111 @@
+import ./samples
+
+// A card, or a straight piece of a wire. It includes its edges.
+type Area { left: Int, top: Int, right: Int, bottom: Int }
+
+fn Area.is_within(self, distance: Int, other: Area) -> Bool {
+  @left - distance < other.right
+    and other.left - distance < @right
+    and @top - distance < other.bottom
+    and other.top - distance < @bottom
+}
+
+fn Placed.area(self) -> Area {
+  Area {
+    left: @corner.x,
+    top: @corner.y,
+    right: @corner.x + @card.width,
+    bottom: @corner.y + @card.height(),
+  }
+}
+
+fn Wire.pieces(self) -> List<Area> {
+  List.filled_by(@points.size - 1, at => {
+    (a, b) = (@points[at], @points[at + 1])
+    Area { left: min(a.x, b.x), top: min(a.y, b.y), right: max(a.x, b.x), bottom: max(a.y, b.y) }
+  })
+}
+
+// Some answers are long, so that the cards differ in size.
+fn sample(seed: u32) -> (Chart, Usage, Layout) {
+  var table = samples.sound_table(seed)
+  if edit table.questions.first() is some(question) {
+    question.answers[0] = "a long answer ".repeat(3)
+  }
+
+  chart = Chart.new(table)
+  use = usage.measure(chart, table)
+  (chart, use, Layout.new(chart, table, use))
+}
+
+test "each tab has a wire to the top of its own box" (seed: u32) {
+  (_, _, page) = sample(seed)
+  expect page.wires.size == page.boxes.sum(placed => placed.card.tabs.size)
+  for placed in page.boxes {
+    var left = placed.corner.x
+    for tab in placed.card.tabs {
+      leaving = page.wires.filter(wire => {
+        left < wire.points[0].x < left + tab.width and wire.points[0].y == placed.area().bottom
+      })
+
+      target = page.boxes[tab.to].area()
+      expect leaving is [wire]
+        and target.left < wire.end().x < target.right
+        and wire.end().y == target.top
+      left += tab.width
+    }
+  }
+}
+
+test "cards keep clear of each other and of the wires, and all is on the page" (seed: u32) {
+  (_, _, page) = sample(seed)
+  for id, placed in page.boxes {
+    area = placed.area()
+    expect 0 <= area.left
+      and area.right <= page.width
+      and 0 <= area.top
+      and area.bottom <= page.height
+    expect not page.boxes[..id].any(other => other.area().is_within(16, area))
+    for wire in page.wires {
+      distance = if id == wire.from or id == wire.to { 0 } else { 8 }
+      expect not wire.pieces().any(piece => piece.is_within(distance, area))
+    }
+  }
+
+  expect page.wires.all(wire => wire.points.all(point => 0 <= point.x <= page.width))
+}
+
+test "wires never go up, and those for different boxes meet only at right angles" (seed: u32) {
+  (_, _, page) = sample(seed)
+  for at, wire in page.wires {
+    expect wire.points.map(point => point.y).is_sorted()
+    for piece in wire.pieces() {
+      is_upright = piece.left == piece.right
+      expect is_upright != (piece.top == piece.bottom)
+      for other in page.wires[..at] {
+        if other.to == wire.to { continue }
+        parallel =
+          other.pieces().filter(each_piece => (each_piece.left == each_piece.right) == is_upright)
+        expect not parallel.any(each_piece => each_piece.is_within(8, piece))
+      }
+    }
+  }
+}
+
+test "the busiest route is a straight line down the left, with nothing else in its column" (
+  seed: u32,
+) {
+  (_, use, page) = sample(seed)
+  for id, placed in page.boxes {
+    expect placed.is_busiest == use.busiest.boxes.has(id)
+    expect if placed.is_busiest {
+      placed.corner.x == 0
+    } else {
+      placed.corner.x > cards.usual_width
+    }
+  }
+
+  heavy = page.wires.filter(wire => wire.is_busiest)
+  expect heavy.map(wire => wire.to) == use.busiest.boxes[1..]
+  expect heavy.all(wire => wire.points.map(point => point.x) == [line_inset, line_inset])
+}
