@@ -1,7 +1,7 @@
 # Notes
 
 ## Open questions about the spec
-- **What does the order of questions aim for?** The spec asks for a compact chart, and for counts. We take it to mean the fewest questions for the average call, and then the fewest boxes. Where the same decision is left to make on two routes, it's drawn once, even if two differently ordered copies would be a little quicker.
+- **What does the order of questions aim for?** The spec asks for a compact chart, and for counts. We aim for few questions on the average call, and accept an extra box only if it saves a question on more than 1 call in 50. Where the same decision is left to make on two routes, it's drawn once, even if two differently ordered copies would be a little quicker.
 - **How do a row's calls divide among the answers that it leaves open?** The table doesn't say, so they're divided evenly.
 - **Which answers can a question have?** The spec doesn't say. Unless the heading lists them, or they're yes and no, we assume that a caller may give one that the table never names, and add "Anything else".
 

@@ -1,9 +1,9 @@
 // Chooses the question to ask at each fork.
 //
-// The aim is the fewest questions for the average call, and then the fewest boxes. Finding the very
-// best order takes exponential time, so the search looks one question ahead, then two, and so on,
-// until it has seen every order or used up its allowance. Past that horizon it guesses. The
-// allowance counts steps and not seconds, so a table always gives the same chart.
+// The aim is a short average call and a small chart. Finding the very best order takes exponential
+// time, so the search looks one question ahead, then two, and so on, until it has seen every order
+// or used up its allowance. Past that horizon it guesses. The allowance counts steps and not
+// seconds, so a table always gives the same chart.
 import ./cases { Row, Table }
 import ./diagram { Diagram, Id, Node, asks, grew }
 import ./traffic { Arrow, Traffic }
@@ -12,17 +12,14 @@ import ./traffic { Arrow, Traffic }
 const steps_for_all_calls = 1_000_000.0
 const steps_for_any_fork = 20_000.0
 
-// `boxes` counts a box again for each fork that leads to it, so it's only good for breaking ties.
-type Cost { questions: F64, boxes: F64 }
+// Costs are in questions per call. So a fork earns its place if it saves a question on 1 call
+// in 50. The search counts a shared fork again for each fork that leads to it.
+const cost_of_a_fork = 0.02
 
-fn Cost.beats(self, other: Cost) -> Bool {
-  // The same sum can be rounded differently in another order, and that's still a tie.
-  rounding = 1e-12 * other.questions
-  if (@questions - other.questions).abs() > rounding { return @questions < other.questions }
-  @boxes < other.boxes
-}
+// The same sum can be rounded differently in another order, and that's still a tie.
+fn is_cheaper(cost: F64, other: F64) -> Bool { cost < other * (1.0 - 1e-12) }
 
-type Choice { question: Size, cost: Cost }
+type Choice { question: Size, cost: F64 }
 
 // What's left to decide, how far to look ahead, and each row's share of the calls, as bits.
 type Situation { id: Id, horizon: Int, flows: List<(Size, u64)> }
@@ -31,8 +28,7 @@ type OutOfSteps {}
 
 type Search {
   table: read Table,
-  costs: Map<Situation, Cost> = Map(),
-  box_guesses: Map<Id, F64> = Map(),
+  costs: Map<Situation, F64> = Map(),
   splits: Int = 0,
   step_limit: Int? = none,
 }
@@ -52,14 +48,12 @@ fn guess_questions(row: Row, node: Node) -> F64 {
   F64(count)
 }
 
-// A guess at how many more boxes are needed: as many as in the standard order.
-fn Search.guess_boxes(edit self, draft: Diagram, id: Id) -> F64 {
-  :fork(_, branches) = draft.nodes[id].shape else return 0.0
-  if @box_guesses.get(id) is some(size) { return size }
-
-  size = 1.0 + traffic.arrows(branches).sum(exit => @guess_boxes(draft, exit.to))
-  @box_guesses[id] = size
-  size
+// Each open question needs a fork, and it takes about one fork to tell each row from the others.
+fn Search.guess_cost(self, draft: Diagram, id: Id, calls: Traffic) -> F64 {
+  questions =
+    calls.flows.sum(flow => flow.share * guess_questions(@table.rows[flow.row], draft.nodes[id]))
+  forks = max(open_count(draft, id), calls.flows.size - 1)
+  questions + cost_of_a_fork * F64(forks)
 }
 
 // The arrows that `id` would have if it asked this question first.
@@ -74,29 +68,22 @@ fn exits_for(edit draft: Diagram, id: Id, question: Size) -> List<Arrow> {
   traffic.arrows(branches)
 }
 
-fn Search.cost(edit self, edit draft: Diagram, id: Id, calls: Traffic, horizon: Int) -> Cost {
+fn Search.cost(edit self, edit draft: Diagram, id: Id, calls: Traffic, horizon: Int) -> F64 {
   claim grew(old draft, draft)
 
-  ahead = min(horizon, open_count(draft, id))
-  if ahead == 0 {
-    return Cost {
-      questions: calls.flows.sum(
-        flow => flow.share * guess_questions(@table.rows[flow.row], draft.nodes[id])
-      ),
-      boxes: @guess_boxes(draft, id),
-    }
-  }
+  if draft.nodes[id].shape is :ending(_) { return 0.0 }
+  if horizon == 0 { return @guess_cost(draft, id, calls) }
 
   situation = Situation {
     id,
-    horizon: ahead,
+    horizon: min(horizon, open_count(draft, id)),
     flows: calls.flows.map(flow => (flow.row, flow.share.bits())),
   }
 
   if @costs.get(situation) is some(known) { return known }
   if @step_limit is some(limit) and @steps(draft) > limit { fail OutOfSteps {} }
 
-  cost = @best_within(edit draft, id, calls, ahead).cost
+  cost = @best_within(edit draft, id, calls, situation.horizon).cost
   @costs[situation] = cost
   cost
 }
@@ -121,13 +108,14 @@ fn Search.best_within(
 
     @splits += calls.flows.size + draft.answer_counts[question]
     exits = exits_for(edit draft, id, question)
-    var cost = Cost { questions: calls.share(), boxes: 1.0 }
+    var cost = calls.share() + cost_of_a_fork
     for at, part in calls.split(@table, question, exits) {
-      rest = @cost(edit draft, exits[at].to, part, horizon - 1)
-      cost = Cost { questions: cost.questions + rest.questions, boxes: cost.boxes + rest.boxes }
+      cost += @cost(edit draft, exits[at].to, part, horizon - 1)
     }
 
-    if best is not some(so_far) or cost.beats(so_far.cost) { best = Choice { question, cost } }
+    if best is not some(so_far) or is_cheaper(cost, so_far.cost) {
+      best = Choice { question, cost }
+    }
   }
 
   best else panic("a fork asks something")

@@ -22,6 +22,12 @@ test "when calls take as long either way, the smaller chart wins" {
   expect first_question("A,B [x|y|z],Action,Count\nyes,x,P,5\nno,x,Q,5\n,y,R,0\n,z,S,0") == "B"
 }
 
+test "an extra box has to save a question on more than 1 call in 50" {
+  // Asking A first spares half of the last row's calls a question, but takes two boxes for B.
+  rows = "A [p|q|r],B,Action,Count\np,yes,P,50\nq,yes,Q,50\np|q,no,R,0\nr,,R,"
+  expect first_question("{rows}4") == "B" and first_question("{rows}5") == "A"
+}
+
 test "a full tie goes to the first column" {
   expect first_question("A,B,Action\nyes,yes,X\nno,no,X\nyes,no,Y\nno,yes,Y") == "A"
 }
@@ -30,25 +36,25 @@ test "a full tie goes to the first column" {
 type Caller { answers: List<Size>, outcome: Outcome, share: F64 }
 
 // Tries every order. `callers` has every combination of the `open` questions' answers.
-fn fewest_questions(callers: [Caller], open: [Size]) -> F64 {
+fn least_cost(callers: [Caller], open: [Size]) -> F64 {
   if callers.all(caller => caller.outcome == callers[0].outcome) { return 0.0 }
-  var fewest = F64.infinity()
+  var least = F64.infinity()
   for question in open {
-    fewest = min(fewest, fewest_starting_with(callers, open, question))
+    least = min(least, cost_starting_with(callers, open, question))
   }
 
-  fewest
+  least
 }
 
 // Answers that leave the same outcomes share an arrow, so their callers go on together.
-fn fewest_starting_with(callers: [Caller], open: [Size], question: Size) -> F64 {
+fn cost_starting_with(callers: [Caller], open: [Size], question: Size) -> F64 {
   var arrows = Map<List<Text>, List<Caller>>()
   for _, group in callers.group_by(caller => caller.answers[question]) {
     arrows.get_or_insert(group.map(caller => "{caller.outcome}"), []).extend(group)
   }
 
   rest = open.filter(other => other != question)
-  callers.sum(caller => caller.share) + arrows.values().sum(group => fewest_questions(group, rest))
+  0.02 + callers.sum(caller => caller.share) + arrows.values().sum(group => least_cost(group, rest))
 }
 
 // Every combination, with no share for those whose route misses the box, and with the outcome
@@ -64,14 +70,14 @@ fn callers_at(chart: Chart, table: Table, box: Id) -> List<Caller> {
   callers
 }
 
-test "each fork asks a question that begins a quickest way for its own calls" (seed: u32) {
+test "each fork asks a question that begins a cheapest way for its own calls" (seed: u32) {
   table = samples.sound_table(seed, 4)
   chart = Chart.new(table)
   for id, node in chart.diagram.nodes {
     :fork(question, _) = node.shape else continue
     callers = callers_at(chart, table, id)
     open = List.filled_by(table.questions.size, at => Size(at)).filter(at => node.asks[at])
-    expect is_close(fewest_starting_with(callers, open, question), fewest_questions(callers, open))
+    expect is_close(cost_starting_with(callers, open, question), least_cost(callers, open))
   }
 }
 
