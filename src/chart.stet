@@ -59,7 +59,6 @@ fn Builder.build(edit self, id: Id) -> Id {
   var branches = List<Id>()
   spec var rests = List<Id>()
   for answer in 0..@draft.answer_counts[question] {
-    invariant grew(old @draft, @draft) and grew(old @boxes, @boxes)
     invariant branches.size == answer and rests.size == answer
     invariant every done in 0..answer {
       diagram.is_given(@draft.answer_counts, @draft.nodes, rests[done], id, question, done)

@@ -27,11 +27,6 @@ fn shared_caller(first: Row, second: Row) -> List<Size>? {
 
   var answers = List<Size>()
   for question, condition in first.conditions {
-    invariant answers.size == question
-    invariant every at, answer in answers {
-      first.conditions[at].allows(answer) and second.conditions[at].allows(answer)
-    }
-
     answers.push(try common_answer(condition, second.conditions[question]))
   }
 
@@ -51,11 +46,6 @@ fn rows_contradicting(row: Row, others: [Row]) -> List<Size> {
 
   var found = List<Size>()
   for at, other in others {
-    invariant every seen in found { seen < at and contradict(others[seen], row) }
-    invariant every seen in 0..at {
-      if contradict(others[seen], row) { found.has(seen) }
-    }
-
     if other.action != row.action and shared_caller(other, row) is not none { found.push(at) }
   }
 

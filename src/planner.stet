@@ -101,9 +101,6 @@ fn Search.best_within(
 
   var best: Choice? = none
   for question in 0..draft.answer_counts.size {
-    invariant grew(old draft, draft)
-    invariant best is not some(chosen) or asks(draft.nodes, id, chosen.question)
-
     if not draft.nodes[id].asks[question] { continue }
 
     @splits += calls.flows.size + draft.answer_counts[question]
