@@ -1,0 +1,106 @@
+"""Runs the built program, and reads its picture as an agent would.
+
+It goes only by what's drawn: the words in each box, and where each line starts and ends.
+"""
+import os
+import re
+import subprocess
+import xml.etree.ElementTree as ElementTree
+
+SVG = "{http://www.w3.org/2000/svg}"
+
+
+def run(text):
+    return subprocess.run([os.environ["PROGRAM"], "-"], input=text, capture_output=True, encoding="utf-8")
+
+
+def points_in(text):
+    numbers = [int(number) for number in re.findall(r"-?\d+", text)]
+    return list(zip(numbers[::2], numbers[1::2]))
+
+
+def words_in(text):
+    return " ".join(span.text for span in text)
+
+
+class Line:
+    def __init__(self, points, tip, thickness):
+        assert points[-1][0] == tip[0] and 0 < tip[1] - points[-1][1] <= 11, "a line misses its arrowhead"
+        self.points = points + [tip]
+        self.is_heavy = thickness > 2
+
+
+class Panel:
+    """A rectangle with words in it."""
+
+    def __init__(self, group):
+        rectangle = group.find(SVG + "rect")
+        self.left, self.top = int(rectangle.get("x")), int(rectangle.get("y"))
+        self.right = self.left + int(rectangle.get("width"))
+        self.bottom = self.top + int(rectangle.get("height"))
+        self.fill = rectangle.get("fill")
+        self.words, *self.notes = [words_in(text) for text in group.findall(SVG + "text")]
+
+    def __repr__(self):
+        return f"<{self.words} at {self.left}, {self.top}>"
+
+
+class Tab(Panel):
+    def __init__(self, group, lines_by_start):
+        super().__init__(group)
+        self.answers = self.words.split(" or ")
+        self.lines = [line for x in range(self.left, self.right) for line in lines_by_start.get((x, self.bottom), [])]
+
+
+class Box(Panel):
+    def __init__(self, group, lines_by_start):
+        super().__init__(group)
+        self.kind = group.get("class")
+        self.tabs = [Tab(tab, lines_by_start) for tab in group.findall(SVG + "g")]
+        outline = group.findall(SVG + "rect")[-1]
+        self.edge = outline.get("stroke")
+        self.is_heavy = float(outline.get("stroke-width")) > 2
+
+
+class Picture:
+    def __init__(self, text):
+        """`text` is the table, as CSV."""
+        result = run(text)
+        assert result.returncode == 0, result.stderr
+        self.summary = result.stderr
+        page = ElementTree.fromstring(result.stdout)
+        self.caption = words_in(page.findall(SVG + "text")[1])
+        chart = page.find(SVG + "g")
+
+        # Each colored path is followed by its arrowhead, whose first point is the tip.
+        self.lines, lines_by_start = [], {}
+        for path, head in zip(chart, chart[1:]):
+            if head.tag == SVG + "polygon":
+                for steps in path.get("d").split("M")[1:]:
+                    line = Line(points_in(steps), points_in(head.get("points"))[0], float(path.get("stroke-width")))
+                    self.lines.append(line)
+                    lines_by_start.setdefault(line.points[0], []).append(line)
+
+        self.boxes = [Box(group, lines_by_start) for group in chart.findall(SVG + "g")]
+        self.boxes_by_top = {}
+        for box in self.boxes:
+            self.boxes_by_top.setdefault(box.top, []).append(box)
+        self.start = self.box_at(1, 0)
+
+        for box in self.boxes:
+            for tab in box.tabs:
+                [tab.to] = {self.box_at(*line.points[-1]) for line in tab.lines}
+
+    def box_at(self, x, y):
+        [box] = [box for box in self.boxes_by_top[y] if box.left < x < box.right]
+        return box
+
+    def route(self, caller):
+        """The boxes that a caller passes through. `caller` maps each question to an answer."""
+        boxes = [self.start]
+        while boxes[-1].kind == "question":
+            question = boxes[-1].words
+            assert all(box.words != question for box in boxes[:-1]), f"{question} is asked twice"
+            [tab] = [tab for tab in boxes[-1].tabs if caller[question] in tab.answers]
+            boxes.append(tab.to)
+        return tuple(boxes)

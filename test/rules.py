@@ -1,0 +1,95 @@
+"""The rules in NOTES.md, as checks of a picture against its table."""
+import math
+from collections import Counter
+from fractions import Fraction
+
+from picture import Picture
+
+
+def nearest(number):
+    """The nearest whole number, or both if there's a tie."""
+    return {math.floor(number + Fraction(1, 2)), math.ceil(number - Fraction(1, 2))}
+
+
+def ways_to_say(share):
+    if share == 0:
+        return {"no counted calls"}
+    if share < Fraction(1, 100):
+        return {"under 1% of calls"}
+    if Fraction(99, 100) < share < 1:
+        return {"over 99% of calls"}
+    return {f"{percent}% of calls" for percent in nearest(share * 100)}
+
+
+def check_endings(picture, table, callers):
+    for caller in callers:
+        ending = picture.route(caller)[-1]
+        assert ending.words == table.action_for(caller), (caller, ending)
+        assert (ending.kind == "not_covered") == (ending.words == "Not covered"), ending
+
+
+def follow_heavy_line(picture):
+    """Returns the boxes on the heavy line, which has to run straight down the left to an ending."""
+    boxes, lines = [picture.start], []
+    while boxes[-1].tabs:
+        box = boxes[-1]
+        [(tab, line)] = [(tab, line) for tab in box.tabs for line in tab.lines if line.is_heavy]
+        assert [each for each in box.tabs if each.fill == box.edge] == [tab], f"the wrong tab of {box} is marked"
+        boxes.append(tab.to)
+        lines.append(line)
+
+    assert set(lines) == {line for line in picture.lines if line.is_heavy}, "a heavy line is off the route"
+    assert len({x for line in lines for x, _ in line.points}) <= 1, "the heavy line bends"
+    for box in picture.boxes:
+        assert box.is_heavy == (box in boxes), f"{box} has the wrong outline"
+        assert box.left == 0 if box in boxes else box.left > 0, f"{box} is in the wrong column"
+        assert box in boxes or all(tab.fill != picture.start.edge for tab in box.tabs), f"a tab of {box} is marked"
+    return tuple(boxes)
+
+
+def check_figures(picture, table):
+    """Compares the heavy line, the percentages, the caption and the summary with exact fractions."""
+    by_route = Counter()
+    for caller, share in zip(table.callers(), table.shares()):
+        by_route[picture.route(caller)] += share
+
+    busiest = by_route[follow_heavy_line(picture)]
+    assert busiest == max(by_route.values()), "the heavy line isn't the busiest route"
+
+    for box in picture.boxes:
+        if box.kind == "action":
+            share = sum(share for route, share in by_route.items() if route[-1] is box)
+            [note] = box.notes
+            assert note in ways_to_say(share), (box, note, share)
+        else:
+            assert box.notes == (["The table has no action"] if box.kind == "not_covered" else []), box
+
+    average = sum(share * (len(route) - 1) for route, share in by_route.items())
+    lengths = {f"The average call is asked {tenths / 10:.1f} questions." for tenths in nearest(average * 10)}
+    if len(picture.boxes) == 1:
+        assert picture.caption == "There's nothing to ask, since every call ends the same way."
+        assert picture.summary == "The chart has 1 box. The average call is asked 0.0 questions.\n"
+        return
+
+    assert (picture.caption, picture.summary) in {
+        (
+            "Start at the top left, and follow the line from the caller's answer. "
+            f"The heavy line is the busiest route, with {calls}. {length}",
+            f"The chart has {len(picture.boxes)} boxes. {length}\n",
+        )
+        for calls in ways_to_say(busiest)
+        for length in lengths
+    }, (picture.caption, picture.summary, busiest, average)
+
+
+def check_chart(table, text=None):
+    """Draws a table that's small enough to try every caller. `text` is its CSV, if it isn't the plain one."""
+    text = text or table.csv()
+    try:
+        picture = Picture(text)
+        check_endings(picture, table, table.callers())
+        check_figures(picture, table)
+    except Exception:
+        print(f"This table's chart is wrong:\n{text}")
+        raise
+    return picture
