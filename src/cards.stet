@@ -47,11 +47,14 @@ pub fn Card.height(self) -> Int { @text_height() + @tab_height() }
 // How far a tab is from the card's left edge.
 pub fn Card.tab_offset(self, at: Size) -> Int { @tabs[..at].sum(tab => tab.width) }
 
+// A share is a sum of rounded parts, so exactly 1% or 99% may come out this much to either side.
+const rounding_error = 1e-12
+
 // Never rounds to 0% or 100%, since those would say that something never or always happens.
 pub fn share_of_calls(share: F64) -> Text {
   if share == 0.0 { return "no counted calls" }
-  if share < 0.01 { return "under 1% of calls" }
-  if 0.99 < share < 1.0 - 1e-12 { return "over 99% of calls" }
+  if share < 0.01 - rounding_error { return "under 1% of calls" }
+  if 0.99 + rounding_error < share < 1.0 - rounding_error { return "over 99% of calls" }
   "{(share * 100.0).to_fixed(0)}% of calls"
 }
 

@@ -21,6 +21,8 @@ test "an ending says what to do, and how common it is" {
 
 expect share_of_calls(0.0) == "no counted calls"
 expect share_of_calls(0.001) == "under 1% of calls"
+expect share_of_calls(0.009999999999999998) == "1% of calls"
+expect share_of_calls(0.9900000000000001) == "99% of calls"
 expect share_of_calls(0.999) == "over 99% of calls"
 expect share_of_calls(1.0) == "100% of calls"
 

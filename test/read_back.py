@@ -34,6 +34,13 @@ def check_worked_example():
     }
 
 
+def check_exact_limits(answer_count, percent):
+    """Exactly 1% isn't "under 1%", and exactly 99% isn't "over 99%", however the calls were divided up."""
+    codes = [f"E{number}" for number in range(answer_count)]
+    rows = [Row({"Paid?": ["yes"], "Code?": codes}, "Wait", percent), Row({"Paid?": ["no"]}, "Try again", 100 - percent)]
+    check_chart(Table({"Paid?": YES_NO, "Code?": codes + ["none"]}, rows))
+
+
 def check_large_table(rng):
     """4,096 rows with no pattern, which make a chart far too large for any desk."""
     table = Table({f"Q{number}": YES_NO for number in range(12)}, [])
@@ -45,6 +52,9 @@ def check_large_table(rng):
 
 
 check_worked_example()
+for answer_count in range(2, 30):
+    check_exact_limits(answer_count, 1)
+    check_exact_limits(answer_count, 99)
 for seed in range(200):
     check_small_table(random.Random(seed))
 check_large_table(random.Random(0))
