@@ -124,21 +124,25 @@ fn read_count(cell: Str, row: Size) -> u64 {
 // The cells of a row that isn't blank.
 type Line { number: Size, cells: List<Text> }
 
+// The number of cells that this separator makes of the headings, or 0 if none of them is Action.
+fn count_headings(text: Str, separator: csv.Separator) -> Size {
+  var reader = csv.reader(text, separator)
+
+  // If the text can't be read with any separator, `read_lines` says why.
+  while (reader.next() catch _ { false }) {
+    if reader.row.all(cell => tidy(cell).is_empty()) { continue }
+    has_action = reader.row.any(cell => unicode.name_key(cell) == "action")
+    return if has_action { reader.row.size } else { 0 }
+  }
+
+  0
+}
+
 // Excel separates cells with semicolons in some countries. `csv.guess_separator` won't do, since it
 // can take the bars between answers for separators.
 fn find_separator(text: Str) -> csv.Separator {
   separators: [csv.Separator; 3] = [',', ';', '\t']
-  for separator in separators {
-    var reader = csv.reader(text, separator)
-
-    // If the text can't be read with any separator, `read_lines` says why.
-    while (reader.next() catch _ { false }) {
-      if reader.row.any(cell => unicode.name_key(cell) == "action") { return separator }
-      if reader.row.any(cell => not cell.is_blank()) and reader.row.size > 1 { break }
-    }
-  }
-
-  ','
+  separators.max_by(separator => count_headings(text, separator)) else ','
 }
 
 fn read_lines(text: Str) -> List<Line> {

@@ -54,6 +54,13 @@ test "a spreadsheet's own ways of saving are read" {
   expect table.actions == ["A; b"] and table.rows.map(row => row.number) == [3]
 }
 
+test "only the headings decide the separator" {
+  expect read_table("Q;Action\nyes;Log, action, close").actions == ["Log, action, close"]
+  expect read_table("Action\t\n\"Wait\"\t\n").actions == ["Wait"]
+  expect read_table("Q,\tAction\nyes,\tWait").actions == ["Wait"]
+  expect read_table("\u{a0};\u{a0}\nQ;Action\nyes;Wait").actions == ["Wait"]
+}
+
 test "mistakes are explained" {
   expect refusal(each("", "Q,Action\n"))
     == "the table needs a row of headings, and at least one case"

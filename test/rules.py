@@ -28,6 +28,13 @@ def check_endings(picture, table, callers):
         assert (ending.kind == "not_covered") == (ending.words == "Not covered"), ending
 
 
+def check_tabs(picture, table):
+    """Each of a question's answers is on one of its tabs, and nothing else is."""
+    for box in picture.boxes:
+        if box.kind == "question":
+            assert sorted(answer for tab in box.tabs for answer in tab.answers) == sorted(table.questions[box.words]), box
+
+
 def follow_heavy_line(picture):
     """Returns the boxes on the heavy line, which has to run straight down the left to an ending."""
     boxes, lines = [picture.start], []
@@ -87,6 +94,7 @@ def check_chart(table, text=None):
     text = text or table.csv()
     try:
         picture = Picture(text)
+        check_tabs(picture, table)
         check_endings(picture, table, table.callers())
         check_figures(picture, table)
     except Exception:

@@ -1,0 +1,158 @@
+#!/usr/bin/env python3
+"""Follows tables as people really type and save them, from their text to the picture or the report.
+
+Each table starts as what the supervisor means, and is then typed untidily. So nothing here has to
+parse a table, or decide which spellings are the same.
+"""
+import csv
+import io
+import random
+import re
+
+from picture import run
+from rules import check_chart
+from tables import Row, Table, fits, random_row, sound_table
+
+ANSWER_SETS = [
+    ["yes", "no"],
+    ["yes", "no"],
+    ["yes", "no", "not sure"],
+    ["cash out", "airtime", "café bill"],
+    ["error 1", "error 10", "other"],
+    ["by app", "by *150#, from a phone", "anything else"],
+]
+SYNONYMS = {"yes": ["yes", "y", "true"], "no": ["no", "n", "false"]}
+
+
+def respell(rng, name):
+    name = rng.choice(SYNONYMS.get(name, [name]))
+    name = rng.choice([str.lower, str.upper, str.capitalize])(name)
+    return re.sub(" ", lambda _: rng.choice([" ", " ", "  ", "\n", "\u00a0"]), rng.choice(["", " "]) + name + rng.choice(["", " "]))
+
+
+class Names:
+    """Types one column's names, and remembers how each was first spelled."""
+
+    def __init__(self, rng):
+        self.rng, self.shown = rng, {}
+
+    def type(self, names):
+        spellings = [respell(self.rng, name) for name in names]
+        for name, spelling in zip(names, spellings):
+            self.shown.setdefault(name, " ".join(spelling.split()))
+        return "|".join(spellings)
+
+    def all_answers(self, is_listed):
+        """What a caller can answer, by README.md and NOTES.md."""
+        if set(self.shown) <= {"yes", "no"}:
+            return [self.shown.get("yes", "yes"), self.shown.get("no", "no")]
+        has_catch_all = "other" in self.shown or "anything else" in self.shown
+        return list(self.shown.values()) + ([] if is_listed or has_catch_all else ["Anything else"])
+
+
+class Sheet:
+    """`text` is the file, `table` is what it says in the chart's words, and `numbers` has its rows' numbers."""
+
+    def __init__(self, rng, meant):
+        answers, actions = {question: Names(rng) for question in meant.questions}, Names(rng)
+        listed = [question for question in meant.questions if rng.random() < 0.25]
+        has_counts = rng.random() < 0.8
+        columns = [*meant.questions, "action"] + ["count"] * has_counts + rng.choice([[], ["notes"], [""], ["", "notes", ""]])
+        rng.shuffle(columns)
+
+        def heading(column):
+            if column in listed:
+                return f"{column} [{answers[column].type(meant.questions[column])}]"
+            return column if column in answers else respell(rng, column)
+
+        def cell(row, column):
+            if column in row.conditions:
+                return answers[column].type(row.conditions[column] + row.conditions[column][: rng.randrange(5) == 0])
+            if column in answers:
+                return respell(rng, rng.choice(["", "", "-", "*", "any"]))
+            if column == "action":
+                return actions.type([row.action])
+            return {"count": f" {row.count}", "notes": rng.choice(["", 'See "PIN"; a|b', "Ask, then\nwait"]), "": ""}[column]
+
+        lines, self.numbers = [], []
+        for row in [None] + meant.rows:
+            while rng.random() < 0.15:
+                lines.append(rng.choice([[], [""] * len(columns), [" "] * len(columns)]))
+            lines.append([cell(row, column) if row else heading(column) for column in columns])
+            self.numbers += [len(lines)] if row else []
+
+        file = io.StringIO()
+        quoting = rng.choice([csv.QUOTE_MINIMAL, csv.QUOTE_MINIMAL, csv.QUOTE_ALL])
+        csv.writer(file, delimiter=rng.choice(",;\t"), lineterminator=rng.choice(["\n", "\r\n"]), quoting=quoting).writerows(lines)
+        self.text = rng.choice(["", "\ufeff"]) + file.getvalue()
+
+        def shown(row):
+            conditions = {text: [answers[text].shown[name] for name in allowed] for text, allowed in row.conditions.items()}
+            return Row(conditions, actions.shown[row.action], row.count if has_counts else 1)
+
+        questions = {text: answers[text].all_answers(text in listed) for text in columns if text in answers}
+        self.table = Table(questions, [shown(row) for row in meant.rows])
+
+
+def random_questions(rng):
+    return {f"Question {number}, about the payment?": rng.choice(ANSWER_SETS) for number in range(rng.randrange(5))}
+
+
+def check_reports(sheet):
+    """Returns whether any rows conflict. If they do, checks all that's printed."""
+    table, callers = sheet.table, sheet.table.callers()
+    rows = dict(zip(sheet.numbers, table.rows))
+    clashes = {
+        number: [
+            above
+            for above, other in rows.items()
+            if above < number and other.action != row.action and any(fits(row, each) and fits(other, each) for each in callers)
+        ]
+        for number, row in rows.items()
+    }
+    if not any(clashes.values()):
+        return False
+
+    result = run(sheet.text)
+    assert (result.returncode, result.stdout) == (1, ""), sheet.text
+    printed = iter(result.stderr.splitlines())
+    for number, earlier in clashes.items():
+        if not earlier:
+            continue
+        first, second = rows[earlier[0]], rows[number]
+        assert next(printed) == f"Rows {earlier[0]} and {number} demand different actions.", sheet.text
+        assert next(printed) == f"  Row {earlier[0]}: {first.action}", sheet.text
+        assert next(printed) == f"  Row {number}: {second.action}", sheet.text
+
+        mentioned = [text for text in table.questions if text in first.conditions or text in second.conditions]
+        assert next(printed) == ("  Both fit a caller who answers:" if mentioned else "  Both fit every caller."), sheet.text
+        caller = {text: next(printed).removeprefix(f"    {text} = ") for text in mentioned}
+        assert fits(first, caller) and fits(second, caller), sheet.text
+
+        if others := ", ".join(f"row {above}" for above in earlier[1:]):
+            assert next(printed) == f"  Row {number} also conflicts with {others}.", sheet.text
+    assert list(printed) == ["question-chart: nothing was drawn, because rows conflict"], sheet.text
+    return True
+
+
+def check_sound_sheet(rng):
+    sheet = Sheet(rng, sound_table(rng, random_questions(rng), tries=rng.choice([1, 4, 20])))
+    check_chart(sheet.table, sheet.text)
+
+
+def check_sheet_with_careless_rows(rng):
+    """Returns whether it has a conflict. Those that don't often only just miss one."""
+    meant = sound_table(rng, random_questions(rng), tries=4)
+    for _ in range(rng.randrange(1, 3)):
+        meant.rows.insert(rng.randrange(len(meant.rows) + 1), random_row(rng, meant.questions, 3))
+    sheet = Sheet(rng, meant)
+    if check_reports(sheet):
+        return True
+    check_chart(sheet.table, sheet.text)
+    return False
+
+
+for seed in range(300):
+    check_sound_sheet(random.Random(seed))
+refused = sum(check_sheet_with_careless_rows(random.Random(seed)) for seed in range(300))
+assert 30 < refused < 270, f"{refused} of 300 tables conflict, so one side is hardly tested"
