@@ -29,6 +29,11 @@ class Line:
         self.points = points + [tip]
         self.is_heavy = thickness > 2
 
+    def pieces(self):
+        """Its straight parts, as (left, top, right, bottom). A rounded corner counts as a square one."""
+        corners = self.points[:1] + self.points[2:-2:3] + self.points[-1:]
+        return [(min(x, to_x), min(y, to_y), max(x, to_x), max(y, to_y)) for (x, y), (to_x, to_y) in zip(corners, corners[1:])]
+
 
 class Panel:
     """A rectangle with words in it."""
@@ -40,6 +45,8 @@ class Panel:
         self.bottom = self.top + int(rectangle.get("height"))
         self.fill = rectangle.get("fill")
         self.words, *self.notes = [words_in(text) for text in group.findall(SVG + "text")]
+        self.baselines = [(int(span.get("x")), int(span.get("y"))) for text in group.findall(SVG + "text") for span in text]
+        self.edges = (self.left, self.top, self.right, self.bottom)
 
     def __repr__(self):
         return f"<{self.words} at {self.left}, {self.top}>"
@@ -71,6 +78,9 @@ class Picture:
         page = ElementTree.fromstring(result.stdout)
         self.caption = words_in(page.findall(SVG + "text")[1])
         chart = page.find(SVG + "g")
+        [(x, y)] = points_in(chart.get("transform"))
+        _, (width, height) = points_in(page.get("viewBox"))
+        self.edges = (-x, -y, width - x, height - y)
 
         # Each colored path is followed by its arrowhead, whose first point is the tip.
         self.lines, lines_by_start = [], {}

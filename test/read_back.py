@@ -3,7 +3,7 @@
 import random
 
 from picture import Picture
-from rules import check_chart, check_endings, follow_heavy_line
+from rules import check_chart, check_endings, check_geometry, follow_heavy_line
 from tables import Row, Table, sound_table
 
 YES_NO = ["yes", "no"]
@@ -49,6 +49,7 @@ def check_large_table(rng):
     picture = Picture(table.csv())
     check_endings(picture, table, rng.sample(table.callers(), 300))
     follow_heavy_line(picture)
+    check_geometry(picture)
 
 
 check_worked_example()

@@ -89,6 +89,51 @@ def check_figures(picture, table):
     }, (picture.caption, picture.summary, busiest, average)
 
 
+def close_pairs(items, distance):
+    """Each item is its edges and a label. Yields the labels of the items that are closer than `distance`."""
+    reaching = []
+    for edges, label in sorted(items, key=lambda item: item[0]):
+        left, top, _, bottom = edges
+        reaching = [(other, other_label) for other, other_label in reaching if other[2] + distance > left]
+        for other, other_label in reaching:
+            if other[1] - distance < bottom and top - distance < other[3]:
+                yield label, other_label
+        reaching.append((edges, label))
+
+
+def is_inside(inner, outer):
+    return outer[0] <= inner[0] and outer[1] <= inner[1] and inner[2] <= outer[2] and inner[3] <= outer[3]
+
+
+def check_geometry(picture):
+    """Nothing is hidden or off the page, and lines for different boxes only ever cross at right angles."""
+    for box in picture.boxes:
+        assert is_inside(box.edges, picture.edges), f"{box} is off the page"
+        assert all(is_inside(tab.edges, box.edges) and tab.bottom == box.bottom for tab in box.tabs), box
+        assert all(tab.right <= after.left for tab, after in zip(box.tabs, box.tabs[1:])), box
+        assert all(y < tab.top for _, y in box.baselines for tab in box.tabs), f"a tab covers the words of {box}"
+        for panel in [box] + box.tabs:
+            assert all(is_inside(point * 2, panel.edges) for point in panel.baselines), f"the words are outside {panel}"
+
+    boxes = [(box.edges, box) for box in picture.boxes]
+    for pair in close_pairs(boxes, 8):
+        raise AssertionError(f"the boxes {pair} touch")
+
+    lines = [(line, tab.to) for box in picture.boxes for tab in box.tabs for line in tab.lines]
+    assert len(lines) == len(picture.lines), "a line starts at no tab"
+    pieces = {(edges, to) for line, to in lines for edges in line.pieces()}
+    assert all(is_inside(edges, picture.edges) for edges, _ in pieces), "a line is off the page"
+    for pair in close_pairs(boxes + [(edges, None) for edges, _ in pieces], 0):
+        assert pair == (None, None), f"a line passes under a box: {pair}"
+
+    upright = [(edges, to) for edges, to in pieces if edges[0] == edges[2]]
+    level = [(edges, to) for edges, to in pieces if edges[1] == edges[3]]
+    assert len(upright) + len(level) == len(pieces), "a line slants"
+    for parallel in upright, level:
+        for to, other in close_pairs(parallel, 8):
+            assert to is other, f"the lines to {to} and {other} run into each other"
+
+
 def check_chart(table, text=None):
     """Draws a table that's small enough to try every caller. `text` is its CSV, if it isn't the plain one."""
     text = text or table.csv()
@@ -97,6 +142,7 @@ def check_chart(table, text=None):
         check_tabs(picture, table)
         check_endings(picture, table, table.callers())
         check_figures(picture, table)
+        check_geometry(picture)
     except Exception:
         print(f"This table's chart is wrong:\n{text}")
         raise
