@@ -47,6 +47,13 @@ fn regret(upper: Net, lower: Net) -> Int {
   max(cost_above(upper, lower) - cost_above(lower, upper), 0)
 }
 
+// A net steps aside toward where it came from. But the space on its left belongs to any net whose
+// target is next door, since both might need it.
+fn sidestep(net: Net, nets: [Net]) -> Int {
+  has_room = net.left() < net.target and not nets.any(other => other.target == net.target - grid)
+  if has_room { -grid / 2 } else { grid / 2 }
+}
+
 pub fn route(nets: [Net]) -> List<Routed> {
   var routes = nets.map(net => Routed { track: none, drop: net.target })
   order = stacking_order(nets)
@@ -60,7 +67,7 @@ pub fn route(nets: [Net]) -> List<Routed> {
 
     routes[at].track = track
     if order[position + 1..].any(lower => nets[lower].sources.has(nets[at].target)) {
-      routes[at].drop += if nets[at].left() < nets[at].target { -grid / 2 } else { grid / 2 }
+      routes[at].drop += sidestep(nets[at], nets)
     }
   }
 

@@ -1,3 +1,4 @@
+import random
 import ./samples
 
 // A card, or a straight piece of a wire. It includes its edges.
@@ -75,14 +76,13 @@ test "cards keep clear of each other and of the wires, and all is on the page" (
   expect page.wires.all(wire => wire.points.all(point => 0 <= point.x <= page.width))
 }
 
-test "wires never go up, and those for different boxes meet only at right angles" (seed: u32) {
-  (_, _, page) = sample(seed)
-  for at, wire in page.wires {
+fn expect_clear_crossings(wires: [Wire]) {
+  for at, wire in wires {
     expect wire.points.map(point => point.y).is_sorted()
     for piece in wire.pieces() {
       is_upright = piece.left == piece.right
       expect is_upright != (piece.top == piece.bottom)
-      for other in page.wires[..at] {
+      for other in wires[..at] {
         if other.to == wire.to { continue }
         parallel =
           other.pieces().filter(each_piece => (each_piece.left == each_piece.right) == is_upright)
@@ -90,6 +90,40 @@ test "wires never go up, and those for different boxes meet only at right angles
       }
     }
   }
+}
+
+test "wires never go up, and those for different boxes meet only at right angles" (seed: u32) {
+  (_, _, page) = sample(seed)
+  expect_clear_crossings(page.wires)
+}
+
+// The wire in each column of the grid has to cross one gap, to the column that `targets` gives it.
+fn wires_across_gap(targets: [Id]) -> List<Wire> {
+  var wires = List.filled_by(targets.size, at => Wire {
+    from: 0,
+    to: targets[at],
+    points: [Point { x: at * cards.grid, y: 0 }],
+    is_busiest: false,
+  })
+
+  bottom = cross_gap(edit wires, Map.of(targets, to => (to, to * cards.grid)), 0)
+  for edit wire in wires {
+    wire.points.push(Point { x: wire.to * cards.grid, y: bottom })
+  }
+
+  wires
+}
+
+// Whole charts seldom have a gap this crowded.
+test "wires that are side by side stay apart, wherever each is going" (seed: u32) {
+  var rng = random.new(seed)
+  for count in 2..12 {
+    expect_clear_crossings(wires_across_gap(List.filled_by(count, _ => Id(rng.below(count)))))
+  }
+}
+
+test "wires for neighboring lanes don't step aside into each other" {
+  expect_clear_crossings(wires_across_gap([1, 4, 0, 1, 5, 1]))
 }
 
 test "the busiest route is a straight line down the left, with nothing else in its column" (
