@@ -29,7 +29,7 @@ fn rank(rows: [Row], question: Size) -> (Int, Int) {
 // Makes a box for each node of the draft that the plan leads to. The rest of the draft is rough
 // work.
 type Builder { draft: Diagram, plan: Map<Id, Size>, boxes: Diagram, built: Map<Id, Id> = Map() }
-  claim @boxes.answer_counts == @draft.answer_counts
+  claim @boxes.answer_counts == @draft.answer_counts and @boxes.order.is_empty()
   claim every id, question in @plan { asks(@draft.nodes, id, question) }
   claim every id, box in @built { stands_for(@boxes, box, @draft, id) }
 
@@ -114,10 +114,10 @@ pub fn Chart.new(table: Table) -> Chart fails RowsConflict {
   if not found.is_empty() { fail RowsConflict { conflicts: found } }
 
   answer_counts = table.questions.map(question => Size(question.answers.size))
-  var draft = Diagram.new(answer_counts)
-  whole = draft.from_rows(table.rows, standard_order(table))
+  var draft = Diagram.new(answer_counts, standard_order(table))
+  whole = draft.from_rows(table.rows)
   plan = planner.choose_questions(edit draft, whole, table)
-  var builder = Builder { draft, plan, boxes: Diagram.new(answer_counts) }
+  var builder = Builder { draft, plan, boxes: Diagram.new(answer_counts, []) }
   start = builder.build(whole)
   prove every answers: List<Size> {
     has_no_repeats(asked(builder.boxes.nodes, start, answers))

@@ -1,9 +1,9 @@
 // A decision diagram: forks that ask a question, and endings. Equal nodes are stored once, and a
 // fork whose branches are all the same is never made.
 //
-// Nodes are only ever added, so an id always means the same thing. `from_rows` and `given` return
-// nodes that ask their questions in one standard order. Two of those have the same id exactly when
-// they give the same outcomes, which is how the chart finds what it can skip and share.
+// Nodes are only ever added, so an id always means the same thing. A diagram may have one standard
+// order in which it asks its questions. Then two nodes have the same id exactly when they give the
+// same outcomes, which is how the chart finds what it can skip and share.
 part proofs/diagram
 
 import ./cases { Outcome, Row }
@@ -18,6 +18,7 @@ pub data Node {
 
 pub type Diagram {
   pub readonly answer_counts: List<Size>,
+  pub readonly order: List<Size>,  // empty if forks may ask their questions in any order
   pub readonly nodes: List<Node> = [],
   ids: Map<Shape, Id> = Map(),
   known_givens: Map<(Id, Size, Size), Id> = Map(),
@@ -25,6 +26,8 @@ pub type Diagram {
 }
   claim every count in @answer_counts { count > 0 }
   claim every id in 0..@nodes.size { is_well_formed(@answer_counts, @nodes, @nodes[id], id) }
+  claim every node in @nodes { is_in_order(@order, node) }
+  claim every id, node in @nodes { @ids.get(node.shape) == id }
   claim every shape, id in @ids { id < @nodes.size and @nodes[id].shape == shape }
   claim every key, id in @known_givens { is_given(@answer_counts, @nodes, id, key.0, key.1, key.2) }
   claim every key, id in @known_unions { is_union(@answer_counts, @nodes, id, key.0, key.1) }
@@ -64,15 +67,25 @@ pub spec fn is_combination(answer_counts: [Size], answers: [Size]) -> Bool {
     and every question in 0..answers.size { answers[question] < answer_counts[question] }
 }
 
-pub fn Diagram.new(answer_counts: [Size]) -> Diagram {
-  proved require every count in answer_counts { count > 0 }
-  claim result.answer_counts == answer_counts
+// Every caller has the same outcome from either node.
+pub spec fn are_alike(diagram: Diagram, first: Int, second: Int) -> Bool {
+  every answers: List<Size> {
+    if is_combination(diagram.answer_counts, answers) {
+      outcome(diagram.nodes, first, answers) == outcome(diagram.nodes, second, answers)
+    }
+  }
+}
 
-  Diagram { answer_counts }
+pub fn Diagram.new(answer_counts: [Size], order: [Size]) -> Diagram {
+  proved require every count in answer_counts { count > 0 }
+  claim result.answer_counts == answer_counts and result.order == order and result.nodes.is_empty()
+
+  Diagram { answer_counts, order }
 }
 
 fn Diagram.add(edit self, take node: Node) -> Id {
   proved require is_well_formed(@answer_counts, @nodes, node, @nodes.size)
+  proved require is_in_order(@order, node) and not @ids.has(node.shape)
   claim grew(old self, self) and result < @nodes.size and @nodes[result] == old node
 
   spec before = @nodes
@@ -96,6 +109,8 @@ pub fn Diagram.fork(edit self, question: Size, branches: [Id]) -> Id {
   proved require every branch in branches {
     branch < @nodes.size and not asks(@nodes, branch, question)
   }
+
+  proved require every branch in branches { may_come_first(@order, question, @nodes[branch]) }
 
   claim grew(old self, self) and result < @nodes.size
   claim every answers: List<Size> {
@@ -149,9 +164,9 @@ pub fn Diagram.given(edit self, id: Id, question: Size, answer: Size) -> Id {
 }
 
 // Returns a node with the actions of both. Where each has an action, the first one's is kept.
-fn Diagram.union(edit self, first: Id, second: Id, order: [Size]) -> Id {
+fn Diagram.union(edit self, first: Id, second: Id) -> Id {
   proved require first < @nodes.size and second < @nodes.size
-  proved require is_order(order, @answer_counts.size)
+  proved require is_order(@order, @answer_counts.size)
   claim grew(old self, self)
   claim is_union(@answer_counts, @nodes, result, first, second)
 
@@ -162,7 +177,7 @@ fn Diagram.union(edit self, first: Id, second: Id, order: [Size]) -> Id {
   if first == second or @nodes[second].shape is :ending(:not_covered) { return first }
   if @known_unions.get((first, second)) is some(known) { return known }
 
-  question = order.first_where(next => @nodes[first].asks[next] or @nodes[second].asks[next])
+  question = @order.first_where(next => @nodes[first].asks[next] or @nodes[second].asks[next])
     else panic("a fork asks something")
   var branches = List<Id>()
   for answer in 0..@answer_counts[question] {
@@ -173,7 +188,7 @@ fn Diagram.union(edit self, first: Id, second: Id, order: [Size]) -> Id {
 
     rest_of_first = @given(first, question, answer)
     rest_of_second = @given(second, question, answer)
-    branches.push(@union(rest_of_first, rest_of_second, order))
+    branches.push(@union(rest_of_first, rest_of_second))
   }
 
   both = @fork(question, branches)
@@ -181,8 +196,9 @@ fn Diagram.union(edit self, first: Id, second: Id, order: [Size]) -> Id {
   both
 }
 
-fn Diagram.from_row(edit self, row: Row, order: [Size]) -> Id {
-  proved require row.conditions.size == @answer_counts.size and is_order(order, @answer_counts.size)
+fn Diagram.from_row(edit self, row: Row) -> Id {
+  proved require row.conditions.size == @answer_counts.size
+    and is_order(@order, @answer_counts.size)
   claim grew(old self, self) and result < @nodes.size
   claim every answers: List<Size> {
     if is_combination(@answer_counts, answers) {
@@ -193,14 +209,14 @@ fn Diagram.from_row(edit self, row: Row, order: [Size]) -> Id {
 
   not_covered = @ending(:not_covered)
   var rest = @ending(:action(row.action))
-  for at, question in reverse order {
+  for at in reverse 0..@order.size {
     invariant grew(old self, self) and rest < @nodes.size and not_covered < @nodes.size
     invariant @nodes[not_covered].shape == :ending(:not_covered)
-    invariant every early in 0..at { not asks(@nodes, rest, order[early]) }
+    invariant every early in 0..at { not asks(@nodes, rest, @order[early]) }
     invariant every answers: List<Size> {
       if is_combination(@answer_counts, answers) {
         outcome(@nodes, rest, answers)
-          == if fits_from(row, answers, order, at) {
+          == if fits_from(row, answers, @order, at) {
             Outcome.action(row.action)
           } else {
             Outcome.not_covered
@@ -208,6 +224,7 @@ fn Diagram.from_row(edit self, row: Row, order: [Size]) -> Id {
       }
     }
 
+    question = @order[at]
     branches = List.filled_by(
       @answer_counts[question],
       answer => if row.conditions[question].allows(answer) { rest } else { not_covered },
@@ -218,20 +235,19 @@ fn Diagram.from_row(edit self, row: Row, order: [Size]) -> Id {
   rest
 }
 
-// Returns a node that does what the rows say. `order` is the standard order of the questions, and
-// has to be the same in every call.
-pub fn Diagram.from_rows(edit self, rows: [Row], order: [Size]) -> Id {
-  proved require is_order(order, @answer_counts.size)
+// Returns a node that does what the rows say.
+pub fn Diagram.from_rows(edit self, rows: [Row]) -> Id {
+  proved require is_order(@order, @answer_counts.size)
   proved require every row in rows { row.conditions.size == @answer_counts.size }
   claim grew(old self, self) and result < @nodes.size
   claim follows_rows(@answer_counts, @nodes, result, rows)
 
   if rows.is_empty() { return @ending(:not_covered) }
-  if rows.size == 1 { return @from_row(rows[0], order) }
+  if rows.size == 1 { return @from_row(rows[0]) }
 
   // Joining halves makes far fewer nodes than adding one row at a time.
   half = rows.size / 2
-  top = @from_rows(rows[..half], order)
-  bottom = @from_rows(rows[half..], order)
-  @union(top, bottom, order)
+  top = @from_rows(rows[..half])
+  bottom = @from_rows(rows[half..])
+  @union(top, bottom)
 }

@@ -9,9 +9,9 @@ fn Diagram.follow(self, id: Id, answers: [Size]) -> Outcome {
 }
 
 fn draft(table: Table) -> (Diagram, Id) {
-  var diagram = Diagram.new(table.questions.map(question => question.answers.size))
-  start =
-    diagram.from_rows(table.rows, List.filled_by(table.questions.size, at => Size(at)).reversed())
+  order = List.filled_by(table.questions.size, at => Size(at)).reversed()
+  var diagram = Diagram.new(table.questions.map(question => question.answers.size), order)
+  start = diagram.from_rows(table.rows)
   (diagram, start)
 }
 

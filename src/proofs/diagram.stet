@@ -6,7 +6,9 @@ pub spec fn asks(nodes: [Node], id: Int, question: Int) -> Bool {
 }
 
 pub spec fn grew(before: Diagram, after: Diagram) -> Bool {
-  after.answer_counts == before.answer_counts and before.nodes.is_prefix_of(after.nodes)
+  after.answer_counts == before.answer_counts
+    and after.order == before.order
+    and before.nodes.is_prefix_of(after.nodes)
 }
 
 spec fn is_well_formed(answer_counts: [Size], nodes: [Node], node: Node, limit: Int) -> Bool {
@@ -14,12 +16,31 @@ spec fn is_well_formed(answer_counts: [Size], nodes: [Node], node: Node, limit: 
     :ending(_) => every question in 0..answer_counts.size { not node.asks[question] }
     :fork(question, branches) => question < answer_counts.size
       and branches.size == answer_counts[question]
+      and (any branch in branches { branch != branches[0] })
       and (every branch in branches { branch < limit and not asks(nodes, branch, question) })
       and every other in 0..answer_counts.size {
         node.asks[other]
           == (other == question or any branch in branches { asks(nodes, branch, other) })
       }
   }
+}
+
+// In an empty order, all questions have the same place.
+spec fn place(order: [Size], question: Int) -> Int {
+  claim 0 <= result <= order.size and (result == order.size or order[result] == question)
+  claim every early in 0..result { order[early] != question }
+
+  order.find_where(listed => listed == question) else order.size
+}
+
+pub spec fn may_come_first(order: [Size], question: Int, node: Node) -> Bool {
+  every other in 0..node.asks.size {
+    if node.asks[other] { place(order, question) <= place(order, other) }
+  }
+}
+
+spec fn is_in_order(order: [Size], node: Node) -> Bool {
+  node.shape is not :fork(question, _) or may_come_first(order, question, node)
 }
 
 // `rest` does what `id` does for callers who give this answer, and asks only its other questions.
@@ -167,5 +188,102 @@ pub proof fn never_asks_twice(diagram: Diagram, id: Int, answers: [Size]) {
       and answers.get(question) is some(answer)
       and branches.get(answer) is some(next) {
     never_asks_twice(diagram, next, answers)
+  }
+}
+
+proof fn ignores_unasked(diagram: Diagram, id: Int, answers: [Size], question: Int, answer: Size) {
+  require 0 <= question < answers.size and not asks(diagram.nodes, id, question)
+  decreases id
+  claim outcome(diagram.nodes, id, answers.with_item_at(question, answer))
+    == outcome(diagram.nodes, id, answers)
+
+  if diagram.nodes.get(id) is some(node)
+      and node.shape is :fork(first, branches)
+      and answers.get(first) is some(given)
+      and branches.get(given) is some(next) {
+    ignores_unasked(diagram, next, answers, question, answer)
+  }
+}
+
+// What's left of `id` once `question` has this answer, if it's only asked first or not at all.
+spec fn branch_for(nodes: [Node], id: Int, question: Int, answer: Int) -> Int {
+  if nodes.get(id) is some(node) and node.shape is :fork(first, branches) and first == question {
+    branches.get(answer) else id
+  } else {
+    id
+  }
+}
+
+proof fn branches_are_alike(
+  diagram: Diagram,
+  first: Int,
+  second: Int,
+  question: Int,
+  answer: Size,
+) {
+  require 0 <= question < diagram.answer_counts.size and answer < diagram.answer_counts[question]
+  require 0 <= first < diagram.nodes.size and 0 <= second < diagram.nodes.size
+  require are_alike(diagram, first, second)
+
+  spec left = branch_for(diagram.nodes, first, question, answer)
+  spec right = branch_for(diagram.nodes, second, question, answer)
+
+  require not asks(diagram.nodes, left, question) and not asks(diagram.nodes, right, question)
+
+  claim are_alike(diagram, left, right)
+
+  prove every answers: List<Size> {
+    if is_combination(diagram.answer_counts, answers) {
+      outcome(diagram.nodes, left, answers) == outcome(diagram.nodes, right, answers)
+    }
+  } by {
+    spec changed = answers.with_item_at(question, answer)
+    prove is_combination(diagram.answer_counts, changed)
+    prove outcome(diagram.nodes, first, changed) == outcome(diagram.nodes, second, changed)
+    prove outcome(diagram.nodes, first, changed) == outcome(diagram.nodes, left, changed)
+    prove outcome(diagram.nodes, second, changed) == outcome(diagram.nodes, right, changed)
+    ignores_unasked(diagram, left, answers, question, answer)
+    ignores_unasked(diagram, right, answers, question, answer)
+  }
+}
+
+// The place of the question that a node asks first. An ending comes after them all.
+spec fn level(diagram: Diagram, id: Int) -> Int {
+  if diagram.nodes.get(id) is some(node) and node.shape is :fork(question, _) {
+    place(diagram.order, question)
+  } else {
+    diagram.order.size
+  }
+}
+
+// Under a standard order, each decision has just one node. Split two nodes on the earliest question
+// that either asks. Their branches are alike, and so are the same nodes. No fork has all of its
+// branches the same, so both ask that question, and then they have the same shape.
+pub proof fn alike_nodes_are_one(diagram: Diagram, first: Int, second: Int) {
+  require is_order(diagram.order, diagram.answer_counts.size)
+  require 0 <= first < diagram.nodes.size and 0 <= second < diagram.nodes.size
+  require are_alike(diagram, first, second)
+  decreases first + second
+  claim first == second
+
+  earliest = if level(diagram, first) <= level(diagram, second) { first } else { second }
+  if diagram.nodes[earliest].shape is :fork(question, _) {
+    prove every answer in 0..diagram.answer_counts[question] {
+      branch_for(diagram.nodes, first, question, answer)
+        == branch_for(diagram.nodes, second, question, answer)
+    } by {
+      branches_are_alike(diagram, first, second, question, answer)
+      alike_nodes_are_one(
+        diagram,
+        branch_for(diagram.nodes, first, question, answer),
+        branch_for(diagram.nodes, second, question, answer),
+      )
+    }
+
+    prove diagram.nodes[first].shape == diagram.nodes[second].shape
+  } else {
+    anyone = diagram.answer_counts.map(_ => Size(0))
+    prove is_combination(diagram.answer_counts, anyone)
+    prove outcome(diagram.nodes, first, anyone) == outcome(diagram.nodes, second, anyone)
   }
 }
