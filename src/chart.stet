@@ -2,12 +2,19 @@
 import ./cases { Outcome, Row, Table }
 import ./conflicts { Conflict, contradict }
 import ./diagram {
-  Diagram, Id, asked, asks, grew, has_no_repeats, is_combination, is_order, outcome,
+  Diagram, Id, are_alike, asked, asks, depends_on, grew, has_no_repeats, has_no_twins,
+  is_combination, is_order, outcome,
 }
 import ./planner
 
 // Each node of the diagram is one box of the chart.
 pub type Chart { pub readonly diagram: Diagram, pub readonly start: Id }
+  // No two boxes decide the same thing.
+  claim has_no_twins(@diagram)
+  // No box asks a question whose answer can't change the action.
+  claim every id, box in @diagram.nodes {
+    if box.shape is :fork(question, _) { depends_on(@diagram, id, question) }
+  }
 
 pub data RowsConflict { conflicts: List<Conflict> }
 
@@ -30,8 +37,12 @@ fn rank(rows: [Row], question: Size) -> (Int, Int) {
 // work.
 type Builder { draft: Diagram, plan: Map<Id, Size>, boxes: Diagram, built: Map<Id, Id> = Map() }
   claim @boxes.answer_counts == @draft.answer_counts and @boxes.order.is_empty()
+  claim is_order(@draft.order, @draft.answer_counts.size)
   claim every id, question in @plan { asks(@draft.nodes, id, question) }
   claim every id, box in @built { stands_for(@boxes, box, @draft, id) }
+  claim every box in 0..@boxes.nodes.size {
+    any _, made in @built { made == box }
+  }
 
 // `box` leads every caller where `id` does, and asks nothing that `id` doesn't.
 spec fn stands_for(boxes: Diagram, box: Int, draft: Diagram, id: Int) -> Bool {
@@ -51,15 +62,31 @@ fn Builder.build(edit self, id: Id) -> Id {
   proved require id < @draft.nodes.size
   claim grew(old @draft, @draft) and grew(old @boxes, @boxes)
   claim stands_for(@boxes, result, @draft, id)
+  claim every made, _ in @built {
+    (old @built).has(made) or every question in 0..@draft.answer_counts.size {
+      if asks(@draft.nodes, made, question) { asks(@draft.nodes, id, question) }
+    }
+  }
 
   if @built.get(id) is some(box) { return box }
-  if @draft.nodes[id].shape is :ending(found) { return @boxes.ending(found) }
+  if @draft.nodes[id].shape is :ending(found) {
+    box = @boxes.ending(found)
+    @built[id] = box
+    return box
+  }
+
   question = @plan.get(id) else panic("the plan has a question for each fork that it leads to")
 
   var branches = List<Id>()
   spec var rests = List<Id>()
   for answer in 0..@draft.answer_counts[question] {
     invariant branches.size == answer and rests.size == answer
+    invariant every made, _ in @built {
+      (old @built).has(made) or every other in 0..@draft.answer_counts.size {
+        if asks(@draft.nodes, made, other) { other != question and asks(@draft.nodes, id, other) }
+      }
+    }
+
     invariant every done in 0..answer {
       diagram.is_given(@draft.answer_counts, @draft.nodes, rests[done], id, question, done)
         and stands_for(@boxes, branches[done], @draft, rests[done])
@@ -73,6 +100,19 @@ fn Builder.build(edit self, id: Id) -> Id {
   box = @boxes.fork(question, branches)
   @built[id] = box
   box
+}
+
+// Boxes that were alike would stand for the same node of the draft, which only gets one box.
+proof fn boxes_differ(builder: Builder) {
+  claim has_no_twins(builder.boxes)
+
+  prove every first, first_box in builder.built {
+    every second, second_box in builder.built {
+      if are_alike(builder.boxes, first_box, second_box) { first_box == second_box }
+    }
+  } by {
+    diagram.alike_nodes_are_one(builder.draft, first, second)
+  }
 }
 
 spec fn is_combination_for(table: Table, answers: [Size]) -> Bool {
@@ -123,6 +163,13 @@ pub fn Chart.new(table: Table) -> Chart fails RowsConflict {
     has_no_repeats(asked(builder.boxes.nodes, start, answers))
   } by {
     diagram.never_asks_twice(builder.boxes, start, answers)
+  }
+
+  proof boxes_differ(builder)
+  prove every id, box in builder.boxes.nodes {
+    if box.shape is :fork(question, _) { depends_on(builder.boxes, id, question) }
+  } by {
+    diagram.fork_matters(builder.boxes, id)
   }
 
   Chart { diagram: builder.boxes, start }

@@ -76,6 +76,24 @@ pub spec fn are_alike(diagram: Diagram, first: Int, second: Int) -> Bool {
   }
 }
 
+// From this node, there's a caller who would have another outcome with another answer to
+// `question`.
+pub spec fn depends_on(diagram: Diagram, id: Int, question: Int) -> Bool {
+  0 <= question < diagram.answer_counts.size and any answers: List<Size> {
+    is_combination(diagram.answer_counts, answers)
+      and any other in 0..diagram.answer_counts[question] {
+        outcome(diagram.nodes, id, answers.with_item_at(question, other))
+          != outcome(diagram.nodes, id, answers)
+      }
+  }
+}
+
+pub spec fn has_no_twins(diagram: Diagram) -> Bool {
+  every late in 0..diagram.nodes.size {
+    every early in 0..late { not are_alike(diagram, early, late) }
+  }
+}
+
 pub fn Diagram.new(answer_counts: [Size], order: [Size]) -> Diagram {
   proved require every count in answer_counts { count > 0 }
   claim result.answer_counts == answer_counts and result.order == order and result.nodes.is_empty()
@@ -86,7 +104,8 @@ pub fn Diagram.new(answer_counts: [Size], order: [Size]) -> Diagram {
 fn Diagram.add(edit self, take node: Node) -> Id {
   proved require is_well_formed(@answer_counts, @nodes, node, @nodes.size)
   proved require is_in_order(@order, node) and not @ids.has(node.shape)
-  claim grew(old self, self) and result < @nodes.size and @nodes[result] == old node
+  claim grew(old self, self) and result == old @nodes.size
+  claim @nodes.size == result + 1 and @nodes[result] == old node
 
   spec before = @nodes
   @ids[node.shape] = @nodes.size
@@ -98,6 +117,7 @@ fn Diagram.add(edit self, take node: Node) -> Id {
 pub fn Diagram.ending(edit self, found: Outcome) -> Id {
   claim grew(old self, self) and result < @nodes.size
   claim @nodes[result].shape == :ending(found)
+  claim every id in (old @nodes.size)..@nodes.size { id == result }
 
   shape = Shape.ending(found)
   @ids.get(shape) else @add(Node { shape, asks: List.filled(@answer_counts.size, false) })
@@ -113,6 +133,7 @@ pub fn Diagram.fork(edit self, question: Size, branches: [Id]) -> Id {
   proved require every branch in branches { may_come_first(@order, question, @nodes[branch]) }
 
   claim grew(old self, self) and result < @nodes.size
+  claim every id in (old @nodes.size)..@nodes.size { id == result }
   claim every answers: List<Size> {
     if is_combination(@answer_counts, answers) {
       outcome(@nodes, result, answers) == outcome(old @nodes, branches[answers[question]], answers)

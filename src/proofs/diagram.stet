@@ -287,3 +287,29 @@ pub proof fn alike_nodes_are_one(diagram: Diagram, first: Int, second: Int) {
     prove outcome(diagram.nodes, first, anyone) == outcome(diagram.nodes, second, anyone)
   }
 }
+
+// A fork has two different branches, and some caller can tell them apart.
+pub proof fn fork_matters(diagram: Diagram, id: Int) {
+  require has_no_twins(diagram) and 0 <= id < diagram.nodes.size
+  claim if diagram.nodes[id].shape is :fork(question, _) { depends_on(diagram, id, question) }
+
+  if diagram.nodes[id].shape is :fork(question, branches)
+      and branches.find_where(branch => branch != branches[0]) is some(other) {
+    prove not are_alike(diagram, branches[0], branches[other])
+    prove every answers: List<Size> {
+      if is_combination(diagram.answer_counts, answers)
+          and outcome(diagram.nodes, branches[0], answers)
+            != outcome(diagram.nodes, branches[other], answers) {
+        depends_on(diagram, id, question)
+      }
+    } by {
+      spec changed = answers.with_item_at(question, 0)
+      ignores_unasked(diagram, branches[0], answers, question, 0)
+      ignores_unasked(diagram, branches[other], changed, question, other)
+      ignores_unasked(diagram, branches[other], answers, question, 0)
+      prove is_combination(diagram.answer_counts, changed)
+      prove outcome(diagram.nodes, id, changed.with_item_at(question, other))
+        != outcome(diagram.nodes, id, changed)
+    }
+  }
+}
