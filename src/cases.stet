@@ -16,7 +16,11 @@ pub data Row {
 }
 
 pub data Table { questions: List<Question>, actions: List<Text>, rows: List<Row> }
-  where every row in rows { row.conditions.size == questions.size }
+  where every row in rows {
+    row.action < actions.size
+      and row.conditions.size == questions.size
+      and every at, condition in row.conditions { condition.is_within(questions[at].answers.size) }
+  }
 
 pub type Outcome = action(Size) | not_covered
 
@@ -25,6 +29,10 @@ pub fn Condition.allows(self, answer: Size) -> Bool {
     :anything => true
     :one_of(answers) => answers.has(answer)
   }
+}
+
+pub fn Condition.is_within(self, answer_count: Int) -> Bool {
+  self is not :one_of(answers) or answers.all(answer => answer < answer_count)
 }
 
 // Whether a caller who gives these answers is one of the row's cases.

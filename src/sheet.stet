@@ -25,8 +25,11 @@ fn means_any_answer(cell: Str) -> Bool { unicode.name_key(cell)[..] is "" | "-" 
 
 // Names in the order that they were first seen, each as it was first spelled.
 type Names { spellings: List<Text> = [], positions: Map<Text, Size> = Map() }
+  claim every _, position in @positions { position < @spellings.size }
 
 fn Names.add(edit self, key: Str, spelling: Str) -> Size {
+  claim result < @spellings.size and old @spellings.size <= @spellings.size
+
   if @positions.get(key) is some(position) { return position }
   @positions[key] = @spellings.size
   @spellings.push(spelling)
@@ -48,6 +51,8 @@ fn split_answers(cell: Str, row: Size) -> List<Text> {
 
 // Reads a heading such as "Did a message arrive?" or "What was bought? [Airtime | Bill]".
 fn read_heading(heading: Str, at: Size, row: Size) -> Column {
+  claim if succeeds { result.at == at }
+
   var column = Column { at, text: heading }
   if heading.strip_suffix("]") is some(open)
       and open.cut_last('[') is (text, some(list))
@@ -61,6 +66,9 @@ fn read_heading(heading: Str, at: Size, row: Size) -> Column {
 }
 
 fn Column.read_condition(edit self, cell: Str, row: Size) -> Condition {
+  claim @at == old @at and @answers.spellings.size >= old @answers.spellings.size
+  claim if succeeds { result.is_within(@answers.spellings.size) }
+
   if means_any_answer(cell) { return :anything }
 
   var allowed = List<Size>()
@@ -79,6 +87,9 @@ fn Column.read_condition(edit self, cell: Str, row: Size) -> Condition {
 // Adds the answers that a caller could give though no row names them, so that the chart has
 // somewhere to send that caller.
 fn Column.question(self) -> Question {
+  claim never panics
+  claim result.answers.size >= @answers.spellings.size
+
   var answers = @answers
   if answers.positions.all((key, _) => key[..] is "yes" | "no") {
     _ = answers.add("yes", "yes")
@@ -93,6 +104,12 @@ fn Column.question(self) -> Question {
 type Header { columns: List<Column>, action_at: Size, count_at: Size? }
 
 fn read_header(cells: [Text], row: Size) -> Header {
+  claim if succeeds {
+    result.action_at < cells.size
+      and (result.count_at is not some(at) or at < cells.size)
+      and every column in result.columns { column.at < cells.size }
+  }
+
   var columns = List<Column>(), action_at: Size? = none, count_at: Size? = none
   var seen = Set<Text>()
   for at, cell in cells {
@@ -160,6 +177,8 @@ fn read_lines(text: Str) -> List<Line> {
 
 // A cell that's missing, or has no heading, usually means that the others have slipped sideways.
 fn check_shape(line: Line, headings: [Text]) {
+  claim if succeeds { line.cells.size == headings.size }
+
   if line.cells.size != headings.size {
     fail mistake(
       line.number,
@@ -174,7 +193,30 @@ fn check_shape(line: Line, headings: [Text]) {
   }
 }
 
+fn read_conditions(edit columns: [Column], line: Line) -> List<Condition> {
+  proved require every column in columns { column.at < line.cells.size }
+  claim never panics
+  claim every at, column in columns {
+    column.at == (old columns)[at].at
+      and column.answers.spellings.size >= (old columns)[at].answers.spellings.size
+  }
+
+  claim if succeeds {
+    result.size == columns.size
+      and every at, condition in result { condition.is_within(columns[at].answers.spellings.size) }
+  }
+
+  var conditions = List<Condition>()
+  for edit column in columns {
+    conditions.push(column.read_condition(line.cells[column.at], line.number))
+  }
+
+  conditions
+}
+
 pub fn read_table(bytes: [u8]) -> Table {
+  claim never panics
+
   text = bytes.utf8() else fail Mistake { message: "the table has to be saved as CSV in UTF-8" }
   lines = read_lines(text)
   [first, _, ..] = lines
@@ -182,12 +224,19 @@ pub fn read_table(bytes: [u8]) -> Table {
 
   var header = read_header(first.cells, first.number), actions = Names {}, rows = List<Row>()
   for line in lines[1..] {
-    check_shape(line, first.cells)
-    var conditions = List<Condition>()
-    for edit column in header.columns {
-      conditions.push(column.read_condition(line.cells[column.at], line.number))
+    invariant every column in header.columns { column.at < first.cells.size }
+    invariant header.action_at < first.cells.size
+      and (header.count_at is not some(at) or at < first.cells.size)
+    invariant every row in rows {
+      row.action < actions.spellings.size
+        and row.conditions.size == header.columns.size
+        and every at, condition in row.conditions {
+          condition.is_within(header.columns[at].answers.spellings.size)
+        }
     }
 
+    check_shape(line, first.cells)
+    conditions = read_conditions(edit header.columns, line)
     action = line.cells[header.action_at]
     if action.is_empty() { fail mistake(line.number, "it has no action") }
 
