@@ -39,6 +39,8 @@ pub spec fn contradict(first: Row, second: Row) -> Bool {
 }
 
 fn rows_contradicting(row: Row, others: [Row]) -> List<Size> {
+  proved require every other in others { other.conditions.size == row.conditions.size }
+  claim never panics
   claim every at in result { at < others.size and contradict(others[at], row) }
   claim every at, other in others {
     if contradict(other, row) { result.has(at) }
@@ -59,6 +61,9 @@ pub spec fn lists_pair(conflicts: [Conflict], row: Int, earlier: Int) -> Bool {
 }
 
 pub fn find_all(rows: [Row]) -> List<Conflict> {
+  proved require every row in rows { row.conditions.size == rows[0].conditions.size }
+  claim never panics
+
   // Every contradiction is listed, and nothing else is.
   claim every row in 0..rows.size {
     every earlier in 0..row {

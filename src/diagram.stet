@@ -161,6 +161,9 @@ pub fn Diagram.fork(edit self, question: Size, branches: [Id]) -> Id {
 pub fn Diagram.given(edit self, id: Id, question: Size, answer: Size) -> Id {
   require id < @nodes.size
   require question < @answer_counts.size and answer < @answer_counts[question]
+  decreases id
+  claim never panics except ["deep recursion"]
+  claim terminates
   claim grew(old self, self)
   claim is_given(@answer_counts, @nodes, result, id, question, answer)
 
@@ -188,6 +191,9 @@ pub fn Diagram.given(edit self, id: Id, question: Size, answer: Size) -> Id {
 fn Diagram.union(edit self, first: Id, second: Id) -> Id {
   proved require first < @nodes.size and second < @nodes.size
   proved require is_order(@order, @answer_counts.size)
+  decreases @order.size - min(level(self, first), level(self, second))
+  claim never panics except ["deep recursion"]
+  claim terminates
   claim grew(old self, self)
   claim is_union(@answer_counts, @nodes, result, first, second)
 
@@ -198,8 +204,21 @@ fn Diagram.union(edit self, first: Id, second: Id) -> Id {
   if first == second or @nodes[second].shape is :ending(:not_covered) { return first }
   if @known_unions.get((first, second)) is some(known) { return known }
 
+  prove @nodes[first].shape is :fork(top, _)
+    and asks(@nodes, first, top)
+    and place(@order, top) < @order.size
+  prove any next in @order { @nodes[first].asks[next] }
   question = @order.first_where(next => @nodes[first].asks[next] or @nodes[second].asks[next])
     else panic("a fork asks something")
+  prove place(@order, question) < @order.size
+  prove every other in 0..@answer_counts.size {
+    if other != question and (asks(@nodes, first, other) or asks(@nodes, second, other)) {
+      place(@order, other) > place(@order, question)
+    }
+  }
+
+  prove place(@order, question) >= min(level(self, first), level(self, second))
+
   var branches = List<Id>()
   for answer in 0..@answer_counts[question] {
     invariant grew(old self, self) and branches.size == answer
@@ -209,6 +228,8 @@ fn Diagram.union(edit self, first: Id, second: Id) -> Id {
 
     rest_of_first = @given(first, question, answer)
     rest_of_second = @given(second, question, answer)
+    prove level(self, rest_of_first) > place(@order, question)
+    prove level(self, rest_of_second) > place(@order, question)
     branches.push(@union(rest_of_first, rest_of_second))
   }
 
@@ -260,6 +281,9 @@ fn Diagram.from_row(edit self, row: Row) -> Id {
 pub fn Diagram.from_rows(edit self, rows: [Row]) -> Id {
   proved require is_order(@order, @answer_counts.size)
   proved require every row in rows { row.conditions.size == @answer_counts.size }
+  decreases rows.size
+  claim never panics except ["deep recursion"]
+  claim terminates
   claim grew(old self, self) and result < @nodes.size
   claim follows_rows(@answer_counts, @nodes, result, rows)
 
