@@ -5,10 +5,11 @@ import ./diagram {
   Diagram, Id, are_alike, asked, asks, depends_on, grew, has_no_repeats, has_no_twins,
   is_combination, is_order, outcome,
 }
-import ./planner
+import ./planner { Step, is_planned }
 
 // Each node of the diagram is one box of the chart.
 pub type Chart { pub readonly diagram: Diagram, pub readonly start: Id }
+  claim @start < @diagram.nodes.size
   // No two boxes decide the same thing.
   claim has_no_twins(@diagram)
   // No box asks a question whose answer can't change the action.
@@ -35,10 +36,12 @@ fn rank(rows: [Row], question: Size) -> (Int, Int) {
 
 // Makes a box for each node of the draft that the plan leads to. The rest of the draft is rough
 // work.
-type Builder { draft: Diagram, plan: Map<Id, Size>, boxes: Diagram, built: Map<Id, Id> = Map() }
+type Builder { draft: Diagram, plan: Map<Id, Step>, boxes: Diagram, built: Map<Id, Id> = Map() }
   claim @boxes.answer_counts == @draft.answer_counts and @boxes.order.is_empty()
   claim is_order(@draft.order, @draft.answer_counts.size)
-  claim every id, question in @plan { asks(@draft.nodes, id, question) }
+  claim every id, step in @plan {
+    step.splits(@draft, id) and every next in step.branches { is_planned(@plan, @draft, next) }
+  }
   claim every id, box in @built { stands_for(@boxes, box, @draft, id) }
   claim every box in 0..@boxes.nodes.size {
     any _, made in @built { made == box }
@@ -59,8 +62,11 @@ spec fn stands_for(boxes: Diagram, box: Int, draft: Diagram, id: Int) -> Bool {
 }
 
 fn Builder.build(edit self, id: Id) -> Id {
-  proved require id < @draft.nodes.size
-  claim grew(old @draft, @draft) and grew(old @boxes, @boxes)
+  proved require is_planned(@plan, @draft, id)
+  decreases @draft.nodes[id].open_count()
+  claim never panics except ["deep recursion"]
+  claim terminates
+  claim identical(@draft, old @draft) and identical(@plan, old @plan) and grew(old @boxes, @boxes)
   claim stands_for(@boxes, result, @draft, id)
   claim every made, _ in @built {
     (old @built).has(made) or every question in 0..@draft.answer_counts.size {
@@ -75,26 +81,19 @@ fn Builder.build(edit self, id: Id) -> Id {
     return box
   }
 
-  question = @plan.get(id) else panic("the plan has a question for each fork that it leads to")
-
+  Step { question, branches: rests } = copy @plan[id]
   var branches = List<Id>()
-  spec var rests = List<Id>()
-  for answer in 0..@draft.answer_counts[question] {
-    invariant branches.size == answer and rests.size == answer
+  for answer, rest in rests {
+    invariant branches.size == answer
     invariant every made, _ in @built {
       (old @built).has(made) or every other in 0..@draft.answer_counts.size {
         if asks(@draft.nodes, made, other) { other != question and asks(@draft.nodes, id, other) }
       }
     }
 
-    invariant every done in 0..answer {
-      diagram.is_given(@draft.answer_counts, @draft.nodes, rests[done], id, question, done)
-        and stands_for(@boxes, branches[done], @draft, rests[done])
-    }
+    invariant every done in 0..answer { stands_for(@boxes, branches[done], @draft, rests[done]) }
 
-    rest = @draft.given(id, question, answer)
     branches.push(@build(rest))
-    spec rests = rests + [rest]
   }
 
   box = @boxes.fork(question, branches)
@@ -125,6 +124,12 @@ spec fn Chart.leads_to(self, answers: [Size], found: Outcome) -> Bool {
 }
 
 pub fn Chart.new(table: Table) -> Chart fails RowsConflict {
+  // It ends with a chart or a report, and never with an internal error.
+  claim never panics except ["deep recursion"]
+  claim terminates
+
+  claim if succeeds { result.diagram.is_for(table) }
+
   // There's a chart exactly when no two rows contradict each other.
   claim fails == any late in 0..table.rows.size {
     any early in 0..late { contradict(table.rows[early], table.rows[late]) }

@@ -6,7 +6,7 @@
 // same outcomes, which is how the chart finds what it can skip and share.
 part proofs/diagram
 
-import ./cases { Outcome, Row }
+import ./cases { Outcome, Row, Table }
 
 pub type Id = Size
 pub type Shape = ending(Outcome) | fork(question: Size, branches: List<Id>)
@@ -86,6 +86,15 @@ pub spec fn depends_on(diagram: Diagram, id: Int, question: Int) -> Bool {
           != outcome(diagram.nodes, id, answers)
       }
   }
+}
+
+// How many questions a node may still ask.
+pub fn Node.open_count(self) -> Int { @asks.count(is_asked => is_asked) }
+
+// The diagram has the table's questions.
+pub spec fn Diagram.is_for(self, table: Table) -> Bool {
+  @answer_counts.size == table.questions.size
+    and every at, question in table.questions { @answer_counts[at] == question.answers.size }
 }
 
 pub spec fn has_no_twins(diagram: Diagram) -> Bool {

@@ -5,8 +5,8 @@
 // or used up its allowance. Past that horizon it guesses. The allowance counts steps and not
 // seconds, so a table always gives the same chart.
 import ./cases { Row, Table }
-import ./diagram { Diagram, Id, Node, asks, grew }
-import ./traffic { Arrow, Traffic }
+import ./diagram { Diagram, Id, Node, asks, grew, is_given }
+import ./traffic { Traffic }
 
 // A fork's allowance is its share of the calls times the first of these, plus the second.
 const steps_for_all_calls = 1_000_000.0
@@ -19,6 +19,23 @@ const cost_of_a_fork = 0.02
 // The same sum can be rounded differently in another order, and that's still a tie.
 fn is_cheaper(cost: F64, other: F64) -> Bool { cost < other * (1.0 - 1e-12) }
 
+// The question to ask at a fork, and what each answer leaves to decide.
+pub data Step { question: Size, branches: List<Id> }
+
+pub spec fn Step.splits(self, draft: Diagram, id: Int) -> Bool {
+  asks(draft.nodes, id, @question)
+    and @question < draft.answer_counts.size
+    and @branches.size == draft.answer_counts[@question]
+    and every answer, rest in @branches {
+      is_given(draft.answer_counts, draft.nodes, rest, id, @question, answer)
+        and draft.nodes[rest].open_count() < draft.nodes[id].open_count()
+    }
+}
+
+pub spec fn is_planned(plan: Map<Id, Step>, draft: Diagram, id: Int) -> Bool {
+  0 <= id < draft.nodes.size and (draft.nodes[id].shape is :ending(_) or plan.has(id))
+}
+
 type Choice { question: Size, cost: F64 }
 
 // What's left to decide, how far to look ahead, and each row's share of the calls, as bits.
@@ -29,14 +46,16 @@ type OutOfSteps {}
 type Search {
   table: read Table,
   costs: Map<Situation, F64> = Map(),
-  splits: Int = 0,
-  step_limit: Int? = none,
+  splits: F64 = 0.0,
+  step_limit: F64? = none,
 }
 
 // New nodes count as steps, so the allowance limits the search's memory too.
-fn Search.steps(self, draft: Diagram) -> Int { @splits + draft.nodes.size }
+fn Search.steps(self, draft: Diagram) -> F64 { @splits + F64(draft.nodes.size) }
 
-fn open_count(draft: Diagram, id: Id) -> Int { draft.nodes[id].asks.count(is_asked => is_asked) }
+spec fn Search.can_weigh(self, draft: Diagram, id: Id, calls: Traffic) -> Bool {
+  draft.is_for(@table) and id < draft.nodes.size and calls.is_from(@table)
+}
 
 // A guess at how many more questions a row's callers will be asked: those that the row cares about.
 fn guess_questions(row: Row, node: Node) -> F64 {
@@ -50,25 +69,48 @@ fn guess_questions(row: Row, node: Node) -> F64 {
 
 // Each open question needs a fork, and it takes about one fork to tell each row from the others.
 fn Search.guess_cost(self, draft: Diagram, id: Id, calls: Traffic) -> F64 {
+  proved require @can_weigh(draft, id, calls)
+  claim never panics
+
   questions =
     calls.flows.sum(flow => flow.share * guess_questions(@table.rows[flow.row], draft.nodes[id]))
-  forks = max(open_count(draft, id), calls.flows.size - 1)
+  forks = max(draft.nodes[id].open_count(), calls.flows.size - 1)
   questions + cost_of_a_fork * F64(forks)
 }
 
-// The arrows that `id` would have if it asked this question first.
-fn exits_for(edit draft: Diagram, id: Id, question: Size) -> List<Arrow> {
-  claim grew(old draft, draft)
+// What `id` would do if it asked this question first.
+fn step_for(edit draft: Diagram, id: Id, question: Size) -> Step {
+  proved require asks(draft.nodes, id, question)
+  claim never panics except ["deep recursion"]
+  claim terminates
+  claim grew(old draft, draft) and result.question == question and result.splits(draft, id)
 
   var branches = List<Id>()
   for answer in 0..draft.answer_counts[question] {
+    invariant grew(old draft, draft) and branches.size == answer
+    invariant every done, rest in branches {
+      is_given(draft.answer_counts, draft.nodes, rest, id, question, done)
+    }
+
     branches.push(draft.given(id, question, answer))
   }
 
-  traffic.arrows(branches)
+  prove every answer, rest in branches {
+    draft.nodes[rest].open_count() < draft.nodes[id].open_count()
+  } by {
+    diagram.answer_leaves_fewer(draft, rest, id, question, answer)
+  }
+
+  Step { question, branches }
 }
 
 fn Search.cost(edit self, edit draft: Diagram, id: Id, calls: Traffic, horizon: Int) -> F64 {
+  proved require @can_weigh(draft, id, calls) and horizon >= 0
+  decreases (horizon, 1)
+  claim never panics except ["deep recursion"]
+  claim terminates
+  claim @table == old @table and identical(@step_limit, old @step_limit)
+  claim if @step_limit is none { succeeds }
   claim grew(old draft, draft)
 
   if draft.nodes[id].shape is :ending(_) { return 0.0 }
@@ -76,7 +118,7 @@ fn Search.cost(edit self, edit draft: Diagram, id: Id, calls: Traffic, horizon: 
 
   situation = Situation {
     id,
-    horizon: min(horizon, open_count(draft, id)),
+    horizon: min(horizon, draft.nodes[id].open_count()),
     flows: calls.flows.map(flow => (flow.row, flow.share.bits())),
   }
 
@@ -96,15 +138,26 @@ fn Search.best_within(
   calls: Traffic,
   horizon: Int,
 ) -> Choice {
+  proved require @can_weigh(draft, id, calls)
+    and horizon > 0
+    and draft.nodes[id].shape is :fork(_, _)
+  decreases (horizon, 0)
+  claim never panics except ["deep recursion"]
+  claim terminates
+  claim @table == old @table and identical(@step_limit, old @step_limit)
+  claim if @step_limit is none { succeeds }
   claim grew(old draft, draft)
   claim if succeeds { asks(draft.nodes, id, result.question) }
 
   var best: Choice? = none
   for question in 0..draft.answer_counts.size {
+    invariant best is not none
+      or every earlier in 0..question { not asks(draft.nodes, id, earlier) }
+
     if not draft.nodes[id].asks[question] { continue }
 
-    @splits += calls.flows.size + draft.answer_counts[question]
-    exits = exits_for(edit draft, id, question)
+    @splits += F64(calls.flows.size + draft.answer_counts[question])
+    exits = traffic.arrows(step_for(edit draft, id, question).branches)
     var cost = calls.share() + cost_of_a_fork
     for at, part in calls.split(@table, question, exits) {
       cost += @cost(edit draft, exits[at].to, part, horizon - 1)
@@ -119,42 +172,129 @@ fn Search.best_within(
 }
 
 fn Search.best_question(edit self, edit draft: Diagram, id: Id, calls: Traffic) -> Size {
+  proved require @can_weigh(draft, id, calls) and draft.nodes[id].shape is :fork(_, _)
+  claim never panics except ["deep recursion"]
+  claim terminates
+  claim @table == old @table
   claim grew(old draft, draft) and asks(draft.nodes, id, result)
 
   @step_limit = none
   var best = @best_within(edit draft, id, calls, 1) catch _ { panic("there's no limit yet") }
 
-  allowance = (steps_for_all_calls * calls.share() + steps_for_any_fork).to_int()
-    else panic("a share is from 0 to 1")
+  allowance = (steps_for_all_calls * calls.share() + steps_for_any_fork).floor()
   @step_limit = @steps(draft) + allowance
-  for horizon in 2..=open_count(draft, id) {
+  for horizon in 2..=draft.nodes[id].open_count() {
     best = @best_within(edit draft, id, calls, horizon) catch _ { break }
   }
 
   best.question
 }
 
-// Returns the question to ask for `start`, and for each fork that those questions lead to.
-pub fn choose_questions(edit draft: Diagram, start: Id, table: Table) -> Map<Id, Size> {
-  claim grew(old draft, draft)
-  claim every id, question in result { asks(draft.nodes, id, question) }
+// The calls that have reached each node so far, by how many questions the node has left.
+type Waiting = List<Map<Id, List<Traffic>>>
 
-  // Forks wait by how many questions they have left. Each answer leaves fewer, so a fork that
-  // several routes share has all of its calls by the time that it's planned.
-  var waiting = List.filled(open_count(draft, start) + 1, Map<Id, List<Traffic>>())
-  waiting[open_count(draft, start)][start] = [Traffic.all(table)]
+spec fn holds_nodes(
+  nodes: Map<Id, List<Traffic>>,
+  left: Int,
+  draft: Diagram,
+  table: Table,
+) -> Bool {
+  every id, arrivals in nodes {
+    id < draft.nodes.size
+      and draft.nodes[id].open_count() == left
+      and every calls in arrivals { calls.is_from(table) }
+  }
+}
 
-  var search = Search { table }, chosen = Map<Id, Size>()
+spec fn is_waiting(waiting: Waiting, below: Int, id: Id) -> Bool {
+  any left in 0..min(below, waiting.size) { waiting[left].has(id) }
+}
+
+// Passes a fork's calls on to its branches.
+fn pass_on(edit waiting: Waiting, step: Step, calls: Traffic, draft: Diagram, table: Table) {
+  proved require draft.is_for(table) and calls.is_from(table)
+  proved require step.question < draft.answer_counts.size
+    and step.branches.size == draft.answer_counts[step.question]
+  proved require every next in step.branches {
+    next < draft.nodes.size and draft.nodes[next].open_count() < waiting.size
+  }
+
+  proved require every left, nodes in waiting { holds_nodes(nodes, left, draft, table) }
+  claim never panics
+  claim waiting.size == old waiting.size
+    and every left, nodes in waiting { holds_nodes(nodes, left, draft, table) }
+  claim every left, nodes in old waiting {
+    every id, _ in nodes { waiting[left].has(id) }
+  }
+
+  claim every next in step.branches { waiting[draft.nodes[next].open_count()].has(next) }
+
+  exits = traffic.arrows(step.branches)
+  for at, part in calls.split(table, step.question, exits) {
+    invariant waiting.size == old waiting.size
+      and every left, nodes in waiting { holds_nodes(nodes, left, draft, table) }
+    invariant every left, nodes in old waiting {
+      every id, _ in nodes { waiting[left].has(id) }
+    }
+
+    invariant every exit in exits[..at] { waiting[draft.nodes[exit.to].open_count()].has(exit.to) }
+
+    next = exits[at].to
+    waiting[draft.nodes[next].open_count()].get_or_insert(next, []).push(part)
+  }
+}
+
+// Returns the step to take at `start`, and at each fork that those steps lead to.
+pub fn choose_questions(edit draft: Diagram, start: Id, table: Table) -> Map<Id, Step> {
+  proved require draft.is_for(table) and start < draft.nodes.size
+  claim never panics except ["deep recursion"]
+  claim terminates
+  claim grew(old draft, draft) and is_planned(result, draft, start)
+  claim every id, step in result {
+    step.splits(draft, id) and every next in step.branches { is_planned(result, draft, next) }
+  }
+
+  // Each answer leaves fewer questions, so a fork that several routes share has all of its calls by
+  // the time that it's planned.
+  var waiting = List.filled(draft.nodes[start].open_count() + 1, Map<Id, List<Traffic>>())
+  waiting[draft.nodes[start].open_count()][start] = [Traffic.all(table)]
+
+  var search = Search { table }, chosen = Map<Id, Step>()
+  spec var reached: List<Id> = [start]
   for left in reverse 1..waiting.size {
-    for id, arrivals in replace(edit waiting[left], Map()) {
+    invariant grew(old draft, draft)
+      and search.table == table
+      and left <= waiting.size
+      and reached.has(start)
+    invariant every count, nodes in waiting { holds_nodes(nodes, count, draft, table) }
+    invariant every id, step in chosen {
+      step.splits(draft, id) and every next in step.branches { reached.has(next) }
+    }
+
+    invariant every id in reached { chosen.has(id) or is_waiting(waiting, left, id) }
+
+    ready = replace(edit waiting[left], Map())
+    for id, arrivals in ready {
+      invariant grew(old draft, draft)
+        and search.table == table
+        and left < waiting.size
+        and reached.has(start)
+      invariant holds_nodes(ready, left, draft, table)
+      invariant every count, nodes in waiting { holds_nodes(nodes, count, draft, table) }
+      invariant every fork, step in chosen {
+        step.splits(draft, fork) and every next in step.branches { reached.has(next) }
+      }
+
+      invariant every next in reached {
+        chosen.has(next) or _rest.has(next) or is_waiting(waiting, left, next)
+      }
+
       calls = Traffic.join(arrivals)
       question = search.best_question(edit draft, id, calls)
-      chosen[id] = question
-      exits = exits_for(edit draft, id, question)
-      for at, part in calls.split(table, question, exits) {
-        next = exits[at].to
-        waiting[open_count(draft, next)].get_or_insert(next, []).push(part)
-      }
+      step = step_for(edit draft, id, question)
+      pass_on(edit waiting, step, calls, draft, table)
+      spec reached = reached + step.branches
+      chosen[id] = step
     }
   }
 

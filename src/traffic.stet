@@ -10,6 +10,15 @@ import ./diagram { Id }
 pub data Arrow { answers: List<Size>, to: Id }
 
 pub fn arrows(branches: [Id]) -> List<Arrow> {
+  claim never panics
+  claim every arrow in result {
+    branches.has(arrow.to) and every answer in arrow.answers { answer < branches.size }
+  }
+
+  claim every to in branches {
+    any arrow in result { arrow.to == to }
+  }
+
   var found = List<Arrow>(), positions = Map<Id, Size>()
   for answer, to in branches {
     position = positions.get_or_insert(to, found.size)
@@ -26,7 +35,13 @@ pub data Flow { row: Size, share: F64 }
 // The calls that reach one place, in the order of their rows.
 pub type Traffic { pub readonly flows: List<Flow> = [] }
 
+pub spec fn Traffic.is_from(self, table: Table) -> Bool {
+  every flow in @flows { flow.row < table.rows.size }
+}
+
 pub fn Traffic.all(table: Table) -> Traffic {
+  claim result.is_from(table)
+
   total = table.rows.sum(row => F64(row.calls))
   var traffic = Traffic {}
   for at, row in table.rows {
@@ -37,6 +52,10 @@ pub fn Traffic.all(table: Table) -> Traffic {
 }
 
 fn Traffic.push(edit self, row: Size, share: F64) {
+  claim every flow in @flows {
+    flow.row == row or any was in old @flows { was.row == flow.row }
+  }
+
   if edit @flows.last() is some(last) and last.row == row {
     last.share += share
   } else {
@@ -47,6 +66,12 @@ fn Traffic.push(edit self, row: Size, share: F64) {
 pub fn Traffic.share(self) -> F64 { @flows.sum(flow => flow.share) }
 
 pub fn Traffic.join(parts: [Traffic]) -> Traffic {
+  claim every flow in result.flows {
+    any part in parts {
+      any was in part.flows { was.row == flow.row }
+    }
+  }
+
   var joined = Traffic {}
   for flow in parts.flat_map(part => part.flows).sorted_by(flow => flow.row) {
     joined.push(flow.row, flow.share)
@@ -57,6 +82,14 @@ pub fn Traffic.join(parts: [Traffic]) -> Traffic {
 
 // Returns the calls that follow each of a fork's arrows.
 pub fn Traffic.split(self, table: Table, question: Size, exits: [Arrow]) -> List<Traffic> {
+  proved require @is_from(table) and question < table.questions.size and not exits.is_empty()
+  proved require every exit in exits {
+    every answer in exit.answers { answer < table.questions[question].answers.size }
+  }
+
+  claim never panics
+  claim result.size == exits.size and every part in result { part.is_from(table) }
+
   answer_count = table.questions[question].answers.size
   var exit_for = List.filled(answer_count, 0)
   for at, exit in exits {

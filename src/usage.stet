@@ -22,6 +22,13 @@ fn find_busiest(
   calls: Traffic,
   edit best: Route,
 ) {
+  proved require chart.diagram.is_for(table) and calls.is_from(table)
+  proved require not so_far.is_empty() and so_far[so_far.size - 1] < chart.diagram.nodes.size
+  decreases so_far[so_far.size - 1]
+  claim never panics except ["deep recursion"]
+  claim terminates
+  claim so_far == old so_far
+
   if calls.share() <= best.share { return }
   :fork(question, branches) = chart.diagram.nodes[so_far[so_far.size - 1]].shape else {
     best = Route { boxes: so_far, share: calls.share() }
@@ -38,6 +45,11 @@ fn find_busiest(
 }
 
 pub fn measure(chart: Chart, table: Table) -> Usage {
+  proved require chart.diagram.is_for(table)
+  claim never panics except ["deep recursion"]
+  claim terminates
+  claim result.shares.size == chart.diagram.nodes.size
+
   nodes = chart.diagram.nodes
   var arriving = List.filled(nodes.size, List<Traffic>())
   var shares = List.filled(nodes.size, 0.0), questions_per_call = 0.0
@@ -45,6 +57,10 @@ pub fn measure(chart: Chart, table: Table) -> Usage {
 
   // A box's id is larger than the id of any box that it leads to.
   for id, node in reverse nodes {
+    invariant arriving.size == nodes.size and every parts in arriving {
+      every part in parts { part.is_from(table) }
+    }
+
     calls = Traffic.join(replace(edit arriving[id], []))
     shares[id] = calls.share()
     :fork(question, branches) = node.shape else continue

@@ -313,3 +313,24 @@ pub proof fn fork_matters(diagram: Diagram, id: Int) {
     }
   }
 }
+
+proof fn subset_is_smaller(some_of: [Bool], all: [Bool], missing: Int) {
+  require some_of.size == all.size and every at in 0..all.size { all[at] or not some_of[at] }
+  decreases all.size
+  claim some_of.count(is_in => is_in) <= all.count(is_in => is_in)
+  claim if 0 <= missing < all.size and all[missing] and not some_of[missing] {
+    some_of.count(is_in => is_in) < all.count(is_in => is_in)
+  }
+
+  if not all.is_empty() {
+    subset_is_smaller(some_of[..all.size - 1], all[..all.size - 1], missing)
+  }
+}
+
+pub proof fn answer_leaves_fewer(diagram: Diagram, rest: Int, id: Int, question: Int, answer: Int) {
+  require is_given(diagram.answer_counts, diagram.nodes, rest, id, question, answer)
+  require asks(diagram.nodes, id, question)
+  claim diagram.nodes[rest].open_count() < diagram.nodes[id].open_count()
+
+  subset_is_smaller(diagram.nodes[rest].asks, diagram.nodes[id].asks, question)
+}
