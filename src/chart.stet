@@ -2,7 +2,7 @@
 import ./cases { Outcome, Row, Table }
 import ./conflicts { Conflict, contradict }
 import ./diagram {
-  Diagram, Id, are_alike, asked, asks, depends_on, grew, has_no_repeats, has_no_twins,
+  Diagram, Id, are_alike, asked, asks, depends_on, grew, has_no_repeats, has_no_twins, has_way_in,
   is_combination, is_order, outcome,
 }
 import ./planner { Step, is_planned }
@@ -10,6 +10,8 @@ import ./planner { Step, is_planned }
 // Each node of the diagram is one box of the chart.
 pub type Chart { pub readonly diagram: Diagram, pub readonly start: Id }
   claim @start < @diagram.nodes.size
+  // A line leads to every box but the first.
+  claim every id in 0..@diagram.nodes.size { id == @start or has_way_in(@diagram, id) }
   // No two boxes decide the same thing.
   claim has_no_twins(@diagram)
   // No box asks a question whose answer can't change the action.
@@ -37,7 +39,8 @@ fn rank(rows: [Row], question: Size) -> (Int, Int) {
 // Makes a box for each node of the draft that the plan leads to. The rest of the draft is rough
 // work.
 type Builder { draft: Diagram, plan: Map<Id, Step>, boxes: Diagram, built: Map<Id, Id> = Map() }
-  claim @boxes.answer_counts == @draft.answer_counts and @boxes.order.is_empty()
+  claim @boxes.answer_counts == @draft.answer_counts and @boxes.action_count == @draft.action_count
+  claim @boxes.order.is_empty()
   claim is_order(@draft.order, @draft.answer_counts.size)
   claim every id, step in @plan {
     step.splits(@draft, id) and every next in step.branches { is_planned(@plan, @draft, next) }
@@ -68,6 +71,10 @@ fn Builder.build(edit self, id: Id) -> Id {
   claim terminates
   claim identical(@draft, old @draft) and identical(@plan, old @plan) and grew(old @boxes, @boxes)
   claim stands_for(@boxes, result, @draft, id)
+  claim every box in (old @boxes.nodes.size)..@boxes.nodes.size {
+    box == result or has_way_in(@boxes, box)
+  }
+
   claim every made, _ in @built {
     (old @built).has(made) or every question in 0..@draft.answer_counts.size {
       if asks(@draft.nodes, made, question) { asks(@draft.nodes, id, question) }
@@ -85,6 +92,10 @@ fn Builder.build(edit self, id: Id) -> Id {
   var branches = List<Id>()
   for answer, rest in rests {
     invariant branches.size == answer
+    invariant every box in (old @boxes.nodes.size)..@boxes.nodes.size {
+      (any branch in branches { branch == box }) or has_way_in(@boxes, box)
+    }
+
     invariant every made, _ in @built {
       (old @built).has(made) or every other in 0..@draft.answer_counts.size {
         if asks(@draft.nodes, made, other) { other != question and asks(@draft.nodes, id, other) }
@@ -129,6 +140,9 @@ pub fn Chart.new(table: Table) -> Chart fails RowsConflict {
   claim terminates
 
   claim if succeeds { result.diagram.is_for(table) }
+  claim if fails RowsConflict { conflicts: listed } {
+    every conflict in listed { conflict.is_among(table.rows) }
+  }
 
   // There's a chart exactly when no two rows contradict each other.
   claim fails == any late in 0..table.rows.size {
@@ -158,11 +172,10 @@ pub fn Chart.new(table: Table) -> Chart fails RowsConflict {
   found = conflicts.find_all(table.rows)
   if not found.is_empty() { fail RowsConflict { conflicts: found } }
 
-  answer_counts = table.questions.map(question => Size(question.answers.size))
-  var draft = Diagram.new(answer_counts, standard_order(table))
+  var draft = Diagram.new(table, standard_order(table))
   whole = draft.from_rows(table.rows)
   plan = planner.choose_questions(edit draft, whole, table)
-  var builder = Builder { draft, plan, boxes: Diagram.new(answer_counts, []) }
+  var builder = Builder { draft, plan, boxes: Diagram.new(table, []) }
   start = builder.build(whole)
   prove every answers: List<Size> {
     has_no_repeats(asked(builder.boxes.nodes, start, answers))

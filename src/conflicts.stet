@@ -60,6 +60,12 @@ pub spec fn lists_pair(conflicts: [Conflict], row: Int, earlier: Int) -> Bool {
   }
 }
 
+pub spec fn Conflict.is_among(self, rows: [Row]) -> Bool {
+  @row < rows.size
+    and @earlier.size > 0
+    and every at in @earlier { at < @row and contradict(rows[at], rows[@row]) }
+}
+
 pub fn find_all(rows: [Row]) -> List<Conflict> {
   proved require every row in rows { row.conditions.size == rows[0].conditions.size }
   claim never panics
@@ -71,11 +77,7 @@ pub fn find_all(rows: [Row]) -> List<Conflict> {
     }
   }
 
-  claim every conflict in result {
-    conflict.row < rows.size and conflict.earlier.size > 0 and every at in conflict.earlier {
-      at < conflict.row and contradict(rows[at], rows[conflict.row])
-    }
-  }
+  claim every conflict in result { conflict.is_among(rows) }
 
   var conflicts = List<Conflict>()
   for at, row in rows {
@@ -103,6 +105,9 @@ fn describe_caller(table: Table, first: Row, second: Row) -> Text {
 }
 
 pub fn Conflict.explain(self, table: Table) -> Text {
+  proved require @is_among(table.rows)
+  claim never panics
+
   row = table.rows[@row]
   first = table.rows[@earlier[0]]
   var text = """

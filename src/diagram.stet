@@ -18,6 +18,7 @@ pub data Node {
 
 pub type Diagram {
   pub readonly answer_counts: List<Size>,
+  pub readonly action_count: Size,
   pub readonly order: List<Size>,  // empty if forks may ask their questions in any order
   pub readonly nodes: List<Node> = [],
   ids: Map<Shape, Id> = Map(),
@@ -27,6 +28,9 @@ pub type Diagram {
   claim every count in @answer_counts { count > 0 }
   claim every id in 0..@nodes.size { is_well_formed(@answer_counts, @nodes, @nodes[id], id) }
   claim every node in @nodes { is_in_order(@order, node) }
+  claim every node in @nodes {
+    node.shape is not :ending(:action(action)) or action < @action_count
+  }
   claim every id, node in @nodes { @ids.get(node.shape) == id }
   claim every shape, id in @ids { id < @nodes.size and @nodes[id].shape == shape }
   claim every key, id in @known_givens { is_given(@answer_counts, @nodes, id, key.0, key.1, key.2) }
@@ -91,9 +95,10 @@ pub spec fn depends_on(diagram: Diagram, id: Int, question: Int) -> Bool {
 // How many questions a node may still ask.
 pub fn Node.open_count(self) -> Int { @asks.count(is_asked => is_asked) }
 
-// The diagram has the table's questions.
+// The diagram has the table's questions and actions.
 pub spec fn Diagram.is_for(self, table: Table) -> Bool {
-  @answer_counts.size == table.questions.size
+  @action_count == table.actions.size
+    and @answer_counts.size == table.questions.size
     and every at, question in table.questions { @answer_counts[at] == question.answers.size }
 }
 
@@ -103,16 +108,28 @@ pub spec fn has_no_twins(diagram: Diagram) -> Bool {
   }
 }
 
-pub fn Diagram.new(answer_counts: [Size], order: [Size]) -> Diagram {
-  proved require every count in answer_counts { count > 0 }
-  claim result.answer_counts == answer_counts and result.order == order and result.nodes.is_empty()
+pub spec fn is_branch_of(diagram: Diagram, next: Int, id: Int) -> Bool {
+  diagram.nodes.get(id) is some(node)
+    and node.shape is :fork(_, branches)
+    and any branch in branches { branch == next }
+}
 
-  Diagram { answer_counts, order }
+pub spec fn has_way_in(diagram: Diagram, id: Int) -> Bool {
+  any fork in 0..diagram.nodes.size { is_branch_of(diagram, id, fork) }
+}
+
+// Starts with no nodes, and doesn't read the table's rows.
+pub fn Diagram.new(table: Table, order: [Size]) -> Diagram {
+  claim result.is_for(table) and result.order == order and result.nodes.is_empty()
+
+  answer_counts = table.questions.map(question => Size(question.answers.size))
+  Diagram { answer_counts, action_count: table.actions.size, order }
 }
 
 fn Diagram.add(edit self, take node: Node) -> Id {
   proved require is_well_formed(@answer_counts, @nodes, node, @nodes.size)
   proved require is_in_order(@order, node) and not @ids.has(node.shape)
+  proved require node.shape is not :ending(:action(action)) or action < @action_count
   claim grew(old self, self) and result == old @nodes.size
   claim @nodes.size == result + 1 and @nodes[result] == old node
 
@@ -124,6 +141,7 @@ fn Diagram.add(edit self, take node: Node) -> Id {
 }
 
 pub fn Diagram.ending(edit self, found: Outcome) -> Id {
+  proved require found is not :action(action) or action < @action_count
   claim grew(old self, self) and result < @nodes.size
   claim @nodes[result].shape == :ending(found)
   claim every id in (old @nodes.size)..@nodes.size { id == result }
@@ -149,6 +167,7 @@ pub fn Diagram.fork(edit self, question: Size, branches: [Id]) -> Id {
     }
   }
 
+  claim every branch in branches { branch == result or is_branch_of(self, branch, result) }
   claim every other in 0..@answer_counts.size {
     if asks(@nodes, result, other) {
       other == question or any branch in branches { asks(old @nodes, branch, other) }
@@ -248,6 +267,7 @@ fn Diagram.union(edit self, first: Id, second: Id) -> Id {
 }
 
 fn Diagram.from_row(edit self, row: Row) -> Id {
+  proved require row.action < @action_count
   proved require row.conditions.size == @answer_counts.size
     and is_order(@order, @answer_counts.size)
   claim grew(old self, self) and result < @nodes.size
@@ -289,7 +309,10 @@ fn Diagram.from_row(edit self, row: Row) -> Id {
 // Returns a node that does what the rows say.
 pub fn Diagram.from_rows(edit self, rows: [Row]) -> Id {
   proved require is_order(@order, @answer_counts.size)
-  proved require every row in rows { row.conditions.size == @answer_counts.size }
+  proved require every row in rows {
+    row.conditions.size == @answer_counts.size and row.action < @action_count
+  }
+
   decreases rows.size
   claim never panics except ["deep recursion"]
   claim terminates

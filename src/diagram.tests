@@ -10,7 +10,7 @@ fn Diagram.follow(self, id: Id, answers: [Size]) -> Outcome {
 
 fn draft(table: Table) -> (Diagram, Id) {
   order = List.filled_by(table.questions.size, at => Size(at)).reversed()
-  var diagram = Diagram.new(table.questions.map(question => question.answers.size), order)
+  var diagram = Diagram.new(table, order)
   start = diagram.from_rows(table.rows)
   (diagram, start)
 }

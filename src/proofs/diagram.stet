@@ -7,6 +7,7 @@ pub spec fn asks(nodes: [Node], id: Int, question: Int) -> Bool {
 
 pub spec fn grew(before: Diagram, after: Diagram) -> Bool {
   after.answer_counts == before.answer_counts
+    and after.action_count == before.action_count
     and after.order == before.order
     and before.nodes.is_prefix_of(after.nodes)
 }
