@@ -1,5 +1,6 @@
 // What each box of the chart says, and how large it is. A question's card has a row of tabs along
 // its bottom, one for each arrow that leaves it. Sizes are in pixels.
+import ./amount { Amount }
 import ./cases { Question, Table }
 import ./diagram { Id, Shape }
 import ./lettering
@@ -23,29 +24,32 @@ const tab_room = 130
 
 pub type Kind = question | action | not_covered
 
-pub data Tab { lines: List<Text>, to: Id, width: Int }
+pub data Tab { lines: List<Text>, to: Id, width: Amount }
 
 pub data Card {
   kind: Kind,
   lines: List<Text>,
   note: Text? = none,
   tabs: List<Tab> = [],
-  width: Int,
+  width: Amount,
 }
 
-pub fn Card.text_height(self) -> Int {
-  2 * padding + @lines.size * line_height + if @note is none { 0 } else { small_line_height + 2 }
+pub fn Card.text_height(self) -> Amount {
+  note_height = if @note is none { 0 } else { small_line_height + 2 }
+  amount.of(2 * padding + @lines.size * line_height + note_height)
 }
 
-pub fn Card.tab_height(self) -> Int {
+pub fn Card.tab_height(self) -> Amount {
   lines = @tabs.map(tab => tab.lines.size).max() else return 0
-  padding + lines * small_line_height
+  amount.of(padding + lines * small_line_height)
 }
 
 pub fn Card.height(self) -> Int { @text_height() + @tab_height() }
 
+fn total_width(tabs: [Tab]) -> Amount { amount.sum(tabs.map(tab => Int(tab.width))) }
+
 // How far a tab is from the card's left edge.
-pub fn Card.tab_offset(self, at: Size) -> Int { @tabs[..at].sum(tab => tab.width) }
+pub fn Card.tab_offset(self, at: Size) -> Amount { total_width(@tabs[..at]) }
 
 // A share is a sum of rounded parts, so exactly 1% or 99% may come out this much to either side.
 const rounding_error = 1e-12
@@ -58,11 +62,15 @@ pub fn share_of_calls(share: F64) -> Text {
   "{(share * 100.0).to_fixed(0)}% of calls"
 }
 
-fn width_for(lines: [Text], size: Int, at_least: Int) -> Int {
-  max(lettering.widest(lines, size) + 2 * padding, at_least).round_up(grid)
+fn width_for(lines: [Text], size: u8, at_least: Amount) -> Amount {
+  amount.of(max(lettering.widest(lines, size) + 2 * padding, at_least).round_up(grid))
 }
 
 fn tab_for(question: Question, exit: Arrow) -> Tab {
+  proved require every answer in exit.answers { answer < question.answers.size }
+  claim never panics except [amount.too_large]
+  claim result.to == exit.to
+
   var lines = List<Text>()
   for at, answer in exit.answers {
     label = if at == 0 { question.answers[answer] } else { "or {question.answers[answer]}" }
@@ -72,14 +80,31 @@ fn tab_for(question: Question, exit: Arrow) -> Tab {
   Tab { lines, to: exit.to, width: width_for(lines, small_font_size, min_tab_width) }
 }
 
+// There's one tab for each box that the branches lead to.
+pub spec fn are_tabs_for(tabs: [Tab], branches: [Id]) -> Bool {
+  (every tab in tabs { branches.has(tab.to) })
+    and (every next in branches {
+      any tab in tabs { tab.to == next }
+    })
+    and every late in 0..tabs.size {
+      every early in 0..late { tabs[early].to != tabs[late].to }
+    }
+}
+
 fn question_card(question: Question, branches: [Id]) -> Card {
+  proved require branches.size == question.answers.size
+  claim never panics except [amount.too_large]
+  claim are_tabs_for(result.tabs, branches)
+
   var tabs = traffic.arrows(branches).map(exit => tab_for(question, exit))
-  needed = tabs.sum(tab => tab.width)
+  needed = total_width(tabs)
   lines = lettering.wrap(question.text, font_size, max(needed, usual_width) - 2 * padding)
   width = width_for(lines, font_size, max(needed, usual_width))
   for _ in 0..(width - needed) / grid {
+    invariant are_tabs_for(tabs, branches)
+
     narrowest = tabs.find_min_by(tab => tab.width) else panic("a fork has arrows")
-    tabs[narrowest].width += grid
+    tabs[narrowest].width = amount.of(tabs[narrowest].width + grid)
   }
 
   Card { kind: :question, lines, tabs, width }
@@ -92,6 +117,16 @@ fn ending_card(kind: Kind, text: Str, note: Str) -> Card {
 
 // `share` is the share of all calls that reach the box.
 pub fn Card.new(table: Table, shape: Shape, share: F64) -> Card {
+  proved require match shape {
+    :fork(question, branches) =>
+      question < table.questions.size and branches.size == table.questions[question].answers.size
+    :ending(found) => found is not :action(action) or action < table.actions.size
+  }
+
+  claim never panics except [amount.too_large]
+  claim terminates
+  claim are_tabs_for(result.tabs, shape.branches())
+
   match shape {
     :fork(question, branches) => question_card(table.questions[question], branches)
     :ending(:action(action)) => ending_card(:action, table.actions[action], share_of_calls(share))

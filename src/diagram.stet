@@ -11,6 +11,10 @@ import ./cases { Outcome, Row, Table }
 pub type Id = Size
 pub type Shape = ending(Outcome) | fork(question: Size, branches: List<Id>)
 
+pub spec fn Shape.branches(self) -> [Id] {
+  if self is :fork(_, branches) { branches } else { [] }
+}
+
 pub data Node {
   shape: Shape,
   asks: List<Bool>,  // for each question, whether it's asked here or further on
@@ -109,9 +113,7 @@ pub spec fn has_no_twins(diagram: Diagram) -> Bool {
 }
 
 pub spec fn is_branch_of(diagram: Diagram, next: Int, id: Int) -> Bool {
-  diagram.nodes.get(id) is some(node)
-    and node.shape is :fork(_, branches)
-    and any branch in branches { branch == next }
+  diagram.nodes.get(id) is some(node) and any branch in node.shape.branches() { branch == next }
 }
 
 pub spec fn has_way_in(diagram: Diagram, id: Int) -> Bool {

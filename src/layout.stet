@@ -22,6 +22,8 @@ const track_spacing = 12
 const below_tracks = 16  // Together with one track's spacing, this leaves room for an arrowhead.
 
 fn make_cards(chart: Chart, table: Table, use: Usage, all_layers: [Layer]) -> List<Card> {
+  proved require chart.diagram.is_for(table)
+
   nodes = chart.diagram.nodes
   var made = List.filled_by(nodes.size, id => Card.new(table, nodes[id].shape, use.shares[id]))
   for layer in all_layers {
@@ -84,6 +86,8 @@ fn Placed.wires(self, box: Id) -> List<Wire> {
 }
 
 pub fn Layout.new(chart: Chart, table: Table, use: Usage) -> Layout {
+  proved require chart.diagram.is_for(table)
+
   all_layers = layers.arrange(chart, use)
   all_cards = make_cards(chart, table, use, all_layers)
   lines = placement.place(all_layers, all_cards)

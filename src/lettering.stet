@@ -2,9 +2,10 @@
 // and its look-alikes, in bold.
 import unicode
 import unicode/wrapping
+import ./amount { Amount }
 
 // In hundredths of the font's size.
-fn letter_width(letter: Char) -> Int {
+fn letter_width(letter: Char) -> u8 {
   match letter {
     ' ' | 'i' | 'j' | 'l' | 'I' | '.' | ',' | '\'' | '/' | '|' => 28
     'f' | 't' | '!' | ':' | ';' | '(' | ')' | '[' | ']' | '-' => 34
@@ -22,17 +23,20 @@ fn letter_width(letter: Char) -> Int {
 }
 
 // In pixels.
-pub fn width(text: Str, font_size: Int) -> Int {
-  var hundredths = 0
-  for letter in text.chars { hundredths += letter_width(letter) }
-  (hundredths * font_size).ceil_div(100)
+pub fn width(text: Str, font_size: u8) -> Amount {
+  var hundredths: Amount = 0
+  for letter in text.chars {
+    hundredths = amount.of(hundredths + Int(letter_width(letter)) * font_size)
+  }
+
+  hundredths.ceil_div(100)
 }
 
-pub fn widest(lines: [Text], font_size: Int) -> Int {
+pub fn widest(lines: [Text], font_size: u8) -> Amount {
   lines.map(line => width(line, font_size)).max() else 0
 }
 
-fn cut_up(line: Str, font_size: Int, room: Int) -> List<Text> {
+fn cut_up(line: Str, font_size: u8, room: Amount) -> List<Text> {
   var pieces = List<Text>(), piece = ""
   for grapheme in unicode.graphemes(line) {
     if not piece.is_empty() and width("{piece}{grapheme}", font_size) > room {
@@ -47,7 +51,10 @@ fn cut_up(line: Str, font_size: Int, room: Int) -> List<Text> {
 
 // Breaks text at its spaces, into lines that fit in `room`. A word such as a USSD code is easier to
 // read out whole, so it's only cut if it needs more than twice that.
-pub fn wrap(text: Str, font_size: Int, room: Int) -> List<Text> {
+pub fn wrap(text: Str, font_size: u8, room: Amount) -> List<Text> {
+  claim never panics except [amount.too_large]
+  claim terminates
+
   lines = wrapping.at_spaces(text, F64(room), word => F64(width(word, font_size)))
   lines.flat_map(line => if width(line, font_size) > 2 * room {
     cut_up(line, font_size, room)

@@ -59,7 +59,7 @@ fn text_block(
   lines: [Text],
   x: Int,
   top: Int,
-  size: Int,
+  size: u8,
   step: Int,
   color: Str,
   weight: Int,

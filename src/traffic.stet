@@ -15,12 +15,20 @@ pub fn arrows(branches: [Id]) -> List<Arrow> {
     branches.has(arrow.to) and every answer in arrow.answers { answer < branches.size }
   }
 
+  claim every late in 0..result.size {
+    every early in 0..late { result[early].to != result[late].to }
+  }
+
   claim every to in branches {
     any arrow in result { arrow.to == to }
   }
 
   var found = List<Arrow>(), positions = Map<Id, Size>()
   for answer, to in branches {
+    invariant every at, arrow in found { positions.get(arrow.to) == at }
+    invariant every next, at in positions { at < found.size and found[at].to == next }
+    invariant every next in branches[..answer] { positions.has(next) }
+
     position = positions.get_or_insert(to, found.size)
     if position == found.size { found.push(Arrow { answers: [], to }) }
     found[position].answers.push(answer)
