@@ -86,7 +86,7 @@ fn Placed.wires(self, box: Id) -> List<Wire> {
 }
 
 pub fn Layout.new(chart: Chart, table: Table, use: Usage) -> Layout {
-  proved require chart.diagram.is_for(table)
+  proved require chart.diagram.is_for(table) and use.is_of(chart)
 
   all_layers = layers.arrange(chart, use)
   all_cards = make_cards(chart, table, use, all_layers)

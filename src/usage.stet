@@ -13,6 +13,10 @@ pub data Usage {
   busiest: Route,
 }
 
+pub spec fn Usage.is_of(self, chart: Chart) -> Bool {
+  @shares.size == chart.diagram.nodes.size and every box in @busiest.boxes { box < @shares.size }
+}
+
 // The busiest arrow doesn't always begin the busiest route, since its calls may split up later. But
 // calls never join a route, so one that's already quieter than `best` can be given up.
 fn find_busiest(
@@ -23,11 +27,12 @@ fn find_busiest(
   edit best: Route,
 ) {
   proved require chart.diagram.is_for(table) and calls.is_from(table)
-  proved require not so_far.is_empty() and so_far[so_far.size - 1] < chart.diagram.nodes.size
+  proved require not so_far.is_empty() and every box in so_far { box < chart.diagram.nodes.size }
   decreases so_far[so_far.size - 1]
   claim never panics except ["deep recursion"]
   claim terminates
   claim so_far == old so_far
+  claim best.boxes == old best.boxes or every box in best.boxes { box < chart.diagram.nodes.size }
 
   if calls.share() <= best.share { return }
   :fork(question, branches) = chart.diagram.nodes[so_far[so_far.size - 1]].shape else {
@@ -48,7 +53,7 @@ pub fn measure(chart: Chart, table: Table) -> Usage {
   proved require chart.diagram.is_for(table)
   claim never panics except ["deep recursion"]
   claim terminates
-  claim result.shares.size == chart.diagram.nodes.size
+  claim result.is_of(chart)
 
   nodes = chart.diagram.nodes
   var arriving = List.filled(nodes.size, List<Traffic>())
