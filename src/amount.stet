@@ -2,7 +2,9 @@
 // overflow. No chart that fits in memory comes near it, but the proofs don't show that, so
 // `too_large` is the one panic that they allow.
 
-pub type Amount = Int where -(1 << 58) <= it <= 1 << 58
+pub const limit = 1 << 58
+
+pub type Amount = Int where -limit <= it <= limit
 
 pub fn too_large() -> never { panic("the chart is too large to measure") }
 
@@ -14,4 +16,4 @@ pub fn sum(numbers: [Int]) -> Amount {
   of(total)
 }
 
-expect sum([3, -5, 1 << 58]) == (1 << 58) - 2
+expect sum([3, -5, limit]) == limit - 2

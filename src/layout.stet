@@ -1,10 +1,11 @@
 // Puts the chart's cards and lines on the page. Distances are in pixels, from the top left.
-import ./cards { Card, line_inset }
+import ./amount { Amount }
+import ./cards { Card, are_tabs_for, line_inset }
 import ./cases { Table }
 import ./channel { Net, Routed }
 import ./chart { Chart }
 import ./diagram { Id }
-import ./layers { Layer }
+import ./layers { Layer, are_layers_of }
 import ./placement
 import ./usage { Usage }
 
@@ -21,13 +22,27 @@ const above_tracks = 16
 const track_spacing = 12
 const below_tracks = 16  // Together with one track's spacing, this leaves room for an arrowhead.
 
+spec fn are_cards_of(all_cards: [Card], chart: Chart) -> Bool {
+  all_cards.size == chart.diagram.nodes.size and every id, card in all_cards {
+    are_tabs_for(card.tabs, chart.diagram.nodes[id].shape.branches())
+  }
+}
+
 fn make_cards(chart: Chart, table: Table, use: Usage, all_layers: [Layer]) -> List<Card> {
   proved require chart.diagram.is_for(table)
+    and use.is_of(chart)
+    and are_layers_of(all_layers, chart)
+  claim never panics except [amount.too_large]
+  claim are_cards_of(result, chart)
 
   nodes = chart.diagram.nodes
   var made = List.filled_by(nodes.size, id => Card.new(table, nodes[id].shape, use.shares[id]))
   for layer in all_layers {
+    invariant are_cards_of(made, chart)
+
     for slot in layer {
+      invariant are_cards_of(made, chart)
+
       if not slot.is_lane {
         made[slot.box].tabs.sort_by(
           tab => slot.exits.find(tab.to) else panic("each tab is an exit")
@@ -37,6 +52,17 @@ fn make_cards(chart: Chart, table: Table, use: Usage, all_layers: [Layer]) -> Li
   }
 
   made
+}
+
+proof fn exits_have_tabs(layer: Layer, all_cards: [Card], chart: Chart) {
+  require are_cards_of(all_cards, chart) and every slot in layer { slot.is_of(chart) }
+  claim placement.has_cards(layer, all_cards)
+
+  prove every slot in layer {
+    if not slot.is_lane { slot.exits.size <= all_cards[slot.box].tabs.size }
+  } by {
+    pigeonhole(slot.exits, next => next, all_cards[slot.box].tabs.map(tab => tab.to))
+  }
 }
 
 fn Wire.end(self) -> Point { @points[@points.size - 1] }
@@ -90,6 +116,10 @@ pub fn Layout.new(chart: Chart, table: Table, use: Usage) -> Layout {
 
   all_layers = layers.arrange(chart, use)
   all_cards = make_cards(chart, table, use, all_layers)
+  prove every layer in all_layers { placement.has_cards(layer, all_cards) } by {
+    exits_have_tabs(layer, all_cards, chart)
+  }
+
   lines = placement.place(all_layers, all_cards)
 
   var boxes = Map<Id, Placed>(), finished = List<Wire>(), open = List<Wire>(), width = 0, bottom = 0
