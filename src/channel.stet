@@ -1,15 +1,16 @@
 // Routes the lines across the gap between two layers. The lines for one slot form a *net*: they
 // drop from their exits to one horizontal track, and go down from there as a single line.
+import ./amount { Amount }
 import ./cards { grid }
 
 // Distances from the left, all on the grid. No two nets share a source or a target.
-pub data Net { sources: List<Int>, target: Int }
+pub data Net { sources: List<Amount>, target: Amount }
 
 pub data Routed {
   track: Size?,  // counted from the top, or none if the net is one straight line
   // Where the net leaves its track. That's over its target, unless another net's line is still
   // there. Then it goes down between the grid's lines, and steps across below the last track.
-  drop: Int,
+  drop: Amount,
 }
 
 fn Net.left(self) -> Int { min(@sources.min() else @target, @target) }
@@ -29,12 +30,19 @@ fn cost_above(upper: Net, lower: Net) -> Int {
 
 // Orders the nets from the top, each time taking the one that costs least to put above the rest.
 fn stacking_order(nets: [Net]) -> List<Size> {
+  claim never panics except [amount.too_large]
+  claim terminates
+  claim every at in result { at < nets.size }
+
   var left = List.filled_by(nets.size, at => Size(at)).filter(at => not nets[at].is_straight())
-  var regrets = nets.map(net => left.sum(other => regret(net, nets[other])))
+  var regrets = nets.map(net => amount.sum(left.map(other => regret(net, nets[other]))))
   var order = List<Size>()
   while left.find_min_by(at => regrets[at]) is some(position) {
     taken = left.remove(position)
-    for at in left { regrets[at] -= regret(nets[at], nets[taken]) }
+    for at in left {
+      regrets[at] = amount.of(regrets[at] - regret(nets[at], nets[taken]))
+    }
+
     order.push(taken)
   }
 
@@ -55,9 +63,16 @@ fn sidestep(net: Net, nets: [Net]) -> Int {
 }
 
 pub fn route(nets: [Net]) -> List<Routed> {
+  claim never panics except [amount.too_large]
+  claim terminates
+  claim result.size == nets.size
+
   var routes = nets.map(net => Routed { track: none, drop: net.target })
   order = stacking_order(nets)
   for position, at in order {
+    invariant routes.size == nets.size
+      and every routed in routes { routed.track is not some(track) or track < position }
+
     var track = 0
     for higher in order[..position] {
       if routes[higher].track is some(taken) and nets[at].overlaps(nets[higher]) {
@@ -67,7 +82,7 @@ pub fn route(nets: [Net]) -> List<Routed> {
 
     routes[at].track = track
     if order[position + 1..].any(lower => nets[lower].sources.has(nets[at].target)) {
-      routes[at].drop += sidestep(nets[at], nets)
+      routes[at].drop = amount.of(nets[at].target + sidestep(nets[at], nets))
     }
   }
 

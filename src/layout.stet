@@ -5,18 +5,19 @@ import ./cases { Table }
 import ./channel { Net, Routed }
 import ./chart { Chart }
 import ./diagram { Id }
-import ./layers { Layer, are_layers_of }
+import ./layers { Layer, Slot, are_layers_of, has_box, has_exit, has_slot }
 import ./placement
 import ./usage { Usage }
 
-pub data Point { x: Int, y: Int }
+pub data Point { x: Amount, y: Amount }
 pub data Placed { card: Card, corner: Point, is_busiest: Bool }
 
 // An arrow, from the bottom of its tab to the top of a card, by way of its corners.
-pub data Wire { from: Id, to: Id, points: List<Point>, is_busiest: Bool }
+pub data Wire { from: Id, to: Id, points: List<Point>, is_busiest: Bool } where points.size > 0
 
 // `boxes` is indexed by id.
-pub data Layout { boxes: List<Placed>, wires: List<Wire>, width: Int, height: Int }
+pub data Layout { boxes: List<Placed>, wires: List<Wire>, width: Amount, height: Amount }
+  where every wire in wires { wire.to < boxes.size }
 
 const above_tracks = 16
 const track_spacing = 12
@@ -67,52 +68,166 @@ proof fn exits_have_tabs(layer: Layer, all_cards: [Card], chart: Chart) {
 
 fn Wire.end(self) -> Point { @points[@points.size - 1] }
 
-fn Wire.go_across(edit self, y: Int, x: Int) {
+fn Wire.go_across(edit self, y: Amount, x: Amount) {
+  claim @to == old @to
+
   start = @end().x
   if start != x { @points.extend([Point { x: start, y }, Point { x, y }]) }
 }
 
-// Takes the wires across the gap that starts at `top`, to where `entries` says that their boxes or
-// lanes are entered. Returns the bottom of the gap.
-fn cross_gap(edit wires: [Wire], entries: Map<Id, Int>, top: Int) -> Int {
+// The way across a gap, for each box that the wires lead to.
+fn route_wires(wires: [Wire], entries: Map<Id, Amount>) -> Map<Id, Routed> {
+  proved require every wire in wires { entries.has(wire.to) }
+  claim never panics except [amount.too_large]
+  claim terminates
+  claim every wire in wires { result.has(wire.to) }
+
   var nets = Map<Id, Net>()
   for wire in wires {
     net = Net { sources: [], target: entries[wire.to] }
     nets.get_or_insert(wire.to, net).sources.push_unique(wire.end().x)
   }
 
+  prove every wire in wires { nets.has(wire.to) }
   routed = channel.route(nets.values())
+  boxes = nets.keys()
   var routes = Map<Id, Routed>()
-  for at, box in nets.keys() { routes[box] = routed[at] }
+  for at, box in boxes { routes[box] = routed[at] }
+  prove every box in boxes { routes.has(box) }
+  routes
+}
 
-  track_count = routed.filter_map(route => route.track).map(track => track + 1).max() else 1
-  below = top + above_tracks + track_count * track_spacing
+// Takes the wires across the gap that starts at `top`, to where `entries` says that their boxes or
+// lanes are entered. Returns the bottom of the gap.
+fn cross_gap(edit wires: [Wire], entries: Map<Id, Amount>, top: Amount) -> Amount {
+  proved require every wire in wires { entries.has(wire.to) }
+  claim never panics except [amount.too_large]
+  claim terminates
+  claim every at, wire in wires { wire.to == (old wires)[at].to }
+
+  routes = route_wires(wires, entries)
+  track_count =
+    routes.values().filter_map(route => route.track).map(track => track + 1).max() else 1
+  below = amount.of(top + above_tracks + track_count * track_spacing)
   for edit wire in wires {
     route = routes[wire.to]
     if route.track is some(track) {
-      wire.go_across(top + above_tracks + track * track_spacing, route.drop)
+      wire.go_across(amount.of(top + above_tracks + track * track_spacing), route.drop)
     }
 
     wire.go_across(below, entries[wire.to])
   }
 
-  has_sidestep = nets.any((box, net) => routes[box].drop != net.target)
-  below + below_tracks + if has_sidestep { track_spacing } else { 0 }
+  has_sidestep = wires.any(wire => routes[wire.to].drop != entries[wire.to])
+  amount.of(below + below_tracks + if has_sidestep { track_spacing } else { 0 })
 }
 
 fn Placed.wires(self, box: Id) -> List<Wire> {
+  claim never panics except [amount.too_large]
+  claim every wire in result {
+    any tab in @card.tabs { tab.to == wire.to }
+  }
+
   List.filled_by(@card.tabs.size, at => Wire {
     from: box,
     to: @card.tabs[at].to,
     points: [
-      Point { x: @corner.x + @card.tab_offset(at) + line_inset, y: @corner.y + @card.height() },
+      Point {
+        x: amount.of(@corner.x + @card.tab_offset(at) + line_inset),
+        y: amount.of(@corner.y + @card.height()),
+      },
     ],
     is_busiest: @is_busiest and at == 0,
   })
 }
 
+// Where the line enters each of a layer's boxes or lanes. `lines` is measured from the busiest
+// route's.
+fn entries_of(layer: [Slot], lines: [Amount]) -> Map<Id, Amount> {
+  proved require lines.size == layer.size
+  claim never panics except [amount.too_large]
+  claim every slot in layer { result.has(slot.box) }
+
+  var entries = Map<Id, Amount>()
+  for at, slot in layer { entries[slot.box] = amount.of(lines[at] + line_inset) }
+  entries
+}
+
+// The page, as far down as it has been laid out.
+type Progress {
+  boxes: Map<Id, Placed> = Map(),
+  finished: List<Wire> = [],
+  open: List<Wire> = [],  // the wires that haven't reached their boxes
+  width: Amount = 0,
+  bottom: Amount = 0,
+}
+  claim every wire in @finished { @boxes.has(wire.to) }
+
+// Places a layer's boxes, and returns the wires that leave them.
+fn Progress.add_boxes(
+  edit self,
+  layer: [Slot],
+  entries: Map<Id, Amount>,
+  top: Amount,
+  all_cards: [Card],
+) -> List<Wire> {
+  proved require every slot in layer { entries.has(slot.box) and slot.box < all_cards.size }
+  proved require every slot in layer {
+    slot.is_lane or every tab in all_cards[slot.box].tabs { has_exit(layer, tab.to) }
+  }
+
+  claim never panics except [amount.too_large]
+  claim every box: Id {
+    @boxes.has(box) == ((old @boxes).has(box) or has_box(layer, box))
+  }
+
+  claim @open == old @open and every wire in result { has_exit(layer, wire.to) }
+
+  var leaving = List<Wire>()
+  for at, slot in layer {
+    invariant every box: Id {
+      @boxes.has(box) == ((old @boxes).has(box) or has_box(layer[..at], box))
+    }
+
+    invariant every wire in leaving { has_exit(layer, wire.to) }
+
+    @width = max(@width, entries[slot.box])
+    if slot.is_lane { continue }
+
+    corner = Point { x: amount.of(entries[slot.box] - line_inset), y: top }
+    placed = Placed { card: all_cards[slot.box], corner, is_busiest: slot.is_busiest }
+    @width = max(@width, amount.of(corner.x + placed.card.width))
+    @bottom = max(@bottom, amount.of(top + placed.card.height()))
+    leaving.append(placed.wires(slot.box))
+    @boxes[slot.box] = placed
+  }
+
+  leaving
+}
+
+// Ends the wires whose boxes are in the layer that starts at `top`.
+fn Progress.finish_wires(edit self, entries: Map<Id, Amount>, top: Amount) {
+  proved require every wire in @open { entries.has(wire.to) }
+  claim never panics
+  claim identical(@boxes, old @boxes)
+  claim every wire in @open {
+    not @boxes.has(wire.to) and any was in old @open { was.to == wire.to }
+  }
+
+  for wire in replace(edit @open, []) {
+    if @boxes.has(wire.to) {
+      @finished.push(Wire { ..wire, points: wire.points + [Point { x: entries[wire.to], y: top }] })
+    } else {
+      @open.push(wire)
+    }
+  }
+}
+
 pub fn Layout.new(chart: Chart, table: Table, use: Usage) -> Layout {
   proved require chart.diagram.is_for(table) and use.is_of(chart)
+  claim never panics except [amount.too_large, "deep recursion"]
+  claim terminates
+  claim result.boxes.size == chart.diagram.nodes.size
 
   all_layers = layers.arrange(chart, use)
   all_cards = make_cards(chart, table, use, all_layers)
@@ -122,39 +237,37 @@ pub fn Layout.new(chart: Chart, table: Table, use: Usage) -> Layout {
 
   lines = placement.place(all_layers, all_cards)
 
-  var boxes = Map<Id, Placed>(), finished = List<Wire>(), open = List<Wire>(), width = 0, bottom = 0
+  var page = Progress {}
   for depth, layer in all_layers {
-    entries =
-      Map.of_pairs(List.filled_by(layer.size, at => (layer[at].box, lines[depth][at] + line_inset)))
-    top = if depth == 0 { 0 } else { cross_gap(edit open, entries, bottom) }
-    for slot in layer {
-      width = max(width, entries[slot.box])
-      if slot.is_lane { continue }
-
-      corner = Point { x: entries[slot.box] - line_inset, y: top }
-      placed = Placed { card: all_cards[slot.box], corner, is_busiest: slot.is_busiest }
-      width = max(width, corner.x + placed.card.width)
-      bottom = max(bottom, top + placed.card.height())
-      open.append(placed.wires(slot.box))
-      boxes[slot.box] = placed
-    }
-
-    for wire in replace(edit open, []) {
-      if boxes.has(wire.to) {
-        finished.push(Wire {
-          ..wire,
-          points: wire.points + [Point { x: entries[wire.to], y: top }],
-        })
-      } else {
-        open.push(wire)
+    invariant every wire in page.open { depth > 0 and has_exit(all_layers[depth - 1], wire.to) }
+    invariant every box, _ in page.boxes { box < all_cards.size }
+    invariant every done in all_layers[..depth] {
+      every box: Id {
+        if has_box(done, box) { page.boxes.has(box) }
       }
     }
+
+    prove every wire in page.open { has_slot(layer, wire.to) }
+    entries = entries_of(layer, lines[depth])
+    top = if depth == 0 { 0 } else { cross_gap(edit page.open, entries, page.bottom) }
+    prove every wire in page.open { has_slot(layer, wire.to) }
+    leaving = page.add_boxes(layer, entries, top, all_cards)
+    page.finish_wires(entries, top)
+    prove every wire in page.open { has_slot(layer, wire.to) and not has_box(layer, wire.to) }
+    prove every wire in page.open { has_exit(layer, wire.to) }
+    page.open.append(leaving)
+  }
+
+  prove every box: Id {
+    if box < all_cards.size { page.boxes.has(box) }
+  } by {
+    layers.box_is_placed(all_layers, chart, box)
   }
 
   Layout {
-    boxes: List.filled_by(boxes.size, id => boxes[id]),
-    wires: finished,
-    width,
-    height: bottom,
+    boxes: List.filled_by(all_cards.size, id => page.boxes[id]),
+    wires: page.finished,
+    width: page.width,
+    height: page.bottom,
   }
 }

@@ -106,7 +106,7 @@ fn wires_across_gap(targets: [Id]) -> List<Wire> {
     is_busiest: false,
   })
 
-  bottom = cross_gap(edit wires, Map.of(targets, to => (to, to * cards.grid)), 0)
+  bottom = cross_gap(edit wires, Map.of(targets, to => (to, Amount(to * cards.grid))), 0)
   for edit wire in wires {
     wire.points.push(Point { x: wire.to * cards.grid, y: bottom })
   }
