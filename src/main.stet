@@ -1,6 +1,7 @@
 // The command: reads a table of troubleshooting cases, and prints or saves its chart.
 import cli
 import io
+import ./amount
 import ./chart { Chart }
 import ./layout { Layout }
 import ./picture
@@ -61,6 +62,9 @@ fn run(options: Options) {
 }
 
 fn main() -> u8 {
+  // Whatever it's given, it ends with a chart or says what's wrong. It has no internal errors.
+  claim never panics except [amount.too_large, "deep recursion"]
+
   options = cli.read<Options>("question-chart") catch e { return cli.report(e) }
   run(options) catch failure {
     io.print_error("question-chart: {failure.message}")

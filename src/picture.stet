@@ -1,5 +1,6 @@
 // Draws a chart's layout as an SVG picture.
 import markup
+import ./amount { Amount }
 import ./cards { Card, Kind, padding }
 import ./diagram { Id }
 import ./layout { Layout, Placed, Point, Wire }
@@ -36,14 +37,20 @@ fn look(kind: Kind) -> Look {
 
 // The color of the lines that lead to each box.
 fn line_colors(page: Layout) -> List<Text> {
-  var arrivals = List.filled(page.boxes.size, 0)
-  for wire in page.wires { arrivals[wire.to] += 1 }
+  claim never panics
+  claim result.size == page.boxes.size
+
+  var is_reached = List.filled(page.boxes.size, false), is_shared = copy is_reached
+  for wire in page.wires {
+    is_shared[wire.to] = is_reached[wire.to]
+    is_reached[wire.to] = true
+  }
 
   var colors = List<Text>(), shared = 0
   for id, placed in page.boxes {
     if placed.card.kind is :not_covered {
       colors.push(Look.not_covered.edge)
-    } else if arrivals[id] > 1 {
+    } else if is_shared[id] {
       colors.push(shared_colors[shared % shared_colors.size])
       shared += 1
     } else {
@@ -60,12 +67,12 @@ fn text_block(
   x: Int,
   top: Int,
   size: u8,
-  step: Int,
+  step: u8,
   color: Str,
   weight: Int,
 ) -> Html {
   spans: List<Html> = List.filled_by(lines.size, at => {
-    span: Html = "<tspan x='{x}' y='{top + size + at * step}'>{lines[at]}</tspan>"
+    span: Html = "<tspan x='{x}' y='{amount.of(top) + size + at * step}'>{lines[at]}</tspan>"
     span
   })
 
@@ -77,6 +84,9 @@ fn small_text(lines: [Text], x: Int, top: Int, color: Str, weight: Int) -> Html 
 }
 
 fn draw_tab(placed: Placed, at: Size) -> Html {
+  proved require at < placed.card.tabs.size
+  claim never panics except [amount.too_large]
+
   card = placed.card
   x = placed.corner.x + card.tab_offset(at)
   y = placed.corner.y + card.text_height()
@@ -93,6 +103,8 @@ fn draw_tab(placed: Placed, at: Size) -> Html {
 }
 
 fn draw_box(placed: Placed) -> Html {
+  claim never panics except [amount.too_large]
+
   card = placed.card
   Point { x, y } = placed.corner
   style = look(card.kind)
@@ -131,8 +143,8 @@ fn toward(corner: Point, other: Point) -> Point {
   length = (other.x - corner.x).abs() + (other.y - corner.y).abs()
   step = min(corner_radius, length / 2)
   Point {
-    x: corner.x + step * (other.x - corner.x).sign(),
-    y: corner.y + step * (other.y - corner.y).sign(),
+    x: amount.of(corner.x + step * (other.x - corner.x).sign()),
+    y: amount.of(corner.y + step * (other.y - corner.y).sign()),
   }
 }
 
@@ -152,10 +164,13 @@ fn path_of(points: [Point]) -> Text {
 }
 
 // Draws wires that lead to the same box.
-fn draw_wires(wires: [Wire], color: Str, thickness: Int) -> Html {
+fn draw_wires(wires: [Wire], color: Str, thickness: u8) -> Html {
+  proved require not wires.is_empty()
+  claim never panics except [amount.too_large]
+
   path = wires.map(wire => path_of(wire.points)).join("")
   tip = wires[0].points[wires[0].points.size - 1]
-  half = 3 + thickness
+  half = 3 + Int(thickness)
   head = "{tip.x},{tip.y} {tip.x - half},{tip.y - arrowhead_length - 1} {tip.x + half},{tip.y - arrowhead_length - 1}"
   """
     <path d='{path}' fill='none' stroke='{color}' stroke-width='{thickness}'/><polygon points='{head}' fill='{color}'/>
@@ -170,6 +185,8 @@ fn draw_clearing(wires: [Wire]) -> Html {
 }
 
 fn draw_chart(page: Layout) -> List<Html> {
+  claim never panics except [amount.too_large]
+
   colors = line_colors(page)
   var parts = List<Html>()
   for box, wires in page.wires.group_by(wire => wire.to) {
@@ -197,7 +214,10 @@ fn caption(page: Layout, use: Usage) -> Text {
 }
 
 pub fn draw(page: Layout, use: Usage, title: Str) -> Text {
-  room = max(page.width, min_width)
+  claim never panics except [amount.too_large]
+  claim terminates
+
+  room: Amount = max(page.width, min_width)
   title_lines = lettering.wrap(title, title_size, room)
   caption_lines = lettering.wrap(caption(page, use), cards.small_font_size, room)
   caption_top = margin + title_lines.size * title_line_height + 4
