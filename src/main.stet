@@ -27,6 +27,10 @@ table Exit    | code: u8 {
 
 type Failure { exit: Exit, message: Text }
 
+// Nothing is drawn or saved unless the table was read and its rows agree.
+claim before write_chart(_, _) { sheet.read_table returned _ and Chart.new returned _ }
+claim never uses files except [files.read, write_chart]
+
 fn read_input(options: Options) -> List<u8> {
   if options.cases.path() is some(input)
       and options.out?.path() is some(output)
@@ -45,6 +49,9 @@ fn summary(chart: Chart, use: Usage) -> Text {
 fn write_chart(out: cli.FileOrDash?, svg: Str) { io.save_or_print(out?.path(), add => add(svg)) }
 
 fn run(options: Options) {
+  claim never uses Stdout except [write_chart]
+  claim if succeeds { write_chart returned _ }
+
   input = read_input(options) catch io.Error(e) {
     fail Failure { exit: :bad_input, message: "{e}" }
   }

@@ -147,6 +147,8 @@ fn count_headings(text: Str, separator: csv.Separator) -> Size {
 
   // If the text can't be read with any separator, `read_lines` says why.
   while (reader.next() catch _ { false }) {
+    decreases reader.remaining().size
+
     if reader.row.all(cell => tidy(cell).is_empty()) { continue }
     has_action = reader.row.any(cell => unicode.name_key(cell) == "action")
     return if has_action { reader.row.size } else { 0 }
@@ -165,6 +167,8 @@ fn find_separator(text: Str) -> csv.Separator {
 fn read_lines(text: Str) -> List<Line> {
   var reader = csv.reader(text, find_separator(text)), lines = List<Line>()
   loop {
+    decreases reader.remaining().size
+
     has_row = reader.next() catch e { fail Mistake { message: "{e}" } }
     if not has_row { return lines }
 
@@ -216,6 +220,7 @@ fn read_conditions(edit columns: [Column], line: Line) -> List<Condition> {
 
 pub fn read_table(bytes: [u8]) -> Table {
   claim never panics
+  claim terminates
 
   text = bytes.utf8() else fail Mistake { message: "the table has to be saved as CSV in UTF-8" }
   lines = read_lines(text)
