@@ -101,8 +101,6 @@ fn question_card(question: Question, branches: [Id]) -> Card {
   lines = lettering.wrap(question.text, font_size, max(needed, usual_width) - 2 * padding)
   width = width_for(lines, font_size, max(needed, usual_width))
   for _ in 0..(width - needed) / grid {
-    invariant are_tabs_for(tabs, branches)
-
     narrowest = tabs.find_min_by(tab => tab.width) else panic("a fork has arrows")
     tabs[narrowest].width = amount.of(tabs[narrowest].width + grid)
   }

@@ -48,9 +48,6 @@ fn depths(chart: Chart) -> List<Int> {
   for id, node in reverse chart.diagram.nodes {
     invariant found.size == chart.diagram.nodes.size
       and every box, depth in found { 0 <= depth <= found.size - box }
-    invariant every done in id..found.size {
-      every next in chart.diagram.nodes[done].shape.branches() { found[next] > found[done] }
-    }
 
     :fork(_, branches) = node.shape else continue
     spec before = found
@@ -174,7 +171,6 @@ fn crossings_between(above: [Slot], below: [Slot]) -> Amount {
   var count: Amount = 0, arrivals = List.filled(below.size, 0)
   for slot in above {
     for next in slot.exits {
-      prove has_exit(above, next)
       at = position_of[next]
       count = amount.of(count + amount.sum(arrivals[at + 1..]))
       arrivals[at] = amount.sum([arrivals[at], 1])

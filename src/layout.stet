@@ -184,13 +184,7 @@ fn Progress.add_boxes(
   claim @open == old @open and every wire in result { has_exit(layer, wire.to) }
 
   var leaving = List<Wire>()
-  for at, slot in layer {
-    invariant every box: Id {
-      @boxes.has(box) == ((old @boxes).has(box) or has_box(layer[..at], box))
-    }
-
-    invariant every wire in leaving { has_exit(layer, wire.to) }
-
+  for slot in layer {
     @width = max(@width, entries[slot.box])
     if slot.is_lane { continue }
 

@@ -53,12 +53,7 @@ fn straight_links(above: [Slot], below: [Slot]) -> List<Link> {
   for upper, slot in above {
     invariant every link in links { link.joins(above, below) }
 
-    for exit, next in slot.exits {
-      invariant every link in links { link.joins(above, below) }
-
-      prove has_exit(above, next)
-      links.push(Link { upper, exit, lower: position_of[next] })
-    }
+    for exit, next in slot.exits { links.push(Link { upper, exit, lower: position_of[next] }) }
   }
 
   // A bend is hardest to follow in a long line, so lanes come right after the busiest route.
@@ -70,11 +65,8 @@ fn straight_links(above: [Slot], below: [Slot]) -> List<Link> {
     )
   )
 
-  prove every link in links { link.joins(above, below) }
   var chosen = List<Link>()
   for link in links {
-    invariant every done in chosen { done.joins(above, below) }
-
     if chosen.all(other => link.is_beside(other)) { chosen.push(link) }
   }
 
@@ -202,7 +194,6 @@ fn Stacks.carry(
     }
 
     top = row[link.upper]
-    prove link.joins(above, below)
     shift = exit_offset(above[link.upper], all_cards[above[link.upper].box], link.exit)
     carried[link.lower] = Stacked { stack: top.stack, offset: amount.of(top.offset + shift) }
   }
@@ -243,7 +234,6 @@ pub fn place(all_layers: [Layer], all_cards: [Card]) -> List<List<Amount>> {
 
   var stacks = Stacks {}, rows = List<List<Stacked>>()
   for depth, layer in all_layers {
-    invariant rows.size == depth and (depth == 0 or stacks.holds_row(rows[depth - 1]))
     invariant every done, row in rows {
       row.size == all_layers[done].size and every slot in row { slot.stack < stacks.ranks.size }
     }

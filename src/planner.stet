@@ -298,5 +298,8 @@ pub fn choose_questions(edit draft: Diagram, start: Id, table: Table) -> Map<Id,
     }
   }
 
+  // What's still waiting has no questions left, so it's an ending.
+  prove every id in reached { chosen.has(id) or waiting[0].has(id) }
+  prove every id in reached { is_planned(chosen, draft, id) }
   chosen
 }

@@ -229,9 +229,6 @@ pub fn read_table(bytes: [u8]) -> Table {
 
   var header = read_header(first.cells, first.number), actions = Names {}, rows = List<Row>()
   for line in lines[1..] {
-    invariant every column in header.columns { column.at < first.cells.size }
-    invariant header.action_at < first.cells.size
-      and (header.count_at is not some(at) or at < first.cells.size)
     invariant every row in rows {
       row.action < actions.spellings.size
         and row.conditions.size == header.columns.size

@@ -239,12 +239,8 @@ proof fn branches_are_alike(
     }
   } by {
     spec changed = answers.with_item_at(question, answer)
-    prove is_combination(diagram.answer_counts, changed)
     prove outcome(diagram.nodes, first, changed) == outcome(diagram.nodes, second, changed)
-    prove outcome(diagram.nodes, first, changed) == outcome(diagram.nodes, left, changed)
-    prove outcome(diagram.nodes, second, changed) == outcome(diagram.nodes, right, changed)
     ignores_unasked(diagram, left, answers, question, answer)
-    ignores_unasked(diagram, right, answers, question, answer)
   }
 }
 
@@ -281,10 +277,10 @@ pub proof fn alike_nodes_are_one(diagram: Diagram, first: Int, second: Int) {
       )
     }
 
+    // A shape is only stored once.
     prove diagram.nodes[first].shape == diagram.nodes[second].shape
   } else {
     anyone = diagram.answer_counts.map(_ => Size(0))
-    prove is_combination(diagram.answer_counts, anyone)
     prove outcome(diagram.nodes, first, anyone) == outcome(diagram.nodes, second, anyone)
   }
 }
@@ -306,25 +302,9 @@ pub proof fn fork_matters(diagram: Diagram, id: Int) {
     } by {
       spec changed = answers.with_item_at(question, 0)
       ignores_unasked(diagram, branches[0], answers, question, 0)
-      ignores_unasked(diagram, branches[other], changed, question, other)
-      ignores_unasked(diagram, branches[other], answers, question, 0)
-      prove is_combination(diagram.answer_counts, changed)
       prove outcome(diagram.nodes, id, changed.with_item_at(question, other))
         != outcome(diagram.nodes, id, changed)
     }
-  }
-}
-
-proof fn subset_is_smaller(some_of: [Bool], all: [Bool], missing: Int) {
-  require some_of.size == all.size and every at in 0..all.size { all[at] or not some_of[at] }
-  decreases all.size
-  claim some_of.count(is_in => is_in) <= all.count(is_in => is_in)
-  claim if 0 <= missing < all.size and all[missing] and not some_of[missing] {
-    some_of.count(is_in => is_in) < all.count(is_in => is_in)
-  }
-
-  if not all.is_empty() {
-    subset_is_smaller(some_of[..all.size - 1], all[..all.size - 1], missing)
   }
 }
 
@@ -332,6 +312,4 @@ pub proof fn answer_leaves_fewer(diagram: Diagram, rest: Int, id: Int, question:
   require is_given(diagram.answer_counts, diagram.nodes, rest, id, question, answer)
   require asks(diagram.nodes, id, question)
   claim diagram.nodes[rest].open_count() < diagram.nodes[id].open_count()
-
-  subset_is_smaller(diagram.nodes[rest].asks, diagram.nodes[id].asks, question)
 }
