@@ -1,4 +1,6 @@
 // Makes the question chart for a table.
+part proofs/chart
+
 import ./cases { Outcome, Row, Table }
 import ./conflicts { Conflict, contradict }
 import ./diagram {
@@ -50,20 +52,6 @@ type Builder { draft: Diagram, plan: Map<Id, Step>, boxes: Diagram, built: Map<I
     any _, made in @built { made == box }
   }
 
-// `box` leads every caller where `id` does, and asks nothing that `id` doesn't.
-spec fn stands_for(boxes: Diagram, box: Int, draft: Diagram, id: Int) -> Bool {
-  0 <= box < boxes.nodes.size
-    and 0 <= id < draft.nodes.size
-    and (every question in 0..draft.answer_counts.size {
-      if asks(boxes.nodes, box, question) { asks(draft.nodes, id, question) }
-    })
-    and every answers: List<Size> {
-      if is_combination(draft.answer_counts, answers) {
-        outcome(boxes.nodes, box, answers) == outcome(draft.nodes, id, answers)
-      }
-    }
-}
-
 fn Builder.build(edit self, id: Id) -> Id {
   proved require is_planned(@plan, @draft, id)
   decreases @draft.nodes[id].open_count()
@@ -110,19 +98,6 @@ fn Builder.build(edit self, id: Id) -> Id {
   box = @boxes.fork(question, branches)
   @built[id] = box
   box
-}
-
-// Boxes that were alike would stand for the same node of the draft, which only gets one box.
-proof fn boxes_differ(builder: Builder) {
-  claim has_no_twins(builder.boxes)
-
-  prove every first, first_box in builder.built {
-    every second, second_box in builder.built {
-      if are_alike(builder.boxes, first_box, second_box) { first_box == second_box }
-    }
-  } by {
-    diagram.alike_nodes_are_one(builder.draft, first, second)
-  }
 }
 
 spec fn is_combination_for(table: Table, answers: [Size]) -> Bool {

@@ -1,4 +1,6 @@
 // Puts the chart's cards and lines on the page. Distances are in pixels, from the top left.
+part proofs/layout
+
 import ./amount { Amount }
 import ./cards { Card, are_tabs_for, line_inset }
 import ./cases { Table }
@@ -22,12 +24,6 @@ pub data Layout { boxes: List<Placed>, wires: List<Wire>, width: Amount, height:
 const above_tracks = 16
 const track_spacing = 12
 const below_tracks = 16  // Together with one track's spacing, this leaves room for an arrowhead.
-
-spec fn are_cards_of(all_cards: [Card], chart: Chart) -> Bool {
-  all_cards.size == chart.diagram.nodes.size and every id, card in all_cards {
-    are_tabs_for(card.tabs, chart.diagram.nodes[id].shape.branches())
-  }
-}
 
 fn make_cards(chart: Chart, table: Table, use: Usage, all_layers: [Layer]) -> List<Card> {
   proved require chart.diagram.is_for(table)
@@ -53,17 +49,6 @@ fn make_cards(chart: Chart, table: Table, use: Usage, all_layers: [Layer]) -> Li
   }
 
   made
-}
-
-proof fn exits_have_tabs(layer: Layer, all_cards: [Card], chart: Chart) {
-  require are_cards_of(all_cards, chart) and every slot in layer { slot.is_of(chart) }
-  claim placement.has_cards(layer, all_cards)
-
-  prove every slot in layer {
-    if not slot.is_lane { slot.exits.size <= all_cards[slot.box].tabs.size }
-  } by {
-    pigeonhole(slot.exits, next => next, all_cards[slot.box].tabs.map(tab => tab.to))
-  }
 }
 
 fn Wire.end(self) -> Point { @points[@points.size - 1] }

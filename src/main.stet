@@ -69,7 +69,8 @@ fn run(options: Options) {
 }
 
 fn main() -> u8 {
-  // Whatever it's given, it ends with a chart or says what's wrong. It has no internal errors.
+  // No input gives an internal error, unless it uses up the stack or makes a picture too large to
+  // measure.
   claim never panics except [amount.too_large, "deep recursion"]
 
   options = cli.read<Options>("question-chart") catch e { return cli.report(e) }

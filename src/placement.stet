@@ -1,6 +1,8 @@
 // Gives each slot its distance from the left. Slots are stacked so that as many lines as possible
 // run straight down, and each stack is then pushed as far left as it can go. This is a simple form
 // of Brandes and Köpf's method.
+part proofs/placement
+
 import ./amount { Amount }
 import ./cards { Card, grid, line_inset, usual_width }
 import ./layers { Layer, Slot, has_exit, leads_into }
@@ -29,10 +31,6 @@ fn spacing(left: Slot, right: Slot, all_cards: [Card]) -> Int {
 
 // A line from a slot's exit to a slot of the next layer, by their positions.
 type Link { upper: Size, exit: Size, lower: Size }
-
-spec fn Link.joins(self, above: [Slot], below: [Slot]) -> Bool {
-  @upper < above.size and @exit < above[@upper].exits.size and @lower < below.size
-}
 
 // They neither cross nor share a slot.
 fn Link.is_beside(self, other: Link) -> Bool {
@@ -88,32 +86,6 @@ type Stacks { clearances: List<List<Clearance>> = [], ranks: ProofOnly<List<Int>
       clearance.from is not some(other) or is_left_of(@ranks, other, stack)
     }
   }
-
-spec fn is_left_of(ranks: [Int], left: Int, right: Int) -> Bool {
-  0 <= left < ranks.size and 0 <= right < ranks.size and ranks[left] < ranks[right]
-}
-
-spec fn keeps_order(before: [Int], after: [Int]) -> Bool {
-  before.size <= after.size and every left in 0..before.size {
-    every right in 0..before.size {
-      (before[left] < before[right]) == (after[left] < after[right])
-    }
-  }
-}
-
-spec fn Stacks.holds_row(self, row: [Stacked]) -> Bool {
-  (every slot in row { slot.stack < @ranks.size }) and every right in 0..row.size {
-    every left in 0..right { is_left_of(@ranks, row[left].stack, row[right].stack) }
-  }
-}
-
-spec fn Stacks.holds_carried(self, carried: Map<Size, Stacked>) -> Bool {
-  every right, right_slot in carried {
-    right_slot.stack < @ranks.size and every left, left_slot in carried {
-      if left < right { is_left_of(@ranks, left_slot.stack, right_slot.stack) }
-    }
-  }
-}
 
 // Starts a stack just to the right of another, or to the left of them all.
 fn Stacks.start_after(edit self, left: Size?) -> Size {

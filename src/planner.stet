@@ -4,6 +4,8 @@
 // time, so the search looks one question ahead, then two, and so on, until it has seen every order
 // or used up its allowance. Past that horizon it guesses. The allowance counts steps and not
 // seconds, so a table always gives the same chart.
+part proofs/planner
+
 import ./cases { Row, Table }
 import ./diagram { Diagram, Id, Node, asks, grew, is_given }
 import ./traffic { Traffic }
@@ -46,16 +48,12 @@ type OutOfSteps {}
 type Search {
   table: read Table,
   costs: Map<Situation, F64> = Map(),
-  splits: F64 = 0.0,
+  splits: F64 = 0.0,  // a count, in a type that can't overflow
   step_limit: F64? = none,
 }
 
-// New nodes count as steps, so the allowance limits the search's memory too.
+// New nodes count as steps, so a fork's allowance limits the memory that it adds too.
 fn Search.steps(self, draft: Diagram) -> F64 { @splits + F64(draft.nodes.size) }
-
-spec fn Search.can_weigh(self, draft: Diagram, id: Id, calls: Traffic) -> Bool {
-  draft.is_for(@table) and id < draft.nodes.size and calls.is_from(@table)
-}
 
 // A guess at how many more questions a row's callers will be asked: those that the row cares about.
 fn guess_questions(row: Row, node: Node) -> F64 {
@@ -192,23 +190,6 @@ fn Search.best_question(edit self, edit draft: Diagram, id: Id, calls: Traffic) 
 
 // The calls that have reached each node so far, by how many questions the node has left.
 type Waiting = List<Map<Id, List<Traffic>>>
-
-spec fn holds_nodes(
-  nodes: Map<Id, List<Traffic>>,
-  left: Int,
-  draft: Diagram,
-  table: Table,
-) -> Bool {
-  every id, arrivals in nodes {
-    id < draft.nodes.size
-      and draft.nodes[id].open_count() == left
-      and every calls in arrivals { calls.is_from(table) }
-  }
-}
-
-spec fn is_waiting(waiting: Waiting, below: Int, id: Id) -> Bool {
-  any left in 0..min(below, waiting.size) { waiting[left].has(id) }
-}
 
 // Passes a fork's calls on to its branches.
 fn pass_on(edit waiting: Waiting, step: Step, calls: Traffic, draft: Diagram, table: Table) {

@@ -1,0 +1,29 @@
+// The terms and lemmas that the builder's proofs use.
+part of chart
+
+// `box` leads every caller where `id` does, and asks nothing that `id` doesn't.
+spec fn stands_for(boxes: Diagram, box: Int, draft: Diagram, id: Int) -> Bool {
+  0 <= box < boxes.nodes.size
+    and 0 <= id < draft.nodes.size
+    and (every question in 0..draft.answer_counts.size {
+      if asks(boxes.nodes, box, question) { asks(draft.nodes, id, question) }
+    })
+    and every answers: List<Size> {
+      if is_combination(draft.answer_counts, answers) {
+        outcome(boxes.nodes, box, answers) == outcome(draft.nodes, id, answers)
+      }
+    }
+}
+
+// Boxes that were alike would stand for the same node of the draft, which only gets one box.
+proof fn boxes_differ(builder: Builder) {
+  claim has_no_twins(builder.boxes)
+
+  prove every first, first_box in builder.built {
+    every second, second_box in builder.built {
+      if are_alike(builder.boxes, first_box, second_box) { first_box == second_box }
+    }
+  } by {
+    diagram.alike_nodes_are_one(builder.draft, first, second)
+  }
+}
