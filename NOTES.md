@@ -11,14 +11,16 @@
 3. If two rows fit the same caller and demand different actions, that's reported and nothing is drawn.
 4. No question is asked where its answer can't change the action, and nothing that continues identically is drawn twice.
 5. The route that most calls take runs straight down the left.
-6. The picture can be followed: each answer's line leads to its own box, and no box covers another box or a line.
+6. The picture can be followed: each answer's line leads to its own box, lines for different boxes never run together, and no box covers another box or a line.
+7. A table with no mistakes or conflicts gets a chart, and never an internal error.
 
 ## Other rules
 - Questions, answers and actions that differ only in capitals or spacing are the same, and the chart uses the first spelling. As answers, y and true mean yes, and n and false mean no.
 - A column that has an answer called "Other" or "Anything else" isn't given another catch-all.
-- Cells may be separated by commas, semicolons or tabs. Blank rows and wholly empty columns are ignored. A row with too many or too few cells is refused, and only the table's first mistake is reported.
+- Cells may be separated by commas, semicolons or tabs, and only the row of headings decides which. Blank rows and wholly empty columns are ignored. A row with too many or too few cells is refused, and only the table's first mistake is reported.
 - A count may be 0 but not blank, and the counts can't all be 0. Rows that overlap each add their own calls.
 - The busiest route is the one whole way, from the start to an ending, that most calls take. It needn't begin with the commonest answer. An ending's percentage counts every route to it.
+- Percentages are rounded to whole numbers, but a share below 1% is "under 1%", and one between 99% and 100% is "over 99%". A difference of less than one call in a million million counts as none there.
 - Between equally good questions, the one in the earlier column is asked. The same table always gives the same chart.
 - Answers that lead to the same box share a tab. Tabs are ordered to keep lines from crossing, so yes isn't always first.
 - Each row that conflicts with earlier ones gets one report, with an example for the first of them and the numbers of the rest. Rows are numbered as in a spreadsheet.
