@@ -39,6 +39,13 @@ test "the chart never overwrites its table" with scenarios {
   })
 }
 
+test "nor does it overwrite a table that came on standard input" with scenarios {
+  with_tool(() => {
+    expect run_command("- -o cases.csv", input: small_table).exit_code == 2
+    expect read_file("cases.csv") == small_table
+  })
+}
+
 test "a chart that can't be saved exits with 3" with scenarios {
   with_tool(() => {
     expect run_command("cases.csv -o none/chart.svg") == CommandResult {
