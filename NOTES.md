@@ -24,5 +24,5 @@
 - Between equally good questions, the one in the earlier column is asked. The same table always gives the same chart.
 - Answers that lead to the same box share a tab. Tabs are ordered to keep lines from crossing, so yes isn't always first.
 - Each row that conflicts with earlier ones gets one report, with an example for the first of them and the numbers of the rest. Rows are numbered as in a spreadsheet.
-- A saved chart is replaced whole or not at all, and `--out` can't name the table's own file.
+- A saved chart is replaced whole or not at all, and `--out` can't name a file that holds the table, even if the table came on standard input or the file is an exact copy.
 - The number of boxes and the average call's length go to standard error.

@@ -31,14 +31,11 @@ type Failure { exit: Exit, message: Text }
 claim before write_chart(_, _) { sheet.read_table returned _ and Chart.new returned _ }
 claim never uses files except [files.read, write_chart]
 
-fn read_input(options: Options) -> List<u8> {
-  if options.cases.path() is some(input)
-      and options.out?.path() is some(output)
-      and io.is_same_file(input, output) {
-    fail Failure { exit: :bad_input, message: "the chart would overwrite the table" }
-  }
-
-  io.reader_or_stdin(options.cases.path()).read_all()
+// Compares bytes and not names, since a table that came through a pipe has no name.
+fn holds_table(out: cli.FileOrDash?, input: [u8]) -> Bool {
+  path = out?.path() else return false
+  stat = io.stat(path) else return false
+  stat.kind is :file and stat.size == input.size and io.read(path) == input
 }
 
 fn summary(chart: Chart, use: Usage) -> Text {
@@ -52,11 +49,19 @@ fn run(options: Options) {
   claim never uses Stdout except [write_chart]
   claim if succeeds { write_chart returned _ }
 
-  input = read_input(options) catch io.Error(e) {
+  input = io.reader_or_stdin(options.cases.path()).read_all() catch e {
     fail Failure { exit: :bad_input, message: "{e}" }
   }
 
   table = sheet.read_table(input) catch e { fail Failure { exit: :bad_table, message: e.message } }
+  is_table = holds_table(options.out, input) catch e {
+    fail Failure { exit: :lost_output, message: "{e}" }
+  }
+
+  if is_table {
+    fail Failure { exit: :bad_input, message: "the chart would overwrite the table" }
+  }
+
   chart = Chart.new(table) catch e {
     for conflict in e.conflicts { io.print_error(conflict.explain(table)) }
     fail Failure { exit: :bad_table, message: "nothing was drawn, because rows conflict" }
