@@ -48,3 +48,8 @@ test "rows that conflict have no chart" {
     conflicts: [Conflict { row: 1, earlier: [0] }],
   }
 }
+
+test "answers that look the same can't hide a conflict" {
+  (typed, pasted) = each(("yes", "yes\u{200b}"), ("don't know", "don\u{2019}t know"))
+  expect Chart.new(sheet.read_table("A,Action\n{typed},X\n{pasted},Y")) fails RowsConflict { .. }
+}
