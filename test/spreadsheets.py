@@ -16,17 +16,24 @@ from tables import Row, Table, fits, random_row, sound_table
 ANSWER_SETS = [
     ["yes", "no"],
     ["yes", "no"],
-    ["yes", "no", "not sure"],
+    ["yes", "no", "don't know"],
     ["cash out", "airtime", "café bill"],
     ["error 1", "error 10", "other"],
     ["by app", "by *150#, from a phone", "anything else"],
 ]
 SYNONYMS = {"yes": ["yes", "y", "true"], "no": ["no", "n", "false"]}
 
+# Text that's pasted from a page or a chat often brings these along.
+INVISIBLE = "\u200b\u200e\u200f\u2060\ufeff\u00ad"
+
 
 def respell(rng, name):
     name = rng.choice(SYNONYMS.get(name, [name]))
     name = rng.choice([str.lower, str.upper, str.capitalize])(name)
+    name = name.replace("'", rng.choice("'\u2019"))
+    if rng.random() < 0.1:
+        at = rng.randrange(len(name) + 1)
+        name = name[:at] + rng.choice(INVISIBLE) + name[at:]
     return re.sub(" ", lambda _: rng.choice([" ", " ", "  ", "\n", "\u00a0"]), rng.choice(["", " "]) + name + rng.choice(["", " "]))
 
 
