@@ -15,7 +15,7 @@
 7. A table with no mistakes or conflicts gets a chart, and never an internal error.
 
 ## Other rules
-- Questions, answers and actions that differ only in capitals or spacing are the same, and the chart uses the first spelling. As answers, y and true mean yes, and n and false mean no.
+- Questions, answers and actions that differ only in capitals, extra spaces, invisible characters or a curly apostrophe are the same, and the chart uses the first spelling. As answers, y and true mean yes, and n and false mean no.
 - A column that has an answer called "Other" or "Anything else" isn't given another catch-all.
 - Cells may be separated by commas, semicolons or tabs, and only the row of headings decides which. Blank rows and wholly empty columns are ignored. A row with too many or too few cells is refused, and only the table's first mistake is reported.
 - A count may be 0 but not blank, and the counts can't all be 0. Rows that overlap each add their own calls.

@@ -8,12 +8,27 @@ pub data Mistake { message: Text }
 
 fn mistake(row: Size, problem: Str) -> Mistake { Mistake { message: "row {row}: {problem}" } }
 
-// Line breaks and runs of spaces in a cell are only there for the spreadsheet's looks.
-fn tidy(cell: Str) -> Text { unicode.words(cell).join(" ") }
+// Two names are the same if they have the same key. Pasted text often has invisible characters or a
+// curly apostrophe, and an agent couldn't tell it from what's typed.
+fn name_key(name: Str) -> Text {
+  var visible = ""
+  for letter in name.chars {
+    if unicode.is_default_ignorable(letter) { continue }
+    visible.push_char(if letter == '\u{2019}' { '\'' } else { letter })
+  }
+
+  unicode.name_key(unicode.words(visible).join(" "))
+}
+
+// Line breaks and runs of spaces in a cell are only there for the spreadsheet's looks. A cell that
+// looks blank is blank.
+fn tidy(cell: Str) -> Text {
+  if name_key(cell).is_empty() { "" } else { unicode.words(cell).join(" ") }
+}
 
 // Two answers are the same if they have the same key.
 fn answer_key(answer: Str) -> Text {
-  key = unicode.name_key(answer)
+  key = name_key(answer)
   match key[..] {
     "y" | "true" => "yes"
     "n" | "false" => "no"
@@ -21,7 +36,7 @@ fn answer_key(answer: Str) -> Text {
   }
 }
 
-fn means_any_answer(cell: Str) -> Bool { unicode.name_key(cell)[..] is "" | "-" | "*" | "any" }
+fn means_any_answer(cell: Str) -> Bool { name_key(cell)[..] is "" | "-" | "*" | "any" }
 
 // Names in the order that they were first seen, each as it was first spelled.
 type Names { spellings: List<Text> = [], positions: Map<Text, Size> = Map() }
@@ -117,7 +132,7 @@ fn read_header(cells: [Text], row: Size) -> Header {
     if cell.is_empty() { continue }
 
     column = read_heading(cell, at, row)
-    key = unicode.name_key(column.text)
+    key = name_key(column.text)
     if not seen.add(key) {
       fail mistake(row, "two columns are headed \"{column.text}\"")
     }
@@ -150,7 +165,7 @@ fn count_headings(text: Str, separator: csv.Separator) -> Size {
     decreases reader.remaining().size
 
     if reader.row.all(cell => tidy(cell).is_empty()) { continue }
-    has_action = reader.row.any(cell => unicode.name_key(cell) == "action")
+    has_action = reader.row.any(cell => name_key(cell) == "action")
     return if has_action { reader.row.size } else { 0 }
   }
 
@@ -245,7 +260,7 @@ pub fn read_table(bytes: [u8]) -> Table {
     rows.push(Row {
       number: line.number,
       conditions,
-      action: actions.add(unicode.name_key(action), action),
+      action: actions.add(name_key(action), action),
       calls: if header.count_at is some(at) { read_count(line.cells[at], line.number) } else { 1 },
     })
   }
