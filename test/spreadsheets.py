@@ -124,7 +124,7 @@ def check_reports(sheet):
     assert (result.returncode, result.stdout) == (1, ""), sheet.text
     # Marks that change the direction of text are spelled out, since they'd upset a terminal.
     assert not {"\u200e", "\u200f"} & set(result.stderr), sheet.text
-    printed = iter(result.stderr.replace(r"\u{200e}", "\u200e").replace(r"\u{200f}", "\u200f").splitlines())
+    printed = iter(result.stderr.replace(r"\xe2\x80\x8e", "\u200e").replace(r"\xe2\x80\x8f", "\u200f").splitlines())
     for number, earlier in clashes.items():
         if not earlier:
             continue
