@@ -79,6 +79,11 @@ test "mistakes are explained" {
   expect refusal("Q,Action\nyes,\"A") == "a quote isn't closed, on line 2"
 }
 
+test "a second row of headings isn't a case" {
+  expect refusal("Paid?,Action\nyes,Wait\nPaid?,Action\nno,Try again")
+    == "row 3: it's another row of headings, and only the first row can have those"
+}
+
 test "a count is a whole number" {
   count = each("", "-1", "1.5", "many", "18446744073709551616")
   expect refusal("Action,Count\nA,{count}")
