@@ -37,6 +37,13 @@ def respell(rng, name):
     return re.sub(" ", lambda _: rng.choice([" ", " ", "  ", "\n", "\u00a0"]), rng.choice(["", " "]) + name + rng.choice(["", " "]))
 
 
+def save(rng, lines):
+    file = io.StringIO()
+    quoting = rng.choice([csv.QUOTE_MINIMAL, csv.QUOTE_MINIMAL, csv.QUOTE_ALL])
+    csv.writer(file, delimiter=rng.choice(",;\t"), lineterminator=rng.choice(["\n", "\r\n"]), quoting=quoting).writerows(lines)
+    return rng.choice(["", "\ufeff"]) + file.getvalue()
+
+
 class Names:
     """Types one column's names, and remembers how each was first spelled."""
 
@@ -88,10 +95,7 @@ class Sheet:
             lines.append([cell(row, column) if row else heading(column) for column in columns])
             self.numbers += [len(lines)] if row else []
 
-        file = io.StringIO()
-        quoting = rng.choice([csv.QUOTE_MINIMAL, csv.QUOTE_MINIMAL, csv.QUOTE_ALL])
-        csv.writer(file, delimiter=rng.choice(",;\t"), lineterminator=rng.choice(["\n", "\r\n"]), quoting=quoting).writerows(lines)
-        self.text = rng.choice(["", "\ufeff"]) + file.getvalue()
+        self.lines, self.text = lines, save(rng, lines)
 
         def shown(row):
             conditions = {text: [answers[text].shown[name] for name in allowed] for text, allowed in row.conditions.items()}
@@ -161,7 +165,22 @@ def check_sheet_with_careless_rows(rng):
     return False
 
 
+def check_repeated_headings(rng):
+    """They're refused wherever they are, in any order and any capitals."""
+    sheet = Sheet(rng, sound_table(rng, random_questions(rng), tries=4))
+    headings = next(line for line in sheet.lines if "".join(line).strip())
+    again = [rng.choice([str.lower, str.upper])(heading) for heading in headings]
+    if rng.random() < 0.5:
+        rng.shuffle(again)
+    at = rng.choice(sheet.numbers) - rng.randrange(2)
+    text = save(rng, sheet.lines[:at] + [again] + sheet.lines[at:])
+    result = run(text)
+    report = f"question-chart: row {at + 1}: it's another row of headings, and only the first row can have those\n"
+    assert (result.returncode, result.stdout, result.stderr) == (1, "", report), text
+
+
 for seed in range(300):
+    check_repeated_headings(random.Random(seed))
     check_sound_sheet(random.Random(seed))
 refused = sum(check_sheet_with_careless_rows(random.Random(seed)) for seed in range(300))
 assert 30 < refused < 270, f"{refused} of 300 tables conflict, so one side is hardly tested"
