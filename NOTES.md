@@ -17,7 +17,7 @@
 ## Other rules
 - Questions, answers and actions that differ only in capitals, extra spaces, invisible characters or a curly apostrophe are the same, and the chart uses the first spelling. As answers, y and true mean yes, and n and false mean no.
 - A column that has an answer called "Other" or "Anything else" isn't given another catch-all.
-- Cells may be separated by commas, semicolons or tabs, and only the row of headings decides which. Blank rows and wholly empty columns are ignored. A row with too many or too few cells is refused, and only the table's first mistake is reported.
+- Cells may be separated by commas, semicolons or tabs, and only the row of headings decides which. Blank rows and wholly empty columns are ignored. A row with too many or too few cells is refused, and so is a second row of headings. Only the table's first mistake is reported.
 - A count may be 0 but not blank, and the counts can't all be 0. Rows that overlap each add their own calls.
 - The busiest route is the one whole way, from the start to an ending, that most calls take. It needn't begin with the commonest answer. An ending's percentage counts every route to it.
 - Percentages are rounded to whole numbers, but a share below 1% is "under 1%", and one between 99% and 100% is "over 99%". A difference of less than one call in a million million counts as none there.

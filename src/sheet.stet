@@ -156,6 +156,14 @@ fn read_count(cell: Str, row: Size) -> u64 {
 // The cells of a row that isn't blank.
 type Line { number: Size, cells: List<Text> }
 
+// Lists that were pasted together bring their own headings, perhaps in another order.
+fn repeats_headings(line: Line, headings: [Text], action_at: Size) -> Bool {
+  action = line.cells.get(action_at) else return false
+  has_action_heading(line.cells) and headings.any(heading => name_key(heading) == name_key(action))
+}
+
+fn has_action_heading(cells: [Text]) -> Bool { cells.any(cell => name_key(cell) == "action") }
+
 // The number of cells that this separator makes of the headings, or 0 if none of them is Action.
 fn count_headings(text: Str, separator: csv.Separator) -> Size {
   var reader = csv.reader(text, separator)
@@ -165,8 +173,7 @@ fn count_headings(text: Str, separator: csv.Separator) -> Size {
     decreases reader.remaining().size
 
     if reader.row.all(cell => tidy(cell).is_empty()) { continue }
-    has_action = reader.row.any(cell => name_key(cell) == "action")
-    return if has_action { reader.row.size } else { 0 }
+    return if has_action_heading(reader.row) { reader.row.size } else { 0 }
   }
 
   0
@@ -250,6 +257,13 @@ pub fn read_table(bytes: [u8]) -> Table {
         and every at, condition in row.conditions {
           condition.is_within(header.columns[at].answers.spellings.size)
         }
+    }
+
+    if repeats_headings(line, first.cells, header.action_at) {
+      fail mistake(
+        line.number,
+        "it's another row of headings, and only the first row can have those",
+      )
     }
 
     check_shape(line, first.cells)

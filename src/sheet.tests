@@ -82,6 +82,7 @@ test "mistakes are explained" {
 test "a second row of headings isn't a case" {
   expect refusal("Paid?,Action\nyes,Wait\nPaid?,Action\nno,Try again")
     == "row 3: it's another row of headings, and only the first row can have those"
+  expect refusal("Refund,Needs,Action\nyes,advice,Refund\nno,action,Wait") == "accepted"
 }
 
 test "a count is a whole number" {
