@@ -28,6 +28,13 @@ test "text can't become markup" with scenarios {
   })
 }
 
+test "an action in Arabic reads from right to left" with scenarios {
+  with_tool(() => {
+    svg = run_command("-", input: "Action\nاتصل بالرقم *150*00#\n").stdout
+    expect svg.contains(">\u{202b}اتصل بالرقم *150*00#\u{202c}</tspan>")
+  })
+}
+
 test "the chart never overwrites its table" with scenarios {
   with_tool(() => {
     expect run_command("cases.csv -o ./cases.csv") == CommandResult {
