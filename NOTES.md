@@ -23,6 +23,7 @@
 - Percentages are rounded to whole numbers, but a share below 1% is "under 1%", and one between 99% and 100% is "over 99%". A difference of less than one call in a million million counts as none there.
 - Between equally good questions, the one in the earlier column is asked. The same table always gives the same chart.
 - Answers that lead to the same box share a tab. Tabs are ordered to keep lines from crossing, so yes isn't always first.
+- A text whose letters are mostly Arabic, Hebrew or another right-to-left script reads from right to left, with its lines still against the left of its box. A code such as `*150*00#` in it reads from the left.
 - Each row that conflicts with earlier ones gets one report, with an example for the first of them and the numbers of the rest. Rows are numbered as in a spreadsheet.
 - A saved chart is replaced whole or not at all, and `--out` can't name a file that holds the table, even if the table came on standard input or the file is an exact copy.
 - The number of boxes and the average call's length go to standard error.

@@ -31,7 +31,7 @@ test "text can't become markup" with scenarios {
 test "an action in Arabic reads from right to left" with scenarios {
   with_tool(() => {
     svg = run_command("-", input: "Action\nاتصل بالرقم *150*00#\n").stdout
-    expect svg.contains(">\u{202b}اتصل بالرقم *150*00#\u{202c}</tspan>")
+    expect svg.contains(">\u{202b}اتصل بالرقم \u{202d}*150*00#\u{202c}\u{202c}</tspan>")
   })
 }
 

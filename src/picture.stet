@@ -71,8 +71,9 @@ fn text_block(
   color: Str,
   weight: Int,
 ) -> Html {
-  spans: List<Html> = List.filled_by(lines.size, at => {
-    span: Html = "<tspan x='{x}' y='{amount.of(top) + size + at * step}'>{lines[at]}</tspan>"
+  marked = lettering.with_direction(lines)
+  spans: List<Html> = List.filled_by(marked.size, at => {
+    span: Html = "<tspan x='{x}' y='{amount.of(top) + size + at * step}'>{marked[at]}</tspan>"
     span
   })
 

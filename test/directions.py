@@ -2,6 +2,7 @@
 """Checks that every line of a text reads in that text's direction, wherever it's drawn and however it's wrapped."""
 import os
 import random
+import re
 import subprocess
 import unicodedata
 import xml.etree.ElementTree as ElementTree
@@ -10,7 +11,13 @@ from picture import SVG
 
 # Arabic, Urdu, Hebrew, Dhivehi, N'Ko, Adlam, English, Russian, Amharic and Hindi.
 WORDS = ["الرسالة", "ٹیلیفون", "ההודעה", "މެސެޖުން", "ߞߏߝߐߟߌ", "𞤀𞤣𞤤𞤢𞤥", "message", "сообщение", "መልእክቶች", "समाचार"]
-FOREIGN = ["*150*00#", "0800", "PIN", "(24)", "رمز"]
+CODE = "*150*00#"
+FOREIGN = [CODE, "0800", "PIN", "(24)", "رمز"]
+
+
+def marked(line):
+    """It runs from right to left, except for the code."""
+    return "\u202b" + line.replace(CODE, f"\u202d{CODE}\u202c") + "\u202c"
 
 
 def check_language(rng, word):
@@ -27,10 +34,10 @@ def check_language(rng, word):
     is_right_to_left = unicodedata.bidirectional(word[0]) in ("R", "AL")
     found = []
     for lines in texts:
-        bare = [line.strip("\u202b\u202c") for line in lines]
+        bare = [re.sub("[\u202b-\u202d]", "", line) for line in lines]
         is_ours = " ".join(bare) in (title, question, answer, action)
         found += [" ".join(bare)] * is_ours
-        assert lines == [f"\u202b{line}\u202c" if is_ours and is_right_to_left else line for line in bare], lines
+        assert lines == [marked(line) if is_ours and is_right_to_left else line for line in bare], lines
     assert sorted(found) == sorted([title, question, answer, action]), table
 
 
