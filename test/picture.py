@@ -10,8 +10,8 @@ import xml.etree.ElementTree as ElementTree
 SVG = "{http://www.w3.org/2000/svg}"
 
 
-def run(text):
-    return subprocess.run([os.environ["PROGRAM"], "-"], input=text, capture_output=True, encoding="utf-8")
+def run(text, seconds=None):
+    return subprocess.run([os.environ["PROGRAM"], "-"], input=text, capture_output=True, encoding="utf-8", timeout=seconds)
 
 
 def points_in(text):
@@ -70,9 +70,9 @@ class Box(Panel):
 
 
 class Picture:
-    def __init__(self, text):
+    def __init__(self, text, seconds=None):
         """`text` is the table, as CSV."""
-        result = run(text)
+        result = run(text, seconds)
         assert result.returncode == 0, result.stderr
         self.summary = result.stderr
         page = ElementTree.fromstring(result.stdout)
