@@ -10,9 +10,11 @@ import ./cases { Row, Table }
 import ./diagram { Diagram, Id, Node, asks, grew, is_given }
 import ./traffic { Traffic }
 
-// A fork's allowance is its share of the calls times the first of these, plus the second.
+// A fork's allowance is its share of the calls times the first of these, plus the second. It
+// shrinks as the third is used up, so that no number of forks can take more than that.
 const steps_for_all_calls = 1_000_000.0
 const steps_for_any_fork = 20_000.0
+const steps_for_a_search = 8_000_000.0
 
 // Costs are in questions per call. So a fork earns its place if it saves a question on 1 call
 // in 50. The search counts a shared fork again for each fork that leads to it.
@@ -50,10 +52,16 @@ type Search {
   costs: Map<Situation, F64> = Map(),
   splits: F64 = 0.0,  // a count, in a type that can't overflow
   step_limit: F64? = none,
+  steps_left: F64 = steps_for_a_search,
 }
 
 // New nodes count as steps, so a fork's allowance limits the memory that it adds too.
 fn Search.steps(self, draft: Diagram) -> F64 { @splits + F64(draft.nodes.size) }
+
+fn Search.allowance(self, calls: Traffic) -> F64 {
+  full = steps_for_all_calls * calls.share() + steps_for_any_fork
+  (full * @steps_left / steps_for_a_search).floor()
+}
 
 // A guess at how many more questions a row's callers will be asked: those that the row cares about.
 fn guess_questions(row: Row, node: Node) -> F64 {
@@ -179,12 +187,13 @@ fn Search.best_question(edit self, edit draft: Diagram, id: Id, calls: Traffic) 
   @step_limit = none
   var best = @best_within(edit draft, id, calls, 1) catch _ { panic("there's no limit yet") }
 
-  allowance = (steps_for_all_calls * calls.share() + steps_for_any_fork).floor()
-  @step_limit = @steps(draft) + allowance
+  steps_before = @steps(draft)
+  @step_limit = steps_before + @allowance(calls)
   for horizon in 2..=draft.nodes[id].open_count() {
     best = @best_within(edit draft, id, calls, horizon) catch _ { break }
   }
 
+  @steps_left -= @steps(draft) - steps_before
   best.question
 }
 
