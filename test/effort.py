@@ -35,3 +35,7 @@ check_quick("warning signs that few callers have", signs, warnings + [Row(all_of
 faults = numbered("Fault", 100)
 rows = [Row(all_of(faults, "no") | {text: ["yes"]}, f"Mend {text}", 1) for text in faults]
 check_quick("thousands of quiet forks", faults, rows, 100 * 101 // 2 + 100 + 1)
+
+uses, owes = numbered("Uses service", 24), numbered("Owes for service", 24)
+debts = [Row(all_of(pair, "yes"), "Collect", 1) for pair in zip(uses, owes)]
+check_quick("two questions for each service", uses + owes, debts + [Row(all_of(uses, "no"), "Offer one", 1)], 3 * 24 + 2)
