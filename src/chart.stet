@@ -7,6 +7,7 @@ import ./diagram {
   Diagram, Id, are_alike, asked, asks, depends_on, grew, has_no_repeats, has_no_twins, has_way_in,
   is_combination, is_order, outcome,
 }
+import ./draft_order
 import ./planner { Step, is_planned }
 
 // Each node of the diagram is one box of the chart.
@@ -22,21 +23,6 @@ pub type Chart { pub readonly diagram: Diagram, pub readonly start: Id }
   }
 
 pub data RowsConflict { conflicts: List<Conflict> }
-
-// Puts the questions that most rows care about first, and otherwise keeps a row's questions
-// together. Both tend to keep a diagram small.
-fn standard_order(table: Table) -> List<Size> {
-  claim is_order(result, table.questions.size)
-
-  ranks = List.filled_by(table.questions.size, question => rank(table.rows, question))
-  List.filled_by(ranks.size, question => Size(question)).sorted_by(question => ranks[question])
-}
-
-fn rank(rows: [Row], question: Size) -> (Int, Int) {
-  uses = rows.count(row => row.conditions[question] is :one_of(_))
-  first_use = rows.find_where(row => row.conditions[question] is :one_of(_)) else rows.size
-  (-uses, first_use)
-}
 
 // Makes a box for each node of the draft that the plan leads to. The rest of the draft is rough
 // work.
@@ -147,7 +133,7 @@ pub fn Chart.new(table: Table) -> Chart fails RowsConflict {
   found = conflicts.find_all(table.rows)
   if not found.is_empty() { fail RowsConflict { conflicts: found } }
 
-  var draft = Diagram.new(table, standard_order(table))
+  var draft = Diagram.new(table, draft_order.choose(table))
   whole = draft.from_rows(table.rows)
   plan = planner.choose_questions(edit draft, whole, table)
   var builder = Builder { draft, plan, boxes: Diagram.new(table, []) }
