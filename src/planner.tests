@@ -110,3 +110,17 @@ test "a large table that was written from a flowchart needs no more boxes than t
   for at, cells in routes { text.add("{cells.join(",")},Action {at % 8}\n") }
   expect Chart.new(sheet.read_table(text)).diagram.nodes.size <= 59 + 8
 }
+
+test "any two of twelve warning signs need only two boxes for each sign" {
+  var rng = random.new(1)
+  var text = List.filled_by(12, sign => "Sign {sign},").join("") + "Action,Count\n"
+  for late in 0..12 {
+    for early in 0..late {
+      cells = List.filled_by(12, sign => if sign == early or sign == late { "yes," } else { "," })
+      text.add("{cells.join("")}Freeze,{1 + rng.below(100)}\n")
+    }
+  }
+
+  // In any one order, there's a box for each sign with none seen so far, and another with one seen.
+  expect Chart.new(sheet.read_table(text)).diagram.nodes.size == 2 * 11 + 2
+}
