@@ -124,3 +124,39 @@ test "any two of twelve warning signs need only two boxes for each sign" {
   // In any one order, there's a box for each sign with none seen so far, and another with one seen.
   expect Chart.new(sheet.read_table(text)).diagram.nodes.size == 2 * 11 + 2
 }
+
+// The questions per call if every route asks in this order. `boxes` gets each decision just once.
+fn questions_in_order(callers: [Caller], order: [Size], edit boxes: Set<Text>) -> F64 {
+  question = order.first() else return 0.0
+  groups = callers.group_by(caller => caller.answers[question]).values()
+  decisions = groups.map(group => "{group.map(caller => caller.outcome)}")
+  var questions = groups.sum(group => questions_in_order(group, order[1..], edit boxes))
+  if decisions.any(decision => decision != decisions[0]) {
+    _ = boxes.add("{question} {decisions}")
+    questions += callers.sum(caller => caller.share)
+  }
+
+  questions
+}
+
+fn all_orders(questions: [Size]) -> List<List<Size>> {
+  if questions.is_empty() { return [[]] }
+  questions.flat_map(first => {
+    all_orders(questions.filter(other => other != first)).map(rest => [first] + rest)
+  })
+}
+
+test "no one order of the questions would be cheaper, counting the boxes that are drawn" (
+  seed: u32,
+) {
+  table = samples.sound_table(seed)
+  chart = Chart.new(table)
+  forks = chart.diagram.nodes.count(node => node.shape is :fork(_, _))
+  cost = usage.measure(chart, table).questions_per_call + 0.02 * F64(forks)
+  callers = callers_at(chart, table, chart.start)
+  for order in all_orders(List.filled_by(table.questions.size, at => Size(at))) {
+    var boxes = Set<Text>()
+    questions = questions_in_order(callers, order, edit boxes)
+    expect cost < questions + 0.02 * F64(boxes.size) + 1e-8
+  }
+}
