@@ -4,6 +4,9 @@
 // time, so the search looks one question ahead, then two, and so on, until it has seen every order
 // or used up its allowance. Past that horizon it guesses. The allowance counts steps and not
 // seconds, so a table always gives the same chart.
+//
+// The search can't see which forks will be shared, so its plan is only a proposal. Plans are
+// compared by what their charts really cost.
 part proofs/planner
 
 import ./cases { Row, Table }
@@ -38,6 +41,12 @@ pub spec fn Step.splits(self, draft: Diagram, id: Int) -> Bool {
 
 pub spec fn is_planned(plan: Map<Id, Step>, draft: Diagram, id: Int) -> Bool {
   0 <= id < draft.nodes.size and (draft.nodes[id].shape is :ending(_) or plan.has(id))
+}
+
+pub spec fn is_plan(plan: Map<Id, Step>, draft: Diagram, start: Int) -> Bool {
+  is_planned(plan, draft, start) and every id, step in plan {
+    step.splits(draft, id) and every next in step.branches { is_planned(plan, draft, next) }
+  }
 }
 
 type Choice { question: Size, cost: F64 }
@@ -234,26 +243,62 @@ fn pass_on(edit waiting: Waiting, step: Step, calls: Traffic, draft: Diagram, ta
   }
 }
 
-// Returns the step to take at `start`, and at each fork that those steps lead to.
-pub fn choose_questions(edit draft: Diagram, start: Id, table: Table) -> Map<Id, Step> {
-  proved require draft.is_for(table) and start < draft.nodes.size
+// How a plan chooses its questions. Where this gives none, a fork asks what the draft does.
+type Method =
+  | search(until_cost: F64)  // Past that cost, there's no point in going on with the search.
+  | in_order(List<Size>)
+
+fn Search.question_by(
+  edit self,
+  edit draft: Diagram,
+  id: Id,
+  calls: Traffic,
+  method: Method,
+  cost_so_far: F64,
+) -> Size {
+  proved require @can_weigh(draft, id, calls) and draft.nodes[id].shape is :fork(_, _)
   claim never panics except ["deep recursion"]
   claim terminates
-  claim grew(old draft, draft) and is_planned(result, draft, start)
-  claim every id, step in result {
-    step.splits(draft, id) and every next in step.branches { is_planned(result, draft, next) }
+  claim @table == old @table
+  claim grew(old draft, draft) and asks(draft.nodes, id, result)
+
+  :fork(drafted, _) = draft.nodes[id].shape else panic("only a fork asks anything")
+  match method {
+    :search(until_cost) if cost_so_far < until_cost => @best_question(edit draft, id, calls)
+    :search(_) => drafted
+    :in_order(order) =>
+      order.first_where(question => draft.nodes[id].asks.get(question) == true) else drafted
   }
+}
+
+// The step to take at one node, and at each fork that those steps lead to. The cost counts each
+// fork once.
+type Plan { steps: Map<Id, Step>, cost: F64 }
+
+fn Search.plan(
+  edit self,
+  edit draft: Diagram,
+  start: Id,
+  start_calls: Traffic,
+  method: Method,
+) -> Plan {
+  proved require @can_weigh(draft, start, start_calls)
+  claim never panics except ["deep recursion"]
+  claim terminates
+  claim @table == old @table
+  claim grew(old draft, draft) and is_plan(result.steps, draft, start)
 
   // Each answer leaves fewer questions, so a fork that several routes share has all of its calls by
   // the time that it's planned.
   var waiting = List.filled(draft.nodes[start].open_count() + 1, Map<Id, List<Traffic>>())
-  waiting[draft.nodes[start].open_count()][start] = [Traffic.all(table)]
+  waiting[draft.nodes[start].open_count()][start] = [start_calls]
 
-  var search = Search { table }, chosen = Map<Id, Step>()
+  table = @table
+  var chosen = Map<Id, Step>(), cost = 0.0
   spec var reached: List<Id> = [start]
   for left in reverse 1..waiting.size {
     invariant grew(old draft, draft)
-      and search.table == table
+      and @table == table
       and left <= waiting.size
       and reached.has(start)
     invariant every count, nodes in waiting { holds_nodes(nodes, count, draft, table) }
@@ -266,7 +311,7 @@ pub fn choose_questions(edit draft: Diagram, start: Id, table: Table) -> Map<Id,
     ready = replace(edit waiting[left], Map())
     for id, arrivals in ready {
       invariant grew(old draft, draft)
-        and search.table == table
+        and @table == table
         and left < waiting.size
         and reached.has(start)
       invariant holds_nodes(ready, left, draft, table)
@@ -280,16 +325,31 @@ pub fn choose_questions(edit draft: Diagram, start: Id, table: Table) -> Map<Id,
       }
 
       calls = Traffic.join(arrivals)
-      question = search.best_question(edit draft, id, calls)
+      question = @question_by(edit draft, id, calls, method, cost)
       step = step_for(edit draft, id, question)
       pass_on(edit waiting, step, calls, draft, table)
       spec reached = reached + step.branches
       chosen[id] = step
+      cost += calls.share() + cost_of_a_fork
     }
   }
 
   // What's still waiting has no questions left, so it's an ending.
   prove every id in reached { chosen.has(id) or waiting[0].has(id) }
   prove every id in reached { is_planned(chosen, draft, id) }
-  chosen
+  Plan { steps: chosen, cost }
+}
+
+// Returns the step to take at `start`, and at each fork that those steps lead to.
+pub fn choose_questions(edit draft: Diagram, start: Id, table: Table) -> Map<Id, Step> {
+  proved require draft.is_for(table) and start < draft.nodes.size
+  claim never panics except ["deep recursion"]
+  claim terminates
+  claim grew(old draft, draft) and is_plan(result, draft, start)
+
+  calls = Traffic.all(table)
+  var search = Search { table }
+  drafted = search.plan(edit draft, start, calls, :in_order([]))
+  searched = search.plan(edit draft, start, calls, :search(drafted.cost))
+  if is_cheaper(drafted.cost, searched.cost) { drafted.steps } else { searched.steps }
 }

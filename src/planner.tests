@@ -1,6 +1,7 @@
 import random
 import ./cases { Outcome }
 import ./chart { Chart }
+import ./draft_order
 import ./samples { is_close }
 import ./sheet
 import ./usage
@@ -57,27 +58,37 @@ fn cost_starting_with(callers: [Caller], open: [Size], question: Size) -> F64 {
   0.02 + callers.sum(caller => caller.share) + arrows.values().sum(group => least_cost(group, rest))
 }
 
-// Every combination, with no share for those whose route misses the box, and with the outcome
+// The nodes that a caller passes through, from `start` to an ending.
+fn route(steps: Map<Id, Step>, start: Id, answers: [Size]) -> List<Id> {
+  step = steps.get(start) else return [start]
+  [start] + route(steps, step.branches[answers[step.question]], answers)
+}
+
+// Every combination, with no share for those whose route misses the fork, and with the outcome
 // that it would get from there.
-fn callers_at(chart: Chart, table: Table, box: Id) -> List<Caller> {
+fn callers_at(table: Table, draft: Diagram, plan: Plan, start: Id, fork: Id) -> List<Caller> {
   shares = samples.shares(table)
   var callers = List<Caller>()
   for at, answers in samples.combinations(table) {
-    share = if samples.route(chart, answers).has(box) { shares[at] } else { 0.0 }
-    callers.push(Caller { answers, outcome: samples.follow(chart, box, answers), share })
+    share = if route(plan.steps, start, answers).has(fork) { shares[at] } else { 0.0 }
+    rest = route(plan.steps, fork, answers)
+    :ending(outcome) = draft.nodes[rest[rest.size - 1]].shape else panic("every fork has a step")
+    callers.push(Caller { answers, outcome, share })
   }
 
   callers
 }
 
-test "each fork asks a question that begins a cheapest way for its own calls" (seed: u32) {
+test "at each fork, the search begins a cheapest way for that fork's own calls" (seed: u32) {
   table = samples.sound_table(seed, 4)
-  chart = Chart.new(table)
-  for id, node in chart.diagram.nodes {
-    :fork(question, _) = node.shape else continue
-    callers = callers_at(chart, table, id)
-    open = List.filled_by(table.questions.size, at => Size(at)).filter(at => node.asks[at])
-    expect is_close(cost_starting_with(callers, open, question), least_cost(callers, open))
+  var draft = Diagram.new(table, draft_order.choose(table)), search = Search { table }
+  start = draft.from_rows(table.rows)
+  plan = search.plan(edit draft, start, Traffic.all(table), :search(F64.infinity()))
+  for id, step in plan.steps {
+    callers = callers_at(table, draft, plan, start, id)
+    open =
+      List.filled_by(table.questions.size, at => Size(at)).filter(at => draft.nodes[id].asks[at])
+    expect is_close(cost_starting_with(callers, open, step.question), least_cost(callers, open))
   }
 }
 
@@ -153,7 +164,12 @@ test "no one order of the questions would be cheaper, counting the boxes that ar
   chart = Chart.new(table)
   forks = chart.diagram.nodes.count(node => node.shape is :fork(_, _))
   cost = usage.measure(chart, table).questions_per_call + 0.02 * F64(forks)
-  callers = callers_at(chart, table, chart.start)
+  shares = samples.shares(table)
+  var callers = List<Caller>()
+  for at, answers in samples.combinations(table) {
+    callers.push(Caller { answers, outcome: samples.look_up(table, answers), share: shares[at] })
+  }
+
   for order in all_orders(List.filled_by(table.questions.size, at => Size(at))) {
     var boxes = Set<Text>()
     questions = questions_in_order(callers, order, edit boxes)
