@@ -7,7 +7,7 @@
 //
 // The search can't see which forks will be shared, so its plan is only a proposal. Plans are
 // compared by what their charts really cost.
-part proofs/planner
+part reordering, proofs/planner
 
 import ./cases { Row, Table }
 import ./diagram { Diagram, Id, Node, asks, grew, is_given }
@@ -18,6 +18,9 @@ import ./traffic { Traffic }
 const steps_for_all_calls = 1_000_000.0
 const steps_for_any_fork = 20_000.0
 const steps_for_a_search = 8_000_000.0
+
+// Each fork looks one question ahead whatever its allowance, until the draft has this many nodes.
+const max_nodes = 1_500_000
 
 // Costs are in questions per call. So a fork earns its place if it saves a question on 1 call
 // in 50. The search counts a shared fork again for each fork that leads to it.
@@ -247,6 +250,7 @@ fn pass_on(edit waiting: Waiting, step: Step, calls: Traffic, draft: Diagram, ta
 type Method =
   | search(until_cost: F64)  // Past that cost, there's no point in going on with the search.
   | in_order(List<Size>)
+  | keep(read Map<Id, Step>)
 
 fn Search.question_by(
   edit self,
@@ -262,18 +266,24 @@ fn Search.question_by(
   claim @table == old @table
   claim grew(old draft, draft) and asks(draft.nodes, id, result)
 
-  :fork(drafted, _) = draft.nodes[id].shape else panic("only a fork asks anything")
-  match method {
-    :search(until_cost) if cost_so_far < until_cost => @best_question(edit draft, id, calls)
-    :search(_) => drafted
-    :in_order(order) =>
-      order.first_where(question => draft.nodes[id].asks.get(question) == true) else drafted
+  if method is :search(until_cost) and cost_so_far < until_cost and draft.nodes.size < max_nodes {
+    return @best_question(edit draft, id, calls)
   }
+
+  node = draft.nodes[id]
+  :fork(drafted, _) = node.shape else panic("only a fork asks anything")
+  wanted: [Size] = match method {
+    :search(_) => []
+    :in_order(order) => order
+    :keep(steps) => if steps.get(id) is some(step) { [step.question] } else { [] }
+  }
+
+  wanted.first_where(question => node.asks.get(question) == true) else drafted
 }
 
 // The step to take at one node, and at each fork that those steps lead to. The cost counts each
 // fork once.
-type Plan { steps: Map<Id, Step>, cost: F64 }
+type Plan { steps: Map<Id, Step>, calls: Map<Id, Traffic>, cost: F64 }
 
 fn Search.plan(
   edit self,
@@ -294,7 +304,7 @@ fn Search.plan(
   waiting[draft.nodes[start].open_count()][start] = [start_calls]
 
   table = @table
-  var chosen = Map<Id, Step>(), cost = 0.0
+  var chosen = Map<Id, Step>(), calls_at = Map<Id, Traffic>(), cost = 0.0
   spec var reached: List<Id> = [start]
   for left in reverse 1..waiting.size {
     invariant grew(old draft, draft)
@@ -331,13 +341,15 @@ fn Search.plan(
       spec reached = reached + step.branches
       chosen[id] = step
       cost += calls.share() + cost_of_a_fork
+      @splits += F64(calls.flows.size + step.branches.size)
+      calls_at[id] = calls
     }
   }
 
   // What's still waiting has no questions left, so it's an ending.
   prove every id in reached { chosen.has(id) or waiting[0].has(id) }
   prove every id in reached { is_planned(chosen, draft, id) }
-  Plan { steps: chosen, cost }
+  Plan { steps: chosen, calls: calls_at, cost }
 }
 
 // Returns the step to take at `start`, and at each fork that those steps lead to.
@@ -351,5 +363,6 @@ pub fn choose_questions(edit draft: Diagram, start: Id, table: Table) -> Map<Id,
   var search = Search { table }
   drafted = search.plan(edit draft, start, calls, :in_order([]))
   searched = search.plan(edit draft, start, calls, :search(drafted.cost))
-  if is_cheaper(drafted.cost, searched.cost) { drafted.steps } else { searched.steps }
+  cheaper = if is_cheaper(drafted.cost, searched.cost) { drafted } else { searched }
+  improve(edit draft, start, table, cheaper).steps
 }

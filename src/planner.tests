@@ -136,6 +136,27 @@ test "any two of twelve warning signs need only two boxes for each sign" {
   expect Chart.new(sheet.read_table(text)).diagram.nodes.size == 2 * 11 + 2
 }
 
+test "each kind of call gets its own order" {
+  // Any two signs matter for both kinds, but the common signs for one are the rare ones for the
+  // other.
+  var rng = random.new(1)
+  var text = List.filled_by(8, sign => "Sign {sign},").join("") + "Kind [A|B],Action,Count\n"
+  for late in 0..8 {
+    for early in 0..late {
+      cells =
+        List.filled_by(8, sign => if sign == early or sign == late { "yes," } else { "," }).join("")
+      text.add("{cells}A,Freeze,{(1 + rng.below(9)) << (early + late)}\n")
+      text.add("{cells}B,Reverse,{(1 + rng.below(9)) << (14 - early - late)}\n")
+    }
+  }
+
+  chart = Chart.new(sheet.read_table(text))
+  nodes = chart.diagram.nodes
+  :fork(8, [first, second]) = nodes[chart.start].shape else panic("it asks the kind first")
+  expect nodes.size == 1 + 2 * 14 + 3
+  expect nodes[first].shape is :fork(6 | 7, _) and nodes[second].shape is :fork(0 | 1, _)
+}
+
 // The questions per call if every route asks in this order. `boxes` gets each decision just once.
 fn questions_in_order(callers: [Caller], order: [Size], edit boxes: Set<Text>) -> F64 {
   question = order.first() else return 0.0
