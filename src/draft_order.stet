@@ -12,6 +12,8 @@ const allowance = 50_000_000.0
 // Puts the questions that most rows care about first, and otherwise keeps a row's questions
 // together. Both tend to keep a diagram small.
 fn rank(rows: [Row], question: Size) -> (Int, Int) {
+  proved require every row in rows { question < row.conditions.size }
+
   uses = rows.count(row => row.conditions[question] is :one_of(_))
   first_use = rows.find_where(row => row.conditions[question] is :one_of(_)) else rows.size
   (-uses, first_use)
@@ -27,10 +29,22 @@ type Narrowing {
   sets: List<InPlay>,
   work: F64 = 0.0,  // a count, in a type that can't overflow
 }
+  claim every question in @left { question < @table.questions.size }
+  claim @needs.size == @table.rows.size
+  claim every rows in @sets {
+    every row in rows { row < @table.rows.size }
+  }
 
 // The different sets that would be in play after one more question. A caller who has met all of a
 // row's conditions has an action, and so needs no set.
 fn Narrowing.sets_after(edit self, question: Size) -> List<InPlay> {
+  proved require question < @table.questions.size
+  claim never panics
+  claim @table == old @table and @left == old @left
+  claim every rows in result {
+    every row in rows { row < @table.rows.size }
+  }
+
   is_met = @needs.map(needed => needed.all(other => other == question))
   answer_count = @table.questions[question].answers.size
   var found = Set<InPlay>()
@@ -48,6 +62,10 @@ fn Narrowing.sets_after(edit self, question: Size) -> List<InPlay> {
 // Takes the next question by rank, unless that leaves more sets than the table has rows. Then it
 // takes the one that leaves the fewest.
 fn Narrowing.take_next(edit self) -> Size {
+  proved require not @left.is_empty()
+  claim never panics
+  claim @table == old @table and @left.size == old @left.size - 1 and result < @table.questions.size
+
   var best = 0, fewest = @sets_after(@left[0])
   if fewest.size > @table.rows.size {
     for at in 1..@left.size {
@@ -79,6 +97,8 @@ pub fn choose(table: Table) -> List<Size> {
 
   var places = List.filled(questions.size, questions.size)
   for place in 0..questions.size {
+    invariant narrowing.table == table and narrowing.left.size == questions.size - place
+
     if narrowing.work > allowance { break }
     places[narrowing.take_next()] = place
   }

@@ -296,7 +296,7 @@ fn Search.plan(
   claim never panics except ["deep recursion"]
   claim terminates
   claim @table == old @table
-  claim grew(old draft, draft) and is_plan(result.steps, draft, start)
+  claim grew(old draft, draft) and result.is_for(draft, start, @table)
 
   // Each answer leaves fewer questions, so a fork that several routes share has all of its calls by
   // the time that it's planned.
@@ -311,6 +311,7 @@ fn Search.plan(
       and @table == table
       and left <= waiting.size
       and reached.has(start)
+    invariant holds_calls(calls_at, draft, table)
     invariant every count, nodes in waiting { holds_nodes(nodes, count, draft, table) }
     invariant every id, step in chosen {
       step.splits(draft, id) and every next in step.branches { reached.has(next) }
@@ -324,7 +325,7 @@ fn Search.plan(
         and @table == table
         and left < waiting.size
         and reached.has(start)
-      invariant holds_nodes(ready, left, draft, table)
+      invariant holds_nodes(ready, left, draft, table) and holds_calls(calls_at, draft, table)
       invariant every count, nodes in waiting { holds_nodes(nodes, count, draft, table) }
       invariant every fork, step in chosen {
         step.splits(draft, fork) and every next in step.branches { reached.has(next) }

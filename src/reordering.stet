@@ -7,7 +7,7 @@ part of planner
 
 // How many unfinished orders to keep, in each attempt. The last is enough for every order of 8
 // questions.
-const beam_widths = [1, 8, 70]
+const beam_widths: [Size; 3] = [1, 8, 70]
 
 // The first few questions of an order, what they cost, and the calls at the forks that they lead
 // to.
@@ -19,8 +19,20 @@ fn Opening.least_cost(self) -> F64 {
 }
 
 fn Search.ask_next(edit self, edit draft: Diagram, opening: Opening, question: Size) -> Opening {
+  proved require draft.is_for(@table) and holds_calls(opening.reached, draft, @table)
+  proved require question < draft.answer_counts.size
+  claim never panics except ["deep recursion"]
+  claim terminates
+  claim @table == old @table and grew(old draft, draft)
+  claim holds_calls(result.reached, draft, @table)
+
   var arrivals = Map<Id, List<Traffic>>(), cost = opening.cost
   for id, calls in opening.reached {
+    invariant @table == old @table and grew(old draft, draft)
+    invariant every next, parts in arrivals {
+      next < draft.nodes.size and every some_calls in parts { some_calls.is_from(@table) }
+    }
+
     @splits += F64(calls.flows.size + draft.answer_counts[question])
     if not draft.nodes[id].asks[question] {
       arrivals.get_or_insert(id, []).push(calls)
@@ -30,6 +42,10 @@ fn Search.ask_next(edit self, edit draft: Diagram, opening: Opening, question: S
     cost += calls.share() + cost_of_a_fork
     exits = traffic.arrows(step_for(edit draft, id, question).branches)
     for at, part in calls.split(@table, question, exits) {
+      invariant every next, parts in arrivals {
+        next < draft.nodes.size and every some_calls in parts { some_calls.is_from(@table) }
+      }
+
       next = exits[at].to
       if draft.nodes[next].shape is :fork(_, _) { arrivals.get_or_insert(next, []).push(part) }
     }
@@ -48,9 +64,21 @@ fn Search.extend(
   openings: [Opening],
   to_beat: F64,
 ) -> List<Opening> {
+  proved require draft.is_for(@table) and are_openings(openings, draft, @table)
+  claim never panics except ["deep recursion"]
+  claim terminates
+  claim @table == old @table and grew(old draft, draft)
+  claim if succeeds { are_openings(result, draft, @table) }
+
   var found = Map<List<Size>, Opening>()
   for opening in openings {
+    invariant @table == old @table and grew(old draft, draft)
+    invariant every _, kept in found { holds_calls(kept.reached, draft, @table) }
+
     for question in 0..draft.answer_counts.size {
+      invariant @table == old @table and grew(old draft, draft)
+      invariant every _, kept in found { holds_calls(kept.reached, draft, @table) }
+
       if not opening.reached.any((id, _) => draft.nodes[id].asks[question]) { continue }
       if @step_limit is some(limit) and @steps(draft) > limit { fail OutOfSteps {} }
 
@@ -67,9 +95,24 @@ fn Search.extend(
 }
 
 fn Search.guess_total(self, draft: Diagram, opening: Opening) -> F64 {
+  proved require draft.is_for(@table) and holds_calls(opening.reached, draft, @table)
+  claim never panics
+
   var total = opening.cost
   for id, calls in opening.reached { total += @guess_cost(draft, id, calls) }
   total
+}
+
+// The openings that look cheapest, in the table's order of questions, since that settles a tie.
+fn Search.most_promising(self, draft: Diagram, openings: [Opening], count: Size) -> List<Opening> {
+  proved require draft.is_for(@table) and are_openings(openings, draft, @table)
+  claim never panics
+  claim are_openings(result, draft, @table)
+
+  var guesses = List<F64>()
+  for opening in openings { guesses.push(@guess_total(draft, opening)) }
+  ranked = List.filled_by(openings.size, at => Size(at)).sorted_by(at => guesses[at])
+  ranked.first_items(count).map(at => openings[at]).sorted_by(opening => opening.order[..])
 }
 
 // Looks for one order for all that's below a fork, which costs less than `to_beat`.
@@ -80,13 +123,23 @@ fn Search.cheaper_order(
   calls: Traffic,
   to_beat: F64,
 ) -> List<Size>? {
+  proved require @can_weigh(draft, id, calls)
+  claim never panics except ["deep recursion"]
+  claim terminates
+  claim @table == old @table and grew(old draft, draft)
+
   var best: List<Size>? = none, least = to_beat
   for width in beam_widths {
+    invariant @table == old @table and grew(old draft, draft)
+
     var openings: List<Opening> = [
       Opening { order: [], cost: 0.0, reached: Map.of_pairs([(id, calls)]) },
     ]
     var saw_all = true
     for _ in 0..draft.nodes[id].open_count() {
+      invariant @table == old @table and grew(old draft, draft)
+      invariant are_openings(openings, draft, @table)
+
       openings = @extend(edit draft, openings, least) catch _ { return best }
       for opening in openings {
         if opening.reached.is_empty() and is_cheaper(opening.cost, least) {
@@ -94,14 +147,8 @@ fn Search.cheaper_order(
         }
       }
 
-      if openings.size > width {
-        saw_all = false
-        openings.sort_by(opening => @guess_total(draft, opening))
-        openings.truncate(width)
-      }
-
-      // A tie goes to the question that comes first in the table.
-      openings.sort_by(opening => opening.order[..])
+      if openings.size > width { saw_all = false }
+      openings = @most_promising(draft, openings, width)
     }
 
     if saw_all { break }
@@ -119,6 +166,12 @@ fn Search.reordered(
   id: Id,
   calls: Traffic,
 ) -> Plan? {
+  proved require @can_weigh(draft, id, calls) and start < draft.nodes.size
+  claim never panics except ["deep recursion"]
+  claim terminates
+  claim @table == old @table and grew(old draft, draft)
+  claim if result is some(better) { better.is_for(draft, start, @table) }
+
   @step_limit = @steps(draft) + @allowance(calls)
   as_it_is = @plan(edit draft, id, calls, :keep(plan.steps))
   order = try @cheaper_order(edit draft, id, calls, as_it_is.cost)
@@ -129,11 +182,22 @@ fn Search.reordered(
 }
 
 fn improve_below(edit draft: Diagram, start: Id, table: Table, take first: Plan) -> Plan {
+  proved require draft.is_for(table) and first.is_for(draft, start, table)
+  claim never panics except ["deep recursion"]
+  claim terminates
+  claim grew(old draft, draft) and result.is_for(draft, start, table)
+
   var search = Search { table }, plan = first
 
   // A change only affects forks that have fewer questions left.
   for left in reverse 2..draft.nodes[start].open_count() {
+    invariant search.table == table and grew(old draft, draft) and plan.is_for(draft, start, table)
+
     for id, calls in copy plan.calls {
+      invariant search.table == table
+        and grew(old draft, draft)
+        and plan.is_for(draft, start, table)
+
       if draft.nodes[id].open_count() != left { continue }
       if search.steps_left <= 0.0 { return plan }
       steps_before = search.steps(draft)
@@ -148,6 +212,11 @@ fn improve_below(edit draft: Diagram, start: Id, table: Table, take first: Plan)
 // The start goes last, since one order for the whole chart is only worth having if it beats an
 // order for each kind of call.
 fn improve(edit draft: Diagram, start: Id, table: Table, take first: Plan) -> Plan {
+  proved require draft.is_for(table) and first.is_for(draft, start, table)
+  claim never panics except ["deep recursion"]
+  claim terminates
+  claim grew(old draft, draft) and result.is_for(draft, start, table)
+
   plan = improve_below(edit draft, start, table, first)
   var search = Search { table }
   better = search.reordered(edit draft, start, plan, start, Traffic.all(table)) else return plan

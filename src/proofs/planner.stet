@@ -21,3 +21,15 @@ spec fn holds_nodes(
 spec fn is_waiting(waiting: Waiting, below: Int, id: Id) -> Bool {
   any left in 0..min(below, waiting.size) { waiting[left].has(id) }
 }
+
+spec fn holds_calls(reached: Map<Id, Traffic>, draft: Diagram, table: Table) -> Bool {
+  every id, calls in reached { id < draft.nodes.size and calls.is_from(table) }
+}
+
+spec fn are_openings(openings: [Opening], draft: Diagram, table: Table) -> Bool {
+  every opening in openings { holds_calls(opening.reached, draft, table) }
+}
+
+spec fn Plan.is_for(self, draft: Diagram, start: Int, table: Table) -> Bool {
+  is_plan(@steps, draft, start) and holds_calls(@calls, draft, table)
+}
