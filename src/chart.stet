@@ -2,7 +2,7 @@
 part proofs/chart
 
 import ./cases { Outcome, Row, Table }
-import ./conflicts { Conflict, contradict }
+import ./conflicts { Conflict, contradict, lists_pair }
 import ./diagram {
   Diagram, Id, are_alike, asked, asks, depends_on, grew, has_no_repeats, has_no_twins, has_way_in,
   is_combination, is_order, outcome,
@@ -103,6 +103,15 @@ pub fn Chart.new(table: Table) -> Chart fails RowsConflict {
   claim if succeeds { result.diagram.is_for(table) }
   claim if fails RowsConflict { conflicts: listed } {
     every conflict in listed { conflict.is_among(table.rows) }
+  }
+
+  // The report leaves no pair out.
+  claim if fails RowsConflict { conflicts: listed } {
+    every late in 0..table.rows.size {
+      every early in 0..late {
+        if contradict(table.rows[early], table.rows[late]) { lists_pair(listed, late, early) }
+      }
+    }
   }
 
   // There's a chart exactly when no two rows contradict each other.

@@ -31,6 +31,11 @@ type Failure { exit: Exit, message: Text }
 claim before write_chart(_, _) { sheet.read_table returned _ and Chart.new returned _ }
 claim never uses files except [files.read, write_chart]
 
+// Nor is it saved until the file has been compared with the very bytes that were read as the table.
+claim before write_chart(out, _) {
+  any sheet.read_table(input) returned _ { holds_table(out, input) returned false }
+}
+
 // Compares bytes and not names, since a table that came through a pipe has no name.
 fn holds_table(out: cli.FileOrDash?, input: [u8]) -> Bool {
   path = out?.path() else return false
