@@ -72,11 +72,7 @@ fn Search.extend(
 
   var found = Map<List<Size>, Opening>()
   for opening in openings {
-    invariant @table == old @table and grew(old draft, draft)
-    invariant every _, kept in found { holds_calls(kept.reached, draft, @table) }
-
     for question in 0..draft.answer_counts.size {
-      invariant @table == old @table and grew(old draft, draft)
       invariant every _, kept in found { holds_calls(kept.reached, draft, @table) }
 
       if not opening.reached.any((id, _) => draft.nodes[id].asks[question]) { continue }
