@@ -99,3 +99,30 @@ test "conflicting rows are reported" with scenarios {
     }
   })
 }
+
+test "N/A sends a caller straight to the action" with scenarios {
+  with_tool(() => {
+    table = """
+      Call about? [Transfer | PIN],Message arrived?,Action
+      PIN,N/A,Reset the PIN
+      Transfer,yes,Read the receipt
+      Transfer,no,Try again
+      """
+    expect run_command("- --out chart.svg", input: table) == CommandResult {
+      stderr: "The chart has 5 boxes. The average call is asked 1.7 questions.\n",
+    }
+  })
+}
+
+test "a long dash can't hide a conflict" with scenarios {
+  with_tool(() => {
+    table = """
+      Call about?,Message arrived?,Action
+      Transfer,—,Try again
+      Transfer,yes,Read the receipt
+      """
+    result = run_command("-", input: table)
+    expect result.exit_code == 1 and result.stdout == ""
+    expect result.stderr.starts_with("Rows 2 and 3 demand different actions.")
+  })
+}
