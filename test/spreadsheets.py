@@ -20,7 +20,15 @@ ANSWER_SETS = [
     ["cash out", "airtime", "café bill"],
     ["error 1", "error 10", "other"],
     ["by app", "by *150#, from a phone", "anything else"],
+    ["na", "eu"],
+    ["yes", "no", "n/a"],
+    ["not applicable", "\u2013", "\u2014"],
 ]
+BLANKS = ["", "", "-", "*", "any"]
+
+# These are blanks too, except under a heading that lists them.
+NOT_APPLICABLE = ["n/a", "not applicable", "\u2013", "\u2014"]
+
 SYNONYMS = {"yes": ["yes", "y", "true"], "no": ["no", "n", "false"]}
 
 # Text that's pasted from a page or a chat often brings these along.
@@ -42,6 +50,10 @@ def save(rng, lines):
     quoting = rng.choice([csv.QUOTE_MINIMAL, csv.QUOTE_MINIMAL, csv.QUOTE_ALL])
     csv.writer(file, delimiter=rng.choice(",;\t"), lineterminator=rng.choice(["\n", "\r\n"]), quoting=quoting).writerows(lines)
     return rng.choice(["", "\ufeff"]) + file.getvalue()
+
+
+def stand_ins_for_blank(answers):
+    return [name for name in NOT_APPLICABLE if name not in answers]
 
 
 class Names:
@@ -69,7 +81,7 @@ class Sheet:
 
     def __init__(self, rng, meant):
         answers, actions = {question: Names(rng) for question in meant.questions}, Names(rng)
-        listed = [question for question in meant.questions if rng.random() < 0.25]
+        listed = [text for text, names in meant.questions.items() if rng.random() < 0.25 or set(names) & set(NOT_APPLICABLE)]
         has_counts = rng.random() < 0.8
         columns = [*meant.questions, "action"] + ["count"] * has_counts + rng.choice([[], ["notes"], [""], ["", "notes", ""]])
         rng.shuffle(columns)
@@ -83,7 +95,7 @@ class Sheet:
             if column in row.conditions:
                 return answers[column].type(row.conditions[column] + row.conditions[column][: rng.randrange(5) == 0])
             if column in answers:
-                return respell(rng, rng.choice(["", "", "-", "*", "any"]))
+                return respell(rng, rng.choice(BLANKS + stand_ins_for_blank(meant.questions[column])))
             if column == "action":
                 return actions.type([row.action])
             return {"count": f" {row.count}", "notes": rng.choice(["", 'See "PIN"; a|b', "Ask, then\nwait"]), "": ""}[column]
@@ -95,7 +107,7 @@ class Sheet:
             lines.append([cell(row, column) if row else heading(column) for column in columns])
             self.numbers += [len(lines)] if row else []
 
-        self.lines, self.text = lines, save(rng, lines)
+        self.columns, self.lines, self.text = columns, lines, save(rng, lines)
 
         def shown(row):
             conditions = {text: [answers[text].shown[name] for name in allowed] for text, allowed in row.conditions.items()}
@@ -103,6 +115,13 @@ class Sheet:
 
         questions = {text: answers[text].all_answers(text in listed) for text in columns if text in answers}
         self.table = Table(questions, [shown(row) for row in meant.rows])
+
+    def lines_with(self, cells):
+        """`cells` maps a row's number and a column to what's typed there instead."""
+        return [
+            [cells.get((number, column), cell) for column, cell in zip(self.columns, line)]
+            for number, line in enumerate(self.lines, 1)
+        ]
 
 
 def random_questions(rng):
@@ -153,16 +172,48 @@ def check_sound_sheet(rng):
     check_chart(sheet.table, sheet.text)
 
 
-def check_sheet_with_careless_rows(rng):
-    """Returns whether it has a conflict. Those that don't often only just miss one."""
+def careless_table(rng):
     meant = sound_table(rng, random_questions(rng), tries=4)
     for _ in range(rng.randrange(1, 3)):
         meant.rows.insert(rng.randrange(len(meant.rows) + 1), random_row(rng, meant.questions, 3))
-    sheet = Sheet(rng, meant)
+    return meant
+
+
+def check_sheet_with_careless_rows(rng):
+    """Returns whether it has a conflict. Those that don't often only just miss one."""
+    sheet = Sheet(rng, careless_table(rng))
     if check_reports(sheet):
         return True
     check_chart(sheet.table, sheet.text)
     return False
+
+
+def all_output(text):
+    result = run(text)
+    return result.returncode, result.stdout, result.stderr
+
+
+def check_refusal(text, problem):
+    assert all_output(text) == (1, "", f"question-chart: {problem}\n"), text
+
+
+def check_stand_ins_change_nothing(rng):
+    """The chart, or the report of conflicts, is byte for byte what it is with those cells left empty."""
+    meant = careless_table(rng)
+    sheet = Sheet(rng, meant)
+    emptied = {
+        (number, text): "" for number, row in zip(sheet.numbers, meant.rows) for text in meant.questions if text not in row.conditions
+    }
+    assert all_output(sheet.text) == all_output(save(rng, sheet.lines_with(emptied))), sheet.text
+
+
+def check_stand_in_among_answers(rng):
+    question, answers = "Paid?", rng.choice(ANSWER_SETS)
+    sheet = Sheet(rng, sound_table(rng, {question: answers, **random_questions(rng)}, tries=4))
+    number = rng.choice(sheet.numbers)
+    cell = " | ".join(rng.sample([rng.choice(answers), rng.choice(stand_ins_for_blank(answers)).upper()], 2))
+    code, chart, report = all_output(save(rng, sheet.lines_with({(number, question): cell})))
+    assert (code, chart) == (1, "") and f"row {number}: " in report and f'"{cell}"' in report, (cell, sheet.text)
 
 
 def check_repeated_headings(rng):
@@ -174,13 +225,13 @@ def check_repeated_headings(rng):
         rng.shuffle(again)
     at = rng.choice(sheet.numbers) - rng.randrange(2)
     text = save(rng, sheet.lines[:at] + [again] + sheet.lines[at:])
-    result = run(text)
-    report = f"question-chart: row {at + 1}: it's another row of headings, and only the first row can have those\n"
-    assert (result.returncode, result.stdout, result.stderr) == (1, "", report), text
+    check_refusal(text, f"row {at + 1}: it's another row of headings, and only the first row can have those")
 
 
 for seed in range(300):
     check_repeated_headings(random.Random(seed))
     check_sound_sheet(random.Random(seed))
+    check_stand_ins_change_nothing(random.Random(seed))
+    check_stand_in_among_answers(random.Random(seed))
 refused = sum(check_sheet_with_careless_rows(random.Random(seed)) for seed in range(300))
 assert 30 < refused < 270, f"{refused} of 300 tables conflict, so one side is hardly tested"
