@@ -6,7 +6,6 @@
 - **Which answers can a question have?** The spec doesn't say. Unless the heading lists them, or they're yes and no, we assume that a caller may give one that the table never names, and add "Anything else".
 - **Should a table that's probably mistyped be refused?** Each of these gets a chart and no warning:
   - Counts under another heading, such as "Calls", become a question.
-  - "N/A" or a long dash is an answer, and not a blank.
   - An action called "Not covered" gets its own box, beside the real one.
   - A list in brackets after "Action" isn't checked.
   - A column whose only answer is "N", for North, becomes a yes-or-no question.
@@ -22,9 +21,11 @@
 5. The route that most calls take runs straight down the left.
 6. The picture can be followed: each answer's line leads to its own box, lines for different boxes never run together, and no box covers another box or a line.
 7. A table with no mistakes or conflicts gets a chart, and never an internal error.
+8. Writing N/A or a long dash in place of a blank answer changes neither the chart nor the conflicts, unless that column's heading lists it.
 
 ## Other rules
 - Questions, answers and actions that differ only in capitals, extra spaces, invisible characters or a curly apostrophe are the same, and the chart uses the first spelling. As answers, y and true mean yes, and n and false mean no.
+- A word that fits every answer is refused among several, as in `yes | any` or `yes | N/A`. N/A and long dashes are only blanks in a question's column, and a row that has nothing else is refused for having no action.
 - A column that has an answer called "Other" or "Anything else" isn't given another catch-all.
 - Cells may be separated by commas, semicolons or tabs, and only the row of headings decides which. Blank rows and wholly empty columns are ignored. A row with too many or too few cells is refused, and so is a second row of headings. Only the table's first mistake is reported.
 - A count may be 0 but not blank, and the counts can't all be 0. Rows that overlap each add their own calls.

@@ -36,7 +36,7 @@ fn answer_key(answer: Str) -> Text {
   }
 }
 
-fn means_any_answer(cell: Str) -> Bool { name_key(cell)[..] is "" | "-" | "*" | "any" }
+fn means_any_answer(key: Str) -> Bool { key is "" | "-" | "*" | "any" }
 
 // Names in the order that they were first seen, each as it was first spelled.
 type Names { spellings: List<Text> = [], positions: Map<Text, Size> = Map() }
@@ -57,7 +57,7 @@ type Column { at: Size, text: Text, answers: Names = Names {}, is_listed: Bool =
 // Splits a cell such as "Airtime | Bill".
 fn split_answers(cell: Str, row: Size) -> List<Text> {
   answers = cell.split('|').map(answer => tidy(answer))
-  if answers.any(answer => means_any_answer(answer)) {
+  if answers.any(answer => means_any_answer(name_key(answer))) {
     fail mistake(row, "each answer in \"{cell}\" needs a name other than -, * or any")
   }
 
@@ -80,15 +80,28 @@ fn read_heading(heading: Str, at: Size, row: Size) -> Column {
   column
 }
 
+// N/A and its like stand for a blank, unless the heading lists them as answers.
+fn Column.takes_as_blank(self, key: Str) -> Bool {
+  means_any_answer(key)
+    or (key is "n/a" | "not applicable" | "–" | "—" and not @answers.positions.has(key))
+}
+
 fn Column.read_condition(edit self, cell: Str, row: Size) -> Condition {
   claim @at == old @at and @answers.spellings.size >= old @answers.spellings.size
   claim if succeeds { result.is_within(@answers.spellings.size) }
 
-  if means_any_answer(cell) { return :anything }
+  if @takes_as_blank(name_key(cell)) { return :anything }
 
   var allowed = List<Size>()
   for answer in split_answers(cell, row) {
     key = answer_key(answer)
+    if @takes_as_blank(key) {
+      fail mistake(
+        row,
+        "each answer in \"{cell}\" needs a name other than {answer}, unless the heading lists it",
+      )
+    }
+
     if @is_listed and not @answers.positions.has(key) {
       fail mistake(row, "\"{answer}\" isn't one of the answers listed for \"{@text}\"")
     }

@@ -28,6 +28,25 @@ test "there are four ways to allow any answer" {
   expect read_table("Q,Action\n{each("", " - ", "*", "Any")},A").rows[0].conditions == [:anything]
 }
 
+test "N/A and long dashes are blanks, unless the heading lists them" {
+  cell = each("N/A", "n/a", "Not  Applicable", "–", "—")
+  expect read_table("{each("Q", "Q [a|NA]")},Action\n{cell},A").rows[0].conditions == [:anything]
+  expect read_table("Q [a|{cell}],Action\n{cell},A\na|{cell},A").rows.map(row => row.conditions[0])
+    == [:one_of([1]), :one_of([0, 1])]
+  expect refusal("Q,Action\nyes | {cell},A").starts_with("row 2: each answer in \"yes | ")
+}
+
+test "a heading keeps only the name that it lists, and only in its own column" {
+  expect read_table("Q [a|N/A],R,Action\nnot applicable,N/A,A").rows[0].conditions
+    == [:anything, :anything]
+}
+
+test "NA is an answer, and N/A is an action" {
+  expect answers_of("Q,Action\nNA,A") == ["NA", "Anything else"]
+  expect read_table("Q,Action\nyes,N/A").actions == ["N/A"]
+  expect refusal("Q,Action\nyes,A\nN/A,") == "row 3: it has no action"
+}
+
 test "answers that no row names are added" {
   expect answers_of("Q,Action\nNo,A") == ["No", "yes"]
   expect answers_of("Q,Action\n,A") == ["yes", "no"]
@@ -74,6 +93,8 @@ test "mistakes are explained" {
   expect refusal("Q [a|b],Action\nc,A") == "row 2: \"c\" isn't one of the answers listed for \"Q\""
   expect refusal("Q,Action\na|,A")
     == "row 2: each answer in \"a|\" needs a name other than -, * or any"
+  expect refusal("Q,Action\na|N/A,A")
+    == "row 2: each answer in \"a|N/A\" needs a name other than N/A, unless the heading lists it"
   expect refusal("Action,Count\nA,0")
     == "every count is 0, so fill them in or leave out the Count column"
   expect refusal("Q,Action\nyes,\"A") == "a quote isn't closed, on line 2"
