@@ -126,3 +126,41 @@ test "a long dash can't hide a conflict" with scenarios {
     expect result.stderr.starts_with("Rows 2 and 3 demand different actions.")
   })
 }
+
+// Returns what's reported, having checked that no chart is printed and the saved one is left alone.
+fn refusal(table: Str) -> Text {
+  write_file("chart.svg", "last week's")
+  result = run_command("-", input: table)
+  expect result.exit_code == 1 and result.stdout == ""
+  expect run_command("- --out chart.svg", input: table) == result
+  expect read_file("chart.svg") == "last week's"
+  result.stderr
+}
+
+test "counts, case numbers and comments aren't asked as questions" with scenarios {
+  (column, table) = each(
+    (
+      "Calls",
+      "Message arrived?,Action,Calls\nyes,Read the receipt,310\nyes,Try again,420\nno,Wait,50",
+    ),
+    ("Ref", "Ref,Message arrived?,Action\n1,yes,Read the receipt\n2,yes,Try again\n3,no,Wait"),
+    ("Comment", "Message arrived?,Action,Comment\nyes,Read the receipt,checked in May\nno,Wait,"),
+  )
+
+  with_tool(() => { expect refusal(table).contains("\"{column}\"") })
+}
+
+test "such columns can be headed Notes, or given a question mark" with scenarios {
+  with_tool(() => {
+    table = """
+      Notes,Wrong PIN tries?,ID shown [yes | no | N/A],Action,Notes
+      1,1 | 2,–,Try again,checked in May
+      2,3,yes,Unlock the account,
+      3,3,no,Send to a service centre,
+      4,3,n/a,Call back,
+      """
+    result = run_command("- --out chart.svg", input: table)
+    expect result.exit_code == 0 and result.stdout == ""
+    expect result.stderr.starts_with("The chart has 7 boxes.")
+  })
+}
