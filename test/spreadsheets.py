@@ -21,6 +21,9 @@ ANSWER_SETS = [
     ["error 1", "error 10", "other"],
     ["by app", "by *150#, from a phone", "anything else"],
     ["na", "eu"],
+    ["1", "2", "30"],
+    ["1", "2", "3 or more"],
+    ["c01", "-1", "1.5", "\u0663"],
     ["yes", "no", "n/a"],
     ["not applicable", "\u2013", "\u2014"],
 ]
@@ -30,6 +33,8 @@ BLANKS = ["", "", "-", "*", "any"]
 NOT_APPLICABLE = ["n/a", "not applicable", "\u2013", "\u2014"]
 
 SYNONYMS = {"yes": ["yes", "y", "true"], "no": ["no", "n", "false"]}
+
+QUESTION_MARKS = "?\u061f\uff1f"
 
 # Text that's pasted from a page or a chat often brings these along.
 INVISIBLE = "\u200b\u200e\u200f\u2060\ufeff\u00ad"
@@ -81,10 +86,19 @@ class Sheet:
 
     def __init__(self, rng, meant):
         answers, actions = {question: Names(rng) for question in meant.questions}, Names(rng)
-        listed = [text for text, names in meant.questions.items() if rng.random() < 0.25 or set(names) & set(NOT_APPLICABLE)]
         has_counts = rng.random() < 0.8
-        columns = [*meant.questions, "action"] + ["count"] * has_counts + rng.choice([[], ["notes"], [""], ["", "notes", ""]])
+        columns = [*meant.questions, "action"] + ["count"] * has_counts + rng.choice([[], ["notes"], [""], ["", "notes", "", "notes"]])
         rng.shuffle(columns)
+
+        def needs_list(text):
+            if set(meant.questions[text]) & set(NOT_APPLICABLE):
+                return True
+            named = [name for row in meant.rows for name in row.conditions.get(text, [])]
+            if not named or set(text) & set(QUESTION_MARKS):
+                return False
+            return columns.index(text) > columns.index("action") or all(re.fullmatch("[0-9]+", name) for name in named)
+
+        listed = [text for text in meant.questions if rng.random() < 0.25 or needs_list(text)]
 
         def heading(column):
             if column in listed:
@@ -125,7 +139,8 @@ class Sheet:
 
 
 def random_questions(rng):
-    return {f"Question {number}, about the payment?": rng.choice(ANSWER_SETS) for number in range(rng.randrange(5))}
+    endings = ["", "", "", *QUESTION_MARKS, "? Ask twice"]
+    return {f"Question {number}, about the payment{rng.choice(endings)}": rng.choice(ANSWER_SETS) for number in range(rng.randrange(5))}
 
 
 def check_reports(sheet):
@@ -216,6 +231,30 @@ def check_stand_in_among_answers(rng):
     assert (code, chart) == (1, "") and f"row {number}: " in report and f'"{cell}"' in report, (cell, sheet.text)
 
 
+def check_stray_column(rng):
+    """Numbers anywhere, or comments after Action, are refused. Headed Notes, they change nothing."""
+    sheet = Sheet(rng, careless_table(rng))
+    if rng.random() < 0.5:
+        at, entries = rng.randrange(len(sheet.columns) + 1), ["0", "007", "310", "4 | 5", "9" * 30]
+    else:
+        at, entries = rng.randrange(sheet.columns.index("action"), len(sheet.columns)) + 1, ["checked in may", "yes", "c01", "12"]
+    cells = {number: respell(rng, rng.choice(entries + BLANKS + NOT_APPLICABLE)) for number in sheet.numbers}
+    cells[rng.choice(sheet.numbers)] = respell(rng, rng.choice(entries))
+    top = next(number for number, line in enumerate(sheet.lines, 1) if "".join(line).strip())
+
+    def headed(heading):
+        column = {top: heading, **cells}
+        return save(rng, [line[:at] + [column.get(number, "")] + line[at:] for number, line in enumerate(sheet.lines, 1)])
+
+    text = headed("Last month")
+    code, chart, report = all_output(text)
+    assert (code, chart) == (1, ""), text
+    assert all(words in report for words in ['"Last month"', "Count", "Notes", "question mark"]), (report, text)
+    assert all_output(headed("Notes")) == all_output(sheet.text), text
+    code, _, report = all_output(headed(f"Last month{rng.choice(QUESTION_MARKS)}"))
+    assert code == 0 or report.endswith("because rows conflict\n"), (report, text)
+
+
 def check_repeated_headings(rng):
     """They're refused wherever they are, in any order and any capitals."""
     sheet = Sheet(rng, sound_table(rng, random_questions(rng), tries=4))
@@ -233,5 +272,6 @@ for seed in range(300):
     check_sound_sheet(random.Random(seed))
     check_stand_ins_change_nothing(random.Random(seed))
     check_stand_in_among_answers(random.Random(seed))
+    check_stray_column(random.Random(seed))
 refused = sum(check_sheet_with_careless_rows(random.Random(seed)) for seed in range(300))
 assert 30 < refused < 270, f"{refused} of 300 tables conflict, so one side is hardly tested"
