@@ -5,7 +5,6 @@
 - **How do a row's calls divide among the answers that it leaves open?** The table doesn't say, so they're divided evenly.
 - **Which answers can a question have?** The spec doesn't say. Unless the heading lists them, or they're yes and no, we assume that a caller may give one that the table never names, and add "Anything else".
 - **Should a table that's probably mistyped be refused?** Each of these gets a chart and no warning:
-  - Counts under another heading, such as "Calls", become a question.
   - An action called "Not covered" gets its own box, beside the real one.
   - A list in brackets after "Action" isn't checked.
   - A column whose only answer is "N", for North, becomes a yes-or-no question.
@@ -27,7 +26,7 @@
 - Questions, answers and actions that differ only in capitals, extra spaces, invisible characters or a curly apostrophe are the same, and the chart uses the first spelling. As answers, y and true mean yes, and n and false mean no.
 - A word that fits every answer is refused among several, as in `yes | any` or `yes | N/A`. N/A and long dashes are only blanks in a question's column, and a row that has nothing else is refused for having no action.
 - A column that has an answer called "Other" or "Anything else" isn't given another catch-all.
-- Cells may be separated by commas, semicolons or tabs, and only the row of headings decides which. Blank rows and wholly empty columns are ignored. A row with too many or too few cells is refused, and so is a second row of headings. Only the table's first mistake is reported.
+- Cells may be separated by commas, semicolons or tabs, and only the row of headings decides which. Blank rows and wholly empty columns are ignored. A row with too many or too few cells is refused, and so is a second row of headings. Only the table's first mistake is reported, and a column that doesn't look like a question comes after any mistake in the rows.
 - A count may be 0 but not blank, and the counts can't all be 0. Rows that overlap each add their own calls.
 - The busiest route is the one whole way, from the start to an ending, that most calls take. It needn't begin with the commonest answer. An ending's percentage counts every route to it.
 - Percentages are rounded to whole numbers, but a share below 1% is "under 1%", and one between 99% and 100% is "over 99%". A difference of less than one call in a million million counts as none there.

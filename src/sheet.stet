@@ -112,6 +112,26 @@ fn Column.read_condition(edit self, cell: Str, row: Size) -> Condition {
   :one_of(allowed)
 }
 
+// The second is the Arabic one, and the third is the Chinese and Japanese one.
+fn is_question_mark(letter: Char) -> Bool { letter is '?' | '\u{61f}' | '\u{ff1f}' }
+
+// Counts, case numbers or comments would be put to the caller, and would hide conflicts by telling
+// the rows apart. This needs all of the column's answers. `row` is the row of headings.
+fn Column.check_is_question(self, action_at: Size, row: Size) {
+  if @is_listed or @text.chars.any(is_question_mark) or @answers.spellings.is_empty() { return }
+
+  reason = if @at > action_at {
+    "it's to the right of Action"
+  } else if @answers.positions.all((key, _) => key.bytes.all(byte => byte.is_digit())) {
+    "its answers are all whole numbers"
+  } else {
+    return
+  }
+
+  ways_out = "head it Count, head it Notes, or add a question mark"
+  fail mistake(row, "\"{@text}\" doesn't look like a question, as {reason}, so {ways_out}")
+}
+
 // Adds the answers that a caller could give though no row names them, so that the chart has
 // somewhere to send that caller.
 fn Column.question(self) -> Question {
@@ -146,6 +166,7 @@ fn read_header(cells: [Text], row: Size) -> Header {
 
     column = read_heading(cell, at, row)
     key = name_key(column.text)
+    if key == "notes" { continue }
     if not seen.add(key) {
       fail mistake(row, "two columns are headed \"{column.text}\"")
     }
@@ -153,7 +174,6 @@ fn read_header(cells: [Text], row: Size) -> Header {
     match key[..] {
       "action" => action_at = at
       "count" => count_at = at
-      "notes" => {}
       else => columns.push(column)
     }
   }
@@ -296,6 +316,7 @@ pub fn read_table(bytes: [u8]) -> Table {
     fail Mistake { message: "every count is 0, so fill them in or leave out the Count column" }
   }
 
+  for column in header.columns { column.check_is_question(header.action_at, first.number) }
   questions = header.columns.map(column => column.question())
   Table { questions, actions: actions.spellings, rows }
 }

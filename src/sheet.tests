@@ -106,6 +106,31 @@ test "a second row of headings isn't a case" {
   expect refusal("Refund,Needs,Action\nyes,advice,Refund\nno,action,Wait") == "accepted"
 }
 
+test "a column that doesn't look like a question is refused, with the ways out" {
+  ways_out = "so head it Count, head it Notes, or add a question mark"
+  expect refusal("Action,Calls\nA,many")
+    == "row 1: \"Calls\" doesn't look like a question, as it's to the right of Action, {ways_out}"
+  expect refusal("Ref,Action\n1|02,A\nN/A,A")
+    == "row 1: \"Ref\" doesn't look like a question, as its answers are all whole numbers, {ways_out}"
+}
+
+test "a question mark or a list is taken at its word" {
+  heading = each("Tries?", "Tries? Ask twice", "Tries\u{61f}", "Tries\u{ff1f}", "Tries [1|2]")
+  expect refusal(each("{heading},Action\n1,A", "Action,{heading}\nA,1")) == "accepted"
+}
+
+test "a column is let be if it names no answer, or has more than numbers and is left of Action" {
+  expect refusal("Action,Comment\nA,{each("", "-", "N/A")}") == "accepted"
+  expect refusal("Ref,Action\n1,A\n{each("C01", "2|many", "-2", "2.5", "\u{663}", "\u{ff12}")},B")
+    == "accepted"
+}
+
+test "only Notes may head several columns" {
+  expect read_table("Notes,Action,NOTES\n1,A,x").questions == []
+  heading = each("Count", "Action")
+  expect refusal("Action,Count,{heading}\nA,1,2") == "row 1: two columns are headed \"{heading}\""
+}
+
 test "a count is a whole number" {
   count = each("", "-1", "1.5", "many", "18446744073709551616")
   expect refusal("Action,Count\nA,{count}")

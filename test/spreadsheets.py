@@ -22,7 +22,7 @@ ANSWER_SETS = [
     ["by app", "by *150#, from a phone", "anything else"],
     ["na", "eu"],
     ["1", "2", "30"],
-    ["1", "2", "3 or more"],
+    ["1", "2", "3 and over"],
     ["c01", "-1", "1.5", "\u0663"],
     ["yes", "no", "n/a"],
     ["not applicable", "\u2013", "\u2014"],
