@@ -164,3 +164,10 @@ test "such columns can be headed Notes, or given a question mark" with scenarios
     expect result.stderr.starts_with("The chart has 7 boxes.")
   })
 }
+
+test "an action can't be called Not covered" with scenarios {
+  with_tool(() => {
+    report = refusal("Locked?,Action\nno,Reset the PIN\nyes,not  COVERED\n")
+    expect report.contains(each("row 3", "leave the row out", "write what the agent should do"))
+  })
+}
