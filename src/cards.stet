@@ -1,7 +1,7 @@
 // What each box of the chart says, and how large it is. A question's card has a row of tabs along
 // its bottom, one for each arrow that leaves it. Sizes are in pixels.
 import ./amount { Amount }
-import ./cases { Question, Table }
+import ./cases { Question, Table, not_covered_text }
 import ./diagram { Id, Shape }
 import ./lettering
 import ./traffic { Arrow }
@@ -128,6 +128,6 @@ pub fn Card.new(table: Table, shape: Shape, share: F64) -> Card {
   match shape {
     :fork(question, branches) => question_card(table.questions[question], branches)
     :ending(:action(action)) => ending_card(:action, table.actions[action], share_of_calls(share))
-    :ending(:not_covered) => ending_card(:not_covered, "Not covered", "The table has no action")
+    :ending(:not_covered) => ending_card(:not_covered, not_covered_text, "The table has no action")
   }
 }

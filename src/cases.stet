@@ -24,6 +24,9 @@ pub data Table { questions: List<Question>, actions: List<Text>, rows: List<Row>
 
 pub type Outcome = action(Size) | not_covered
 
+// What the chart says where no row fits the caller.
+pub const not_covered_text = "Not covered"
+
 pub fn Condition.allows(self, answer: Size) -> Bool {
   match self {
     :anything => true

@@ -1,7 +1,7 @@
 // Reads the supervisor's spreadsheet, saved as CSV, into a table of cases.
 import csv
 import unicode
-import ./cases { Condition, Question, Row, Table }
+import ./cases { Condition, Question, Row, Table, not_covered_text }
 
 // Something in the spreadsheet that the supervisor has to put right.
 pub data Mistake { message: Text }
@@ -276,6 +276,11 @@ fn read_conditions(edit columns: [Column], line: Line) -> List<Condition> {
 pub fn read_table(bytes: [u8]) -> Table {
   claim never panics
   claim terminates
+
+  // No action can be mistaken for the ending where no row fits.
+  claim if succeeds {
+    every action in result.actions { name_key(action) != name_key(not_covered_text) }
+  }
 
   text = bytes.utf8() else fail Mistake { message: "the table has to be saved as CSV in UTF-8" }
   lines = read_lines(text)

@@ -255,6 +255,14 @@ def check_stray_column(rng):
     assert code == 0 or report.endswith("because rows conflict\n"), (report, text)
 
 
+def check_action_called_not_covered(rng):
+    sheet = Sheet(rng, careless_table(rng))
+    number = rng.choice(sheet.numbers)
+    text = save(rng, sheet.lines_with({(number, "action"): respell(rng, "not covered")}))
+    code, chart, report = all_output(text)
+    assert (code, chart) == (1, "") and f"row {number}: " in report and "leave the row out" in report, text
+
+
 def check_repeated_headings(rng):
     """They're refused wherever they are, in any order and any capitals."""
     sheet = Sheet(rng, sound_table(rng, random_questions(rng), tries=4))
@@ -273,5 +281,6 @@ for seed in range(300):
     check_stand_ins_change_nothing(random.Random(seed))
     check_stand_in_among_answers(random.Random(seed))
     check_stray_column(random.Random(seed))
+    check_action_called_not_covered(random.Random(seed))
 refused = sum(check_sheet_with_careless_rows(random.Random(seed)) for seed in range(300))
 assert 30 < refused < 270, f"{refused} of 300 tables conflict, so one side is hardly tested"
