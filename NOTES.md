@@ -5,7 +5,6 @@
 - **How do a row's calls divide among the answers that it leaves open?** The table doesn't say, so they're divided evenly.
 - **Which answers can a question have?** The spec doesn't say. Unless the heading lists them, or they're yes and no, we assume that a caller may give one that the table never names, and add "Anything else".
 - **Should a table that's probably mistyped be refused?** Each of these gets a chart and no warning:
-  - An action called "Not covered" gets its own box, beside the real one.
   - A list in brackets after "Action" isn't checked.
   - A column whose only answer is "N", for North, becomes a yes-or-no question.
   - Turkish "HAYIR" and "Hayır" are different answers, so rows that differ only so aren't seen to conflict.
@@ -21,6 +20,7 @@
 6. The picture can be followed: each answer's line leads to its own box, lines for different boxes never run together, and no box covers another box or a line.
 7. A table with no mistakes or conflicts gets a chart, and never an internal error.
 8. Writing N/A or a long dash in place of a blank answer changes neither the chart nor the conflicts, unless that column's heading lists it.
+9. "Not covered" appears as an ending once at most, and only for callers whom no row fits.
 
 ## Other rules
 - Questions, answers and actions that differ only in capitals, extra spaces, invisible characters or a curly apostrophe are the same, and the chart uses the first spelling. As answers, y and true mean yes, and n and false mean no.

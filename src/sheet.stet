@@ -182,6 +182,16 @@ fn read_header(cells: [Text], row: Size) -> Header {
   Header { columns, action_at: action, count_at }
 }
 
+fn read_action(cell: Str, row: Size) -> Text {
+  if cell.is_empty() { fail mistake(row, "it has no action") }
+  if name_key(cell) == name_key(not_covered_text) {
+    ways_out = "leave the row out, or write what the agent should do"
+    fail mistake(row, "\"{cell}\" is what the chart says where no row fits, so {ways_out}")
+  }
+
+  cell
+}
+
 fn read_count(cell: Str, row: Size) -> u64 {
   cell.to_u64() else fail mistake(row, "the count has to be a whole number, not \"{cell}\"")
 }
@@ -297,6 +307,8 @@ pub fn read_table(bytes: [u8]) -> Table {
         }
     }
 
+    invariant every action in actions.spellings { name_key(action) != name_key(not_covered_text) }
+
     if repeats_headings(line, first.cells, header.action_at) {
       fail mistake(
         line.number,
@@ -306,9 +318,7 @@ pub fn read_table(bytes: [u8]) -> Table {
 
     check_shape(line, first.cells)
     conditions = read_conditions(edit header.columns, line)
-    action = line.cells[header.action_at]
-    if action.is_empty() { fail mistake(line.number, "it has no action") }
-
+    action = read_action(line.cells[header.action_at], line.number)
     rows.push(Row {
       number: line.number,
       conditions,

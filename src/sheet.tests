@@ -131,6 +131,13 @@ test "only Notes may head several columns" {
   expect refusal("Action,Count,{heading}\nA,1,2") == "row 1: two columns are headed \"{heading}\""
 }
 
+test "Not covered is refused as an action, but not as an answer or as part of an action" {
+  expect refusal("Action\nNot covered")
+    == "row 2: \"Not covered\" is what the chart says where no "
+      + "row fits, so leave the row out, or write what the agent should do"
+  expect refusal("Insurance,Action\nNot covered,Say that it's not covered") == "accepted"
+}
+
 test "a count is a whole number" {
   count = each("", "-1", "1.5", "many", "18446744073709551616")
   expect refusal("Action,Count\nA,{count}")
