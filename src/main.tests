@@ -171,3 +171,17 @@ test "an action can't be called Not covered" with scenarios {
     expect report.contains(each("row 3", "leave the row out", "write what the agent should do"))
   })
 }
+
+test "an action that isn't on its heading's list is refused" with scenarios {
+  table = "Locked?,Action [Reset | Wait]\nno,reset\nyes,Wiat\n".replace(",", each(",", ";", "\t"))
+  with_tool(() => { expect refusal(table).contains("row 3: \"Wiat\"") })
+}
+
+test "the chart spells actions as their list does, and leaves out those unused" with scenarios {
+  with_tool(() => {
+    expect run_command(
+      "-",
+      input: "Paid?,Action [Refund | Try again | Wait]\nyes,WAIT\nno,try again",
+    ) == run_command("-", input: "Paid?,Action\nyes,Wait\nno,Try again")
+  })
+}
