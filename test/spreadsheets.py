@@ -34,6 +34,7 @@ NOT_APPLICABLE = ["n/a", "not applicable", "\u2013", "\u2014"]
 
 SYNONYMS = {"yes": ["yes", "y", "true"], "no": ["no", "n", "false"]}
 
+UNUSED_ACTIONS = ["wait", "call back, then wait; log it", "not covered", "n/a"]
 QUESTION_MARKS = "?\u061f\uff1f"
 
 # Text that's pasted from a page or a chat often brings these along.
@@ -84,7 +85,8 @@ class Names:
 class Sheet:
     """`text` is the file, `table` is what it says in the chart's words, and `numbers` has its rows' numbers."""
 
-    def __init__(self, rng, meant):
+    def __init__(self, rng, meant, list_actions=0.25):
+        """`list_actions` is the chance that the heading lists them."""
         answers, actions = {question: Names(rng) for question in meant.questions}, Names(rng)
         has_counts = rng.random() < 0.8
         columns = [*meant.questions, "action"] + ["count"] * has_counts + rng.choice([[], ["notes"], [""], ["", "notes", "", "notes"]])
@@ -101,6 +103,9 @@ class Sheet:
         listed = [text for text in meant.questions if rng.random() < 0.25 or needs_list(text)]
 
         def heading(column):
+            if column == "action" and rng.random() < list_actions:
+                names = sorted({row.action for row in meant.rows}) + rng.sample(UNUSED_ACTIONS, 2)
+                return f"{respell(rng, column)} [{actions.type(rng.sample(names, len(names)))}]"
             if column in listed:
                 return f"{column} [{answers[column].type(meant.questions[column])}]"
             return column if column in answers else respell(rng, column)
@@ -143,6 +148,12 @@ def random_questions(rng):
     return {f"Question {number}, about the payment{rng.choice(endings)}": rng.choice(ANSWER_SETS) for number in range(rng.randrange(5))}
 
 
+def as_typed(report):
+    """Marks that change the direction of text are spelled out in a report, since they'd upset a terminal."""
+    assert not {"\u200e", "\u200f"} & set(report), report
+    return report.replace(r"\xe2\x80\x8e", "\u200e").replace(r"\xe2\x80\x8f", "\u200f")
+
+
 def check_reports(sheet):
     """Returns whether any rows conflict. If they do, checks all that's printed."""
     table, callers = sheet.table, sheet.table.callers()
@@ -160,9 +171,7 @@ def check_reports(sheet):
 
     result = run(sheet.text)
     assert (result.returncode, result.stdout) == (1, ""), sheet.text
-    # Marks that change the direction of text are spelled out, since they'd upset a terminal.
-    assert not {"\u200e", "\u200f"} & set(result.stderr), sheet.text
-    printed = iter(result.stderr.replace(r"\xe2\x80\x8e", "\u200e").replace(r"\xe2\x80\x8f", "\u200f").splitlines())
+    printed = iter(as_typed(result.stderr).splitlines())
     for number, earlier in clashes.items():
         if not earlier:
             continue
@@ -263,6 +272,17 @@ def check_action_called_not_covered(rng):
     assert (code, chart) == (1, "") and f"row {number}: " in report and "leave the row out" in report, text
 
 
+def check_misspelled_action(rng):
+    meant = careless_table(rng)
+    sheet = Sheet(rng, meant, list_actions=1)
+    number, action = rng.choice(sheet.numbers), rng.choice(meant.rows).action
+    at = rng.choice([at for at, letter in enumerate(action) if letter.isalpha()])
+    typed = respell(rng, rng.choice([action[:at] + "x" + action[at + 1 :], action + ".", action + "|" + action]))
+    text = save(rng, sheet.lines_with({(number, "action"): typed}))
+    code, chart, report = all_output(text)
+    assert (code, chart) == (1, "") and f'row {number}: "{" ".join(typed.split())}"' in as_typed(report), (report, text)
+
+
 def check_repeated_headings(rng):
     """They're refused wherever they are, in any order and any capitals."""
     sheet = Sheet(rng, sound_table(rng, random_questions(rng), tries=4))
@@ -282,5 +302,6 @@ for seed in range(300):
     check_stand_in_among_answers(random.Random(seed))
     check_stray_column(random.Random(seed))
     check_action_called_not_covered(random.Random(seed))
+    check_misspelled_action(random.Random(seed))
 refused = sum(check_sheet_with_careless_rows(random.Random(seed)) for seed in range(300))
 assert 30 < refused < 270, f"{refused} of 300 tables conflict, so one side is hardly tested"
