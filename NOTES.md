@@ -5,7 +5,6 @@
 - **How do a row's calls divide among the answers that it leaves open?** The table doesn't say, so they're divided evenly.
 - **Which answers can a question have?** The spec doesn't say. Unless the heading lists them, or they're yes and no, we assume that a caller may give one that the table never names, and add "Anything else".
 - **Should a table that's probably mistyped be refused?** Each of these gets a chart and no warning:
-  - A list in brackets after "Action" isn't checked.
   - A column whose only answer is "N", for North, becomes a yes-or-no question.
   - Turkish "HAYIR" and "Hayır" are different answers, so rows that differ only so aren't seen to conflict.
 - **Do tables of tens of thousands of rows, or thousands of answers to a question, matter?** We assume not, since their charts fit no desk. README.md gives their times.

@@ -64,14 +64,23 @@ fn split_answers(cell: Str, row: Size) -> List<Text> {
   answers
 }
 
+// Returns a heading's name, and the list in brackets if it ends with one.
+fn split_heading(heading: Str) -> (Str, Str?) {
+  if heading.strip_suffix("]") is some(open)
+      and open.cut_last('[') is (name, some(list))
+      and list.has('|') {
+    return (name, list)
+  }
+
+  (heading, none)
+}
+
 // Reads a heading such as "Did a message arrive?" or "What was bought? [Airtime | Bill]".
 fn read_heading(heading: Str, at: Size, row: Size) -> Column {
   claim if succeeds { result.at == at }
 
   var column = Column { at, text: heading }
-  if heading.strip_suffix("]") is some(open)
-      and open.cut_last('[') is (text, some(list))
-      and list.has('|') {
+  if split_heading(heading) is (text, some(list)) {
     column = Column { at, text: tidy(text), is_listed: true }
     for answer in split_answers(list, row) { _ = column.answers.add(answer_key(answer), answer) }
   }
@@ -149,7 +158,21 @@ fn Column.question(self) -> Question {
   Question { text: @text, answers: answers.spellings }
 }
 
-type Header { columns: List<Column>, action_at: Size, count_at: Size? }
+// The actions that a heading lists. They aren't keyed as answers are, so Y and Yes differ.
+type ActionList { by_key: Map<Text, Text> }
+  claim every key, action in @by_key { name_key(action) == key }
+
+fn read_action_list(heading: Str, row: Size) -> ActionList? {
+  var by_key = Map<Text, Text>()
+  for action in split_answers(try split_heading(heading).1, row) {
+    key = name_key(action)
+    if not by_key.has(key) { by_key[key] = action }
+  }
+
+  ActionList { by_key }
+}
+
+type Header { columns: List<Column>, action_at: Size, listed_actions: ActionList?, count_at: Size? }
 
 fn read_header(cells: [Text], row: Size) -> Header {
   claim if succeeds {
@@ -179,17 +202,23 @@ fn read_header(cells: [Text], row: Size) -> Header {
   }
 
   action = action_at else fail mistake(row, "no column is headed Action")
-  Header { columns, action_at: action, count_at }
+  listed_actions = read_action_list(cells[action], row)
+  Header { columns, action_at: action, listed_actions, count_at }
 }
 
-fn read_action(cell: Str, row: Size) -> Text {
+// Returns the action as the heading's list spells it, if there is one.
+fn Header.read_action(self, cell: Str, row: Size) -> Text {
   if cell.is_empty() { fail mistake(row, "it has no action") }
-  if name_key(cell) == name_key(not_covered_text) {
+
+  key = name_key(cell)
+  if key == name_key(not_covered_text) {
     ways_out = "leave the row out, or write what the agent should do"
     fail mistake(row, "\"{cell}\" is what the chart says where no row fits, so {ways_out}")
   }
 
-  cell
+  listed = @listed_actions else return cell
+  listed.by_key.get(key)
+    else fail mistake(row, "\"{cell}\" isn't one of the actions listed in the heading")
 }
 
 fn read_count(cell: Str, row: Size) -> u64 {
@@ -205,7 +234,9 @@ fn repeats_headings(line: Line, headings: [Text], action_at: Size) -> Bool {
   has_action_heading(line.cells) and headings.any(heading => name_key(heading) == name_key(action))
 }
 
-fn has_action_heading(cells: [Text]) -> Bool { cells.any(cell => name_key(cell) == "action") }
+fn has_action_heading(cells: [Text]) -> Bool {
+  cells.any(cell => name_key(split_heading(cell).0) == "action")
+}
 
 // The number of cells that this separator makes of the headings, or 0 if none of them is Action.
 fn count_headings(text: Str, separator: csv.Separator) -> Size {
@@ -215,8 +246,9 @@ fn count_headings(text: Str, separator: csv.Separator) -> Size {
   while (reader.next() catch _ { false }) {
     decreases reader.remaining().size
 
-    if reader.row.all(cell => tidy(cell).is_empty()) { continue }
-    return if has_action_heading(reader.row) { reader.row.size } else { 0 }
+    cells = reader.row.map(cell => tidy(cell))
+    if cells.all(cell => cell.is_empty()) { continue }
+    return if has_action_heading(cells) { cells.size } else { 0 }
   }
 
   0
@@ -318,7 +350,7 @@ pub fn read_table(bytes: [u8]) -> Table {
 
     check_shape(line, first.cells)
     conditions = read_conditions(edit header.columns, line)
-    action = read_action(line.cells[header.action_at], line.number)
+    action = header.read_action(line.cells[header.action_at], line.number)
     rows.push(Row {
       number: line.number,
       conditions,

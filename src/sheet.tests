@@ -138,6 +138,18 @@ test "Not covered is refused as an action, but not as an answer or as part of an
   expect refusal("Insurance,Action\nNot covered,Say that it's not covered") == "accepted"
 }
 
+test "actions are compared with their list as names, and not as answers" {
+  expect read_table("Action [Y | Yes | YES | N/A | Not covered]\nyes\ny\nn/a").actions
+    == ["Yes", "Y", "N/A"]
+  action = each("y", "Yes|No")
+  expect refusal("Action [Yes|No]\n{action}")
+    == "row 2: \"{action}\" isn't one of the actions listed in the heading"
+}
+
+test "listing Not covered doesn't make it an action" {
+  expect refusal("Action [Wait | Not covered]\nnot covered") == refusal("Action\nnot covered")
+}
+
 test "a count is a whole number" {
   count = each("", "-1", "1.5", "many", "18446744073709551616")
   expect refusal("Action,Count\nA,{count}")
