@@ -1,14 +1,7 @@
 # Notes
 
 ## Open questions about the spec
-- **What does the order of questions aim for?** The spec asks for a compact chart, and for counts. We aim for few questions on the average call, and count an extra box as worth having if it saves a question on more than 1 call in 50. That's an aim and not a guarantee, since the search may miss the best chart. On a very large chart it trades longer calls for fewer boxes. Where the same decision is left to make on two routes, it's drawn once, even if two differently ordered copies would be a little quicker.
-- **How do a row's calls divide among the answers that it leaves open?** The table doesn't say, so they're divided evenly.
-- **Which answers can a question have?** The spec doesn't say. Unless the heading lists them, or they're yes and no, we assume that a caller may give one that the table never names, and add "Anything else".
-- **Should a table that's probably mistyped be refused?** Each of these gets a chart and no warning:
-  - A column whose only answer is "N", for North, becomes a yes-or-no question.
-  - Turkish "HAYIR" and "Hayır" are different answers, so rows that differ only so aren't seen to conflict.
-- **Do tables of tens of thousands of rows, or thousands of answers to a question, matter?** We assume not, since their charts fit no desk. README.md gives their times.
-- **Which languages and fonts must the chart suit?** Its own words are English, and its text widths are estimates for Arial. Wide letters can overrun a box, as 13 of œ in a row do.
+- **Should pasted headings be refused when only they list the actions?** Under `Paid?,Action`, a later row `Paid?,Action [Wait | Refund]` isn't seen as a second row of headings, and can be drawn as a case.
 
 ## Rules that must always hold
 1. Whatever a caller answers, the chart leads to the action that the table gives. If the table gives none, it leads to "Not covered".
@@ -24,14 +17,17 @@
 ## Other rules
 - Questions, answers and actions that differ only in capitals, extra spaces, invisible characters or a curly apostrophe are the same, and the chart uses the first spelling. As answers, y and true mean yes, and n and false mean no.
 - A word that fits every answer is refused among several, as in `yes | any` or `yes | N/A`. N/A and long dashes are only blanks in a question's column, and a row that has nothing else is refused for having no action.
-- A column that has an answer called "Other" or "Anything else" isn't given another catch-all.
+- A caller may give an answer that the table never names, which is what "Anything else" is for. A column that has an answer called "Other" or "Anything else" isn't given another catch-all.
 - Cells may be separated by commas, semicolons or tabs, and only the row of headings decides which. Blank rows and wholly empty columns are ignored. A row with too many or too few cells is refused, and so is a second row of headings. Only the table's first mistake is reported, and a column that doesn't look like a question comes after any mistake in the rows.
-- A count may be 0 but not blank, and the counts can't all be 0. Rows that overlap each add their own calls.
+- A count may be 0 but not blank, and the counts can't all be 0. Rows that overlap each add their own calls. A row's calls are divided evenly among the answers that it leaves open.
+- The order of questions aims for few questions on the average call, and an extra box is worth having if it saves a question on more than 1 call in 50. That's an aim and not a guarantee, and a very large chart trades longer calls for fewer boxes. Where the same decision is left to make on two routes, it's drawn once, even if two differently ordered copies would be a little quicker.
 - The busiest route is the one whole way, from the start to an ending, that most calls take. It needn't begin with the commonest answer. An ending's percentage counts every route to it.
 - Percentages are rounded to whole numbers, but a share below 1% is "under 1%", and one between 99% and 100% is "over 99%". A difference of less than one call in a million million counts as none there.
 - Between equally good questions, the one in the earlier column is usually asked. The same table always gives the same chart.
 - Answers that lead to the same box share a tab. Tabs are ordered to keep lines from crossing, so yes isn't always first.
 - A text whose letters are mostly Arabic, Hebrew or another right-to-left script reads from right to left, with its lines still against the left of its box. A code such as `*150*00#` in it reads from the left.
+- The chart's own words are English, and its text widths are estimates for Arial. Wide letters may overrun a box, as 13 of œ in a row do.
+- Tables of tens of thousands of rows, or thousands of answers to a question, needn't be quick.
 - Each row that conflicts with earlier ones gets one report, with an example for the first of them and the numbers of the rest. Rows are numbered as in a spreadsheet.
 - A saved chart is replaced whole or not at all, and `--out` can't name a file that holds the table, even if the table came on standard input or the file is an exact copy.
 - The number of boxes and the average call's length go to standard error.
