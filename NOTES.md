@@ -1,24 +1,27 @@
 # Notes
 
 ## Open questions about the spec
-- **Should pasted headings be refused when only they list the actions?** Under `Paid?,Action`, a later row `Paid?,Action [Wait | Refund]` isn't seen as a second row of headings, and can be drawn as a case.
+None.
 
 ## Rules that must always hold
 1. Whatever a caller answers, the chart leads to the action that the table gives. If the table gives none, it leads to "Not covered".
 2. No route asks the same question twice.
 3. If two rows fit the same caller and demand different actions, that's reported and nothing is drawn.
-4. No question is asked where its answer can't change the action, and nothing that continues identically is drawn twice.
-5. The route that most calls take runs straight down the left.
-6. The picture can be followed: each answer's line leads to its own box, lines for different boxes never run together, and no box covers another box or a line.
-7. A table with no mistakes or conflicts gets a chart, and never an internal error.
+4. No question is asked where its answer can't change the action, and nothing that continues identically is drawn twice. On paper, an ending is drawn once on each page that leads to it, and beside each of a list's answers that does.
+5. The route that most calls take runs straight down the left, of the picture or of each page that it visits.
+6. The picture, and each page, can be followed: each answer's line leads to its own box, lines for different boxes never run together, and no box covers another box or a line.
+7. A table with no mistakes or conflicts gets a chart, and never an internal error. On paper it's refused only for a text that's too long for a page, and 200 characters never are.
 8. Writing N/A or a long dash in place of a blank answer changes neither the chart nor the conflicts, unless that column's heading lists it.
-9. "Not covered" appears as an ending once at most, and only for callers whom no row fits.
+9. "Not covered" appears as an ending once at most, apart from rule 4's copies on paper, and only for callers whom no row fits.
+10. On paper, following the lines and references, every caller is asked the same questions, and reaches the same ending, as in the single picture. Each question box is drawn once, and a list that's continued isn't asking twice.
+11. Every reference leads to exactly one labelled question, and never to an earlier page.
+12. Nothing is drawn outside a page's margins of 10 mm, and no text is under 9 points.
 
 ## Other rules
 - Questions, answers and actions that differ only in capitals, extra spaces, invisible characters or a curly apostrophe are the same, and the chart uses the first spelling. As answers, y and true mean yes, and n and false mean no.
 - A word that fits every answer is refused among several, as in `yes | any` or `yes | N/A`. N/A and long dashes are only blanks in a question's column, and a row that has nothing else is refused for having no action.
 - A caller may give an answer that the table never names, which is what "Anything else" is for. A column that has an answer called "Other" or "Anything else" isn't given another catch-all.
-- Cells may be separated by commas, semicolons or tabs, and only the row of headings decides which. Blank rows and wholly empty columns are ignored. A row with too many or too few cells is refused, and so is a second row of headings. Only the table's first mistake is reported, and a column that doesn't look like a question comes after any mistake in the rows.
+- Cells may be separated by commas, semicolons or tabs, and only the row of headings decides which. Blank rows and wholly empty columns are ignored. A row with too many or too few cells is refused, and so is a second row of headings, even if only it lists the actions. Only the table's first mistake is reported, and a column that doesn't look like a question comes after any mistake in the rows.
 - A count may be 0 but not blank, and the counts can't all be 0. Rows that overlap each add their own calls. A row's calls are divided evenly among the answers that it leaves open.
 - The order of questions aims for few questions on the average call, and an extra box is worth having if it saves a question on more than 1 call in 50. That's an aim and not a guarantee, and a very large chart trades longer calls for fewer boxes. Where the same decision is left to make on two routes, it's drawn once, even if two differently ordered copies would be a little quicker.
 - The busiest route is the one whole way, from the start to an ending, that most calls take. It needn't begin with the commonest answer. An ending's percentage counts every route to it.
@@ -31,3 +34,6 @@
 - Each row that conflicts with earlier ones gets one report, with an example for the first of them and the numbers of the rest. Rows are numbered as in a spreadsheet.
 - A saved chart is replaced whole or not at all, and `--out` can't name a file that holds the table, even if the table came on standard input or the file is an exact copy.
 - The number of boxes and the average call's length go to standard error.
+- On paper, a chart that fits one page takes one. Otherwise the aim is few pages for the average call, and then few in all. The same table and options always give the same pages.
+- A call uses each page that it visits, including a list's pages up to the one with its answer.
+- A list has an entry for each answer, in the order of the heading's list, or else of first appearance, with an added "Anything else" last. Each part says that more follows, or that it's continued.
