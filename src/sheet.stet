@@ -231,12 +231,17 @@ type Line { number: Size, cells: List<Text> }
 // Lists that were pasted together bring their own headings, perhaps in another order.
 fn repeats_headings(line: Line, headings: [Text], action_at: Size) -> Bool {
   action = line.cells.get(action_at) else return false
+  if line.cells.any(cell => heading_key(cell) == "action" and split_heading(cell).1 is not none) {
+    return headings.any(heading => heading_key(heading) == heading_key(action))
+  }
+
   has_action_heading(line.cells) and headings.any(heading => name_key(heading) == name_key(action))
 }
 
-fn has_action_heading(cells: [Text]) -> Bool {
-  cells.any(cell => name_key(split_heading(cell).0) == "action")
-}
+// A heading's key, without any list that it ends with.
+fn heading_key(heading: Str) -> Text { name_key(split_heading(heading).0) }
+
+fn has_action_heading(cells: [Text]) -> Bool { cells.any(cell => heading_key(cell) == "action") }
 
 // The number of cells that this separator makes of the headings, or 0 if none of them is Action.
 fn count_headings(text: Str, separator: csv.Separator) -> Size {

@@ -106,6 +106,14 @@ test "a second row of headings isn't a case" {
   expect refusal("Refund,Needs,Action\nyes,advice,Refund\nno,action,Wait") == "accepted"
 }
 
+test "nor is one that lists the actions, where the first doesn't" {
+  pasted = each("Paid?,Action [Wait | Refund]", "ACTION [Wait | Refund],Paid? [yes | no]")
+  expect refusal("Paid?,Action\nyes,Wait\n{pasted}\nno,Refund\n")
+    == "row 3: it's another row of headings, and only the first row can have those"
+  expect refusal("Refund [yes | no],Needs,Action\nno,action,Refund") == "accepted"
+  expect refusal("Paid?,Action,Notes\nyes,Wait,Action [Wait | Refund]") == "accepted"
+}
+
 test "a column that doesn't look like a question is refused, with the ways out" {
   ways_out = "so head it Count, head it Notes, or add a question mark"
   expect refusal("Action,Calls\nA,many")

@@ -284,10 +284,13 @@ def check_misspelled_action(rng):
 
 
 def check_repeated_headings(rng):
-    """They're refused wherever they are, in any order and any capitals."""
+    """They're refused wherever they are, in any order and any capitals, and even if only they list the actions."""
     sheet = Sheet(rng, sound_table(rng, random_questions(rng), tries=4))
     headings = next(line for line in sheet.lines if "".join(line).strip())
     again = [rng.choice([str.lower, str.upper])(heading) for heading in headings]
+    action_at = sheet.columns.index("action")
+    if "[" not in again[action_at] and rng.random() < 0.5:
+        again[action_at] += " [Wait | Refund]"
     if rng.random() < 0.5:
         rng.shuffle(again)
     at = rng.choice(sheet.numbers) - rng.randrange(2)
