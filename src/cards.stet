@@ -34,6 +34,10 @@ pub data Card {
   width: Amount,
 }
 
+pub spec fn Card.leads_to(self, box: Int) -> Bool {
+  any tab in @tabs { tab.to == box }
+}
+
 pub fn Card.text_height(self) -> Amount {
   note_height = if @note is none { 0 } else { small_line_height + 2 }
   amount.of(2 * padding + @lines.size * line_height + note_height)

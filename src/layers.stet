@@ -5,10 +5,9 @@
 part proofs/layers
 
 import ./amount { Amount }
-import ./chart { Chart }
+import ./cards { Card }
 import ./diagram { Id }
-import ./traffic
-import ./usage { Usage }
+import ./graph { Graph }
 
 // A box, or a lane that leads down to that box.
 pub data Slot {
@@ -20,13 +19,13 @@ pub data Slot {
 
 pub type Layer = List<Slot>
 
-// The first layer has the start, each slot has its box's ways out, and the next layer has a slot
+// The first layer has the starts, each slot has its box's ways out, and the next layer has a slot
 // for each of those.
-pub spec fn are_layers_of(layers: [Layer], chart: Chart) -> Bool {
+pub spec fn are_layers_of(layers: [Layer], graph: Graph) -> Bool {
   layers.size > 0
-    and has_slot(layers[0], chart.start)
+    and has_starts(layers[0], graph)
     and (every layer in layers {
-      every slot in layer { slot.is_of(chart) }
+      every slot in layer { slot.is_of(graph) }
     })
     and (every depth in 1..layers.size { leads_into(layers[depth - 1], layers[depth]) })
     and leads_into(layers[layers.size - 1], [])
@@ -36,29 +35,29 @@ pub spec fn are_layers_of(layers: [Layer], chart: Chart) -> Bool {
 const untangling_rounds = 12
 
 // Each box goes just below the lowest box that leads to it.
-fn depths(chart: Chart) -> List<Int> {
+fn depths(graph: Graph) -> List<Int> {
+  proved require graph.is_sound()
   claim never panics
-  claim result.size == chart.diagram.nodes.size
+  claim result.size == graph.cards.size
   claim every depth in result { 0 <= depth <= result.size }
-  claim every id, node in chart.diagram.nodes {
-    every next in node.shape.branches() { result[next] > result[id] }
+  claim every id, card in graph.cards {
+    every tab in card.tabs { result[tab.to] > result[id] }
   }
 
-  var found = List.filled(chart.diagram.nodes.size, 0)
-  for id, node in reverse chart.diagram.nodes {
-    invariant found.size == chart.diagram.nodes.size
+  var found = List.filled(graph.cards.size, 0)
+  for id, card in reverse graph.cards {
+    invariant found.size == graph.cards.size
       and every box, depth in found { 0 <= depth <= found.size - box }
 
-    :fork(_, branches) = node.shape else continue
     spec before = found
-    for at, next in branches {
+    for at, tab in card.tabs {
       invariant found.size == before.size and every box, depth in found {
         before[box] <= depth <= found.size - box and (box < id or depth == before[box])
       }
 
-      invariant every done in branches[..at] { found[done] > found[id] }
+      invariant every done in card.tabs[..at] { found[done.to] > found[id] }
 
-      found[next] = max(found[next], found[id] + 1)
+      found[tab.to] = max(found[tab.to], found[id] + 1)
     }
   }
 
@@ -66,34 +65,26 @@ fn depths(chart: Chart) -> List<Int> {
 }
 
 // A box's exits, with the busiest route's first, and then the busier boxes.
-fn exits_of(chart: Chart, use: Usage, box: Id, busiest_next: Id?) -> List<Id> {
-  proved require box < chart.diagram.nodes.size and use.shares.size == chart.diagram.nodes.size
+fn exits_of(graph: Graph, box: Id, busiest_next: Id?) -> List<Id> {
+  proved require graph.is_sound() and box < graph.cards.size
   claim never panics
-  claim are_exits_for(result, chart.diagram.nodes[box].shape.branches())
+  claim are_exits_for(result, graph.cards[box])
 
-  :fork(_, branches) = chart.diagram.nodes[box].shape else return []
-  exits = traffic.arrows(branches).map(exit => exit.to)
-  exits.sorted_by(next => (busiest_next != next, -use.shares[next]))
+  exits = graph.cards[box].tabs.map(tab => tab.to)
+  exits.sorted_by(next => (busiest_next != next, -graph.shares[next]))
 }
 
 // The slot that a box, or its lane, has at this depth.
-fn slot_for(
-  chart: Chart,
-  use: Usage,
-  box: Id,
-  is_lane: Bool,
-  busiest: Id?,
-  busiest_next: Id?,
-) -> Slot {
-  proved require box < chart.diagram.nodes.size and use.shares.size == chart.diagram.nodes.size
+fn slot_for(graph: Graph, box: Id, is_lane: Bool, busiest: Id?, busiest_next: Id?) -> Slot {
+  proved require graph.is_sound() and box < graph.cards.size
   claim never panics
-  claim result.box == box and result.is_lane == is_lane and result.is_of(chart)
+  claim result.box == box and result.is_lane == is_lane and result.is_of(graph)
 
   is_busiest = busiest == box
   exits: List<Id> = if is_lane {
     [box]
   } else {
-    exits_of(chart, use, box, if is_busiest { busiest_next } else { none })
+    exits_of(graph, box, if is_busiest { busiest_next } else { none })
   }
 
   Slot { box, is_lane, is_busiest, exits }
@@ -105,38 +96,39 @@ fn boxes_below(layer: [Slot]) -> List<Id> {
   Set.of(layer.flat_map(slot => slot.exits)).keys()
 }
 
-fn first_draft(chart: Chart, use: Usage) -> List<Layer> {
-  proved require use.is_of(chart)
+fn first_draft(graph: Graph) -> List<Layer> {
+  proved require graph.is_sound() and not graph.cards.is_empty()
   claim never panics
   claim terminates
-  claim are_layers_of(result, chart)
+  claim are_layers_of(result, graph)
 
-  depth_of = depths(chart)
-  var layers = List<Layer>(), boxes: List<Id> = [chart.start]
+  depth_of = depths(graph)
+  var layers = List<Layer>(), boxes = graph.starts()
   while not boxes.is_empty() {
     decreases depth_of.size + 1 - layers.size
     invariant every box in boxes { box < depth_of.size and depth_of[box] >= layers.size }
     invariant if layers.is_empty() {
-      boxes == [chart.start]
+      not boxes.is_empty() and every id: Id {
+        if id < graph.cards.size { boxes.has(id) or graph.has_way_in(id) }
+      }
     } else {
-      has_slot(layers[0], chart.start)
+      has_starts(layers[0], graph)
         and every box: Id { boxes.has(box) == has_exit(layers[layers.size - 1], box) }
     }
 
     invariant every layer in layers {
-      every slot in layer { slot.is_of(chart) }
+      every slot in layer { slot.is_of(graph) }
     }
 
     invariant every depth in 1..layers.size { leads_into(layers[depth - 1], layers[depth]) }
 
     depth = layers.size
-    busiest = use.busiest.boxes.first_where(box => depth_of[box] >= depth)
-    busiest_next = use.busiest.boxes.first_where(box => depth_of[box] > depth)
-    layer =
-      boxes.map(box => slot_for(chart, use, box, depth_of[box] > depth, busiest, busiest_next))
+    busiest = graph.busiest.first_where(box => depth_of[box] >= depth)
+    busiest_next = graph.busiest.first_where(box => depth_of[box] > depth)
+    layer = boxes.map(box => slot_for(graph, box, depth_of[box] > depth, busiest, busiest_next))
     prove every box: Id { boxes.has(box) == has_slot(layer, box) }
     prove every slot in layer {
-      slot.is_of(chart)
+      slot.is_of(graph)
         and depth_of[slot.box] >= depth
         and slot.is_lane == (depth_of[slot.box] > depth)
     }
@@ -234,16 +226,16 @@ fn sort_exits(edit layer: Layer, below: [Slot]) {
 }
 
 // Sweeps down and up by turns, and keeps the order with the fewest crossings.
-pub fn arrange(chart: Chart, use: Usage) -> List<Layer> {
-  proved require use.is_of(chart)
+pub fn arrange(graph: Graph) -> List<Layer> {
+  proved require graph.is_sound() and not graph.cards.is_empty()
   claim never panics except [amount.too_large]
   claim terminates
-  claim are_layers_of(result, chart)
+  claim are_layers_of(result, graph)
 
-  var layers = first_draft(chart, use)
+  var layers = first_draft(graph)
   var best = layers, fewest = Int.max_value()
   for sweep in 0..2 * untangling_rounds {
-    invariant are_layers_of(layers, chart) and are_layers_of(best, chart)
+    invariant are_layers_of(layers, graph) and are_layers_of(best, graph)
 
     if sweep % 2 == 0 {
       for depth in 1..layers.size { follow_layer_above(edit layers[depth], layers[depth - 1]) }

@@ -1,10 +1,12 @@
 import ./cases { Table }
+import ./chart { Chart }
 import ./samples
 import ./sheet
+import ./usage
 
 fn layers_for(table: Table) -> List<Layer> {
   chart = Chart.new(table)
-  arrange(chart, usage.measure(chart, table))
+  arrange(Graph.new(chart, table, usage.measure(chart, table)))
 }
 
 test "each box is in one layer, and a layer holds just what the one above leads to" (seed: u32) {

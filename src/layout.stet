@@ -1,15 +1,13 @@
-// Puts the chart's cards and lines on the page. Distances are in pixels, from the top left.
+// Puts a graph's cards and lines on the page. Distances are in pixels, from the top left.
 part proofs/layout
 
 import ./amount { Amount }
-import ./cards { Card, are_tabs_for, line_inset }
-import ./cases { Table }
+import ./cards { Card, line_inset }
 import ./channel { Net, Routed }
-import ./chart { Chart }
 import ./diagram { Id }
+import ./graph { Graph }
 import ./layers { Layer, Slot, are_layers_of, has_box, has_exit, has_slot }
 import ./placement
-import ./usage { Usage }
 
 pub data Point { x: Amount, y: Amount }
 pub data Placed { card: Card, corner: Point, is_busiest: Bool }
@@ -25,20 +23,18 @@ const above_tracks = 16
 const track_spacing = 12
 const below_tracks = 16  // Together with one track's spacing, this leaves room for an arrowhead.
 
-fn make_cards(chart: Chart, table: Table, use: Usage, all_layers: [Layer]) -> List<Card> {
-  proved require chart.diagram.is_for(table)
-    and use.is_of(chart)
-    and are_layers_of(all_layers, chart)
-  claim never panics except [amount.too_large]
-  claim are_cards_of(result, chart)
+// Returns the cards, with their tabs in the order of their exits.
+fn sort_tabs(graph: Graph, all_layers: [Layer]) -> List<Card> {
+  proved require are_layers_of(all_layers, graph)
+  claim never panics
+  claim are_cards_of(result, graph)
 
-  nodes = chart.diagram.nodes
-  var made = List.filled_by(nodes.size, id => Card.new(table, nodes[id].shape, use.shares[id]))
+  var made = graph.cards
   for layer in all_layers {
-    invariant are_cards_of(made, chart)
+    invariant are_cards_of(made, graph)
 
     for slot in layer {
-      invariant are_cards_of(made, chart)
+      invariant are_cards_of(made, graph)
 
       if not slot.is_lane {
         made[slot.box].tabs.sort_by(
@@ -202,19 +198,17 @@ fn Progress.finish_wires(edit self, entries: Map<Id, Amount>, top: Amount) {
   }
 }
 
-pub fn Layout.new(chart: Chart, table: Table, use: Usage) -> Layout {
-  proved require chart.diagram.is_for(table) and use.is_of(chart)
+pub fn Layout.new(graph: Graph) -> Layout {
+  proved require graph.is_sound() and not graph.cards.is_empty()
   claim never panics except [amount.too_large, "deep recursion"]
   claim terminates
-  claim result.boxes.size == chart.diagram.nodes.size
+  claim result.boxes.size == graph.cards.size
 
-  all_layers = layers.arrange(chart, use)
-  all_cards = make_cards(chart, table, use, all_layers)
-  prove every layer in all_layers { placement.has_cards(layer, all_cards) } by {
-    exits_have_tabs(layer, all_cards, chart)
-  }
+  all_layers = layers.arrange(graph)
+  all_cards = sort_tabs(graph, all_layers)
+  prove every layer in all_layers { placement.has_cards(layer, all_cards) }
 
-  lines = placement.place(all_layers, all_cards)
+  lines = placement.place(all_layers, all_cards, has_busiest: not graph.busiest.is_empty())
 
   var page = Progress {}
   for depth, layer in all_layers {
@@ -240,7 +234,7 @@ pub fn Layout.new(chart: Chart, table: Table, use: Usage) -> Layout {
   prove every box: Id {
     if box < all_cards.size { page.boxes.has(box) }
   } by {
-    layers.box_is_placed(all_layers, chart, box)
+    layers.box_is_placed(all_layers, graph, box)
   }
 
   Layout {

@@ -1,5 +1,7 @@
 import random
+import ./chart { Chart }
 import ./samples
+import ./usage { Usage }
 
 // A card, or a straight piece of a wire. It includes its edges.
 type Area { left: Int, top: Int, right: Int, bottom: Int }
@@ -36,7 +38,7 @@ fn sample(seed: u32) -> (Chart, Usage, Layout) {
 
   chart = Chart.new(table)
   use = usage.measure(chart, table)
-  (chart, use, Layout.new(chart, table, use))
+  (chart, use, Layout.new(Graph.new(chart, table, use)))
 }
 
 test "each tab has a wire to the top of its own box" (seed: u32) {
@@ -142,4 +144,28 @@ test "the busiest route is a straight line down the left, with nothing else in i
   heavy = page.wires.filter(wire => wire.is_busiest)
   expect heavy.map(wire => wire.to) == use.busiest.boxes[1..]
   expect heavy.all(wire => wire.points.map(point => point.x) == [line_inset, line_inset])
+}
+
+// Each list has the boxes that one card leads to.
+fn graph_of(exits: [List<Id>], busiest: [Id]) -> Graph {
+  all_cards = exits.map(targets => Card {
+    kind: :question,
+    lines: ["Paid?"],
+    tabs: targets.map(to => cards.Tab { lines: ["yes"], to, width: 96 }),
+    width: 192,
+  })
+
+  Graph { cards: all_cards, shares: all_cards.map(_ => 0.5), busiest }
+}
+
+test "several starts stand side by side, from the left if the busiest route isn't there" {
+  page = Layout.new(graph_of([[], [], [0, 1], [0, 1]], []))
+  expect page.boxes[2..].map(placed => (placed.corner.x, placed.corner.y)) == [(0, 0), (208, 0)]
+  expect_clear_crossings(page.wires)
+}
+
+test "the busiest route keeps to the left when it starts below another box" {
+  page = Layout.new(graph_of([[], [], [0, 1], [2, 1]], [2, 0]))
+  expect page.boxes.map(placed => placed.corner.x == 0) == [true, false, true, false]
+  expect page.wires.filter(wire => wire.is_busiest).map(wire => (wire.from, wire.to)) == [(2, 0)]
 }

@@ -3,6 +3,7 @@ import cli
 import io
 import ./amount
 import ./chart { Chart }
+import ./graph { Graph }
 import ./layout { Layout }
 import ./picture
 import ./sheet
@@ -73,7 +74,7 @@ fn run(options: Options) {
   }
 
   use = usage.measure(chart, table)
-  svg = picture.draw(Layout.new(chart, table, use), use, options.title)
+  svg = picture.draw(Layout.new(Graph.new(chart, table, use)), use, options.title)
   write_chart(options.out, svg) catch e { fail Failure { exit: :lost_output, message: "{e}" } }
   io.print_error(summary(chart, use))
 }

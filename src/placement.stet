@@ -51,7 +51,11 @@ fn straight_links(above: [Slot], below: [Slot]) -> List<Link> {
   for upper, slot in above {
     invariant every link in links { link.joins(above, below) }
 
-    for exit, next in slot.exits { links.push(Link { upper, exit, lower: position_of[next] }) }
+    for exit, next in slot.exits {
+      // Where the busiest route starts below another box, that mustn't pull it away from the left.
+      lower = position_of[next]
+      if slot.is_busiest or not below[lower].is_busiest { links.push(Link { upper, exit, lower }) }
+    }
   }
 
   // A bend is hardest to follow in a long line, so lanes come right after the busiest route.
@@ -111,6 +115,7 @@ fn Stacks.add_row(
   layer: [Slot],
   carried: Map<Size, Stacked>,
   all_cards: [Card],
+  has_busiest: Bool,
 ) -> List<Stacked> {
   proved require has_cards(layer, all_cards) and @holds_carried(carried)
   claim never panics except [amount.too_large]
@@ -127,7 +132,7 @@ fn Stacks.add_row(
     }
 
     here = carried.get(at) else Stacked { stack: @start_after(row.last()?.stack), offset: 0 }
-    least = if slot.is_busiest {
+    least = if slot.is_busiest or not has_busiest {
       0
     } else {
       usual_width + grid - if slot.is_lane { line_inset } else { 0 }
@@ -191,9 +196,10 @@ fn Stacks.settle(self, stack: Size, edit settled: [Amount?]) -> Amount {
   x
 }
 
-// Returns where the line enters each slot. The busiest route's line is at 0, and no other slot
-// comes into its column. `all_cards` has each box's card, with its tabs in the order of its exits.
-pub fn place(all_layers: [Layer], all_cards: [Card]) -> List<List<Amount>> {
+// Returns where the line enters each slot. If the busiest route is there, its line is at 0, and no
+// other slot comes into its column. `all_cards` has each box's card, with its tabs in the order of
+// its exits.
+pub fn place(all_layers: [Layer], all_cards: [Card], has_busiest: Bool) -> List<List<Amount>> {
   proved require every layer in all_layers { has_cards(layer, all_cards) }
   proved require every depth in 1..all_layers.size {
     leads_into(all_layers[depth - 1], all_layers[depth])
@@ -216,7 +222,7 @@ pub fn place(all_layers: [Layer], all_cards: [Card]) -> List<List<Amount>> {
       stacks.carry(rows[depth - 1], all_layers[depth - 1], layer, all_cards)
     }
 
-    rows.push(stacks.add_row(layer, carried, all_cards))
+    rows.push(stacks.add_row(layer, carried, all_cards, has_busiest))
   }
 
   var settled = List<Amount?>.filled(stacks.clearances.size, none)
