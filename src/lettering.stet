@@ -63,6 +63,60 @@ pub fn wrap(text: Str, font_size: u8, room: Amount) -> List<Text> {
   })
 }
 
+// These are wider in Arial than `letter_width` says.
+const wide_letters: List<Char> = "æǽœŵẁẃẅπψωώмфшщыюљњЉЊЩЮ№₧".char_list()
+
+// A control character is drawn as U+FFFD.
+fn extra_width(letter: Char) -> u8 {
+  if letter < ' ' { return 100 }
+  if letter > '~' and wide_letters.has(letter) { 26 } else { 0 }
+}
+
+// A text may overrun its box a little, but not a page's margin, so this allows for wide letters.
+pub fn safe_width(text: Str, font_size: u8) -> Amount {
+  var extra: Amount = 0
+  for letter in text.chars {
+    extra = amount.of(extra + Int(extra_width(letter)) * font_size)
+  }
+
+  amount.of(width(text, font_size) + extra.ceil_div(100))
+}
+
+fn cut_strictly(line: Str, font_size: u8, room: Amount) -> List<Text> {
+  var pieces = List<Text>(), piece = ""
+  for grapheme in unicode.graphemes(line) {
+    // There's no limit to how many letters can be joined into one.
+    parts: List<Text> = if safe_width(grapheme, font_size) > room {
+      grapheme.char_list().map(letter => "{letter}")
+    } else {
+      [grapheme]
+    }
+
+    for part in parts {
+      if not piece.is_empty() and safe_width("{piece}{part}", font_size) > room {
+        pieces.push(replace(edit piece, ""))
+      }
+
+      piece.add(part)
+    }
+  }
+
+  pieces + [piece]
+}
+
+// Like `wrap`, for where there's no space to spare, so it cuts any word that's wider than `room`.
+pub fn wrap_strictly(text: Str, font_size: u8, room: Amount) -> List<Text> {
+  claim never panics except [amount.too_large]
+  claim terminates
+
+  lines = wrapping.at_spaces(text, F64(room), word => F64(safe_width(word, font_size)))
+  lines.flat_map(line => if safe_width(line, font_size) > room {
+    cut_strictly(line, font_size, room)
+  } else {
+    [line]
+  })
+}
+
 // The right-to-left scripts that are in everyday use.
 fn is_right_to_left(letter: Char) -> Bool {
   unicode.script(letter) is :arabic | :hebrew | :thaana | :nko | :adlam | :syriac | :hanifi_rohingya
@@ -98,3 +152,9 @@ expect mark_code("*150*رمز#") == "*150*رمز#"
 expect wrap("Ask the caller to try again", 14, 100) == ["Ask the caller", "to try again"]
 expect wrap("Dial *150*00*1234#", 14, 70) == ["Dial", "*150*00*1234#"]
 expect wrap("请确认短信是否已经收到", 14, 70) == ["请确认短", "信是否已", "经收到"]
+expect wrap_strictly("Dial *150*00*1234#", 14, 70) == ["Dial", "*150*00*1", "234#"]
+
+test "no line is wider than its room, whatever it's made of" (text: Text) {
+  awkward = each("", "œ", "👩\u{200d}").repeat(50)
+  expect wrap_strictly("{awkward}{text}", 14, 70).all(line => safe_width(line, 14) <= 70)
+}

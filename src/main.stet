@@ -2,9 +2,12 @@
 import cli
 import io
 import ./amount
+import ./cases { Table }
 import ./chart { Chart }
+import ./document
 import ./graph { Graph }
 import ./layout { Layout }
+import ./paper { Frame, Paper }
 import ./picture
 import ./sheet
 import ./usage { Usage }
@@ -13,11 +16,12 @@ import ./usage { Usage }
 data Options {
   cases: cli.FileOrDash,                    // the table, as CSV, or - for standard input
   out: cli.FileOrDash?,                     // save the chart here, and don't print it
+  paper: Paper?,                            // divide it into pages of A4, A3 or Letter, as HTML
   title: Text = "Helpline question chart",  // the heading above the chart
 }
 
 Options is cli.Cli {
-  cases as "TABLE", out as "-o --out FILE", title as "--title TEXT"
+  cases as "TABLE", out as "-o --out FILE", paper as "--paper SIZE", title as "--title TEXT"
 }
 
 table Exit    | code: u8 {
@@ -49,7 +53,29 @@ fn summary(chart: Chart, use: Usage) -> Text {
   "The chart has {boxes}. The average call is asked {use.questions_per_call.to_fixed(1)} questions."
 }
 
-fn write_chart(out: cli.FileOrDash?, svg: Str) { io.save_or_print(out?.path(), add => add(svg)) }
+fn write_chart(out: cli.FileOrDash?, text: Str) { io.save_or_print(out?.path(), add => add(text)) }
+
+// What's printed or saved, and what's said about it on standard error.
+type Output { text: Text, summary: Text }
+
+fn draw(chart: Chart, table: Table, title: Str, size: Paper?) -> Output {
+  proved require chart.diagram.is_for(table)
+
+  use = usage.measure(chart, table)
+  whole = Layout.new(Graph.new(chart, table, use))
+  sheets = size
+    else return Output { text: picture.draw(whole, use, title), summary: summary(chart, use) }
+
+  frame = Frame.new(sheets, title, picture.caption(use))
+  if whole.width > frame.width() or whole.height + 24 > frame.height(0) {
+    fail Failure { exit: :bad_table, message: "the chart doesn't fit on one page" }
+  }
+
+  Output {
+    text: document.draw(whole, frame, title),
+    summary: "{summary(chart, use)}\nPages: 1. The average call uses 1.0.",
+  }
+}
 
 fn run(options: Options) {
   claim never uses Stdout except [write_chart]
@@ -73,10 +99,12 @@ fn run(options: Options) {
     fail Failure { exit: :bad_table, message: "nothing was drawn, because rows conflict" }
   }
 
-  use = usage.measure(chart, table)
-  svg = picture.draw(Layout.new(Graph.new(chart, table, use)), use, options.title)
-  write_chart(options.out, svg) catch e { fail Failure { exit: :lost_output, message: "{e}" } }
-  io.print_error(summary(chart, use))
+  output = draw(chart, table, options.title, options.paper)
+  write_chart(options.out, output.text) catch e {
+    fail Failure { exit: :lost_output, message: "{e}" }
+  }
+
+  io.print_error(output.summary)
 }
 
 fn main() -> u8 {

@@ -185,3 +185,49 @@ test "the chart spells actions as their list does, and leaves out those unused" 
     ) == run_command("-", input: "Paid?,Action\nyes,Wait\nno,Try again")
   })
 }
+
+test "pasted headings are refused even when only they list the actions" with scenarios {
+  with_tool(() => {
+    expect refusal("Paid?,Action\nyes,Wait\nPaid?,Action [Wait | Refund]\nno,Refund\n")
+      .contains("row 3")
+  })
+}
+
+test "a small chart takes one sheet of any paper, named in any capitals" with scenarios {
+  (name, style) = each(("A4", "A4"), ("a3", "A3"), ("lETTER", "letter"))
+  with_tool(() => {
+    printed = run_command("cases.csv --paper {name}")
+    expect printed.stderr == "{small_summary}Pages: 1. The average call uses 1.0.\n"
+    expect printed.stdout.starts_with("<!DOCTYPE html>") and printed.stdout.count("<svg ") == 1
+    expect printed.stdout.contains("size: {style} landscape")
+    expect printed.stdout.contains(">Page 1 of 1<")
+    expect run_command("cases.csv --paper {name} --out chart.html")
+      == CommandResult { stderr: printed.stderr }
+    expect read_file("chart.html") == printed.stdout
+  })
+}
+
+test "any other paper exits with 2, and the sizes are listed" with scenarios {
+  with_tool(() => {
+    result = run_command("cases.csv --paper A5")
+    expect result.exit_code == 2 and result.stdout == ""
+    expect result.stderr.contains("A4, A3 or Letter")
+  })
+}
+
+test "text can't become markup on paper" with scenarios {
+  with_tool(() => {
+    html = run_command("- --paper A4 --title <i>", input: "<q>,Action\n<a>,<script>\u{1}&\n").stdout
+    expect html.contains("<title>&lt;i&gt;</title>")
+      and html.contains("&lt;script&gt;\u{fffd}&amp;")
+    expect not html.contains(each("<i>", "<q>", "<a>", "<script>"))
+  })
+}
+
+test "pages never overwrite the table, and are saved whole or not at all" with scenarios {
+  with_tool(() => {
+    expect run_command("cases.csv --paper A4 -o cases.csv").exit_code == 2
+    expect read_file("cases.csv") == small_table
+    check_all_or_nothing("cases.csv --paper A4 -o chart.html")
+  })
+}

@@ -13,8 +13,8 @@ const title_line_height = 30
 const min_width = 440
 const corner_radius = 7
 
-const ink = "#1c2733"
-const quiet_ink = "#5a6673"
+pub const ink = "#1c2733"
+pub const quiet_ink = "#5a6673"
 const busiest_color = "#0b5cad"
 
 // Lines that meet at a shared box have its color, which helps the eye across a crossing. Nothing
@@ -62,7 +62,7 @@ fn line_colors(page: Layout) -> List<Text> {
 }
 
 // `top` is the top of the first line.
-fn text_block(
+pub fn text_block(
   lines: [Text],
   x: Int,
   top: Int,
@@ -80,7 +80,7 @@ fn text_block(
   "<text font-size='{size}' font-weight='{weight}' fill='{color}'>{spans}</text>"
 }
 
-fn small_text(lines: [Text], x: Int, top: Int, color: Str, weight: Int) -> Html {
+pub fn small_text(lines: [Text], x: Int, top: Int, color: Str, weight: Int) -> Html {
   text_block(lines, x, top, cards.small_font_size, cards.small_line_height, color, weight)
 }
 
@@ -185,7 +185,7 @@ fn draw_clearing(wires: [Wire]) -> Html {
   "<path d='{path}' fill='none' stroke='#ffffff' stroke-width='8'/>"
 }
 
-fn draw_chart(page: Layout) -> List<Html> {
+pub fn draw_chart(page: Layout) -> List<Html> {
   claim never panics except [amount.too_large]
 
   colors = line_colors(page)
@@ -203,8 +203,8 @@ fn draw_chart(page: Layout) -> List<Html> {
   parts
 }
 
-fn caption(page: Layout, use: Usage) -> Text {
-  if page.wires.is_empty() {
+pub fn caption(use: Usage) -> Text {
+  if use.busiest.boxes.size == 1 {
     return "There's nothing to ask, since every call ends the same way."
   }
 
@@ -220,7 +220,7 @@ pub fn draw(page: Layout, use: Usage, title: Str) -> Text {
 
   room: Amount = max(page.width, min_width)
   title_lines = lettering.wrap(title, title_size, room)
-  caption_lines = lettering.wrap(caption(page, use), cards.small_font_size, room)
+  caption_lines = lettering.wrap(caption(use), cards.small_font_size, room)
   caption_top = margin + title_lines.size * title_line_height + 4
   chart_top = caption_top + caption_lines.size * cards.small_line_height + 20
   width = max(room, lettering.widest(title_lines, title_size)) + 2 * margin
