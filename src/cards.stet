@@ -22,7 +22,7 @@ pub const small_line_height = 16
 const min_tab_width = 4 * grid
 const tab_room = 130
 
-pub type Kind = question | action | not_covered
+pub type Kind = question | action | not_covered | reference
 
 pub data Tab { lines: List<Text>, to: Id, width: Amount }
 
@@ -115,6 +115,14 @@ fn question_card(question: Question, branches: [Id]) -> Card {
 fn ending_card(kind: Kind, text: Str, note: Str) -> Card {
   lines = lettering.wrap(text, font_size, usual_width - 2 * padding)
   Card { kind, lines, note, width: width_for(lines, font_size, usual_width) }
+}
+
+pub fn reference_text(label: Str) -> Text { "Go to {label}" }
+
+// A marker, which stands in for a question that's drawn elsewhere.
+pub fn reference_card(label: Str) -> Card {
+  lines: List<Text> = [reference_text(label)]
+  Card { kind: :reference, lines, width: width_for(lines, font_size, min_tab_width) }
 }
 
 // `share` is the share of all calls that reach the box.

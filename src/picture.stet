@@ -21,10 +21,11 @@ const busiest_color = "#0b5cad"
 // depends on color, so the chart can be printed in gray.
 const shared_colors = ["#b35c00", "#7b3fa0", "#00796b", "#b0306e", "#6b7500", "#7a5138"]
 
-table Look    | fill: Str | edge: Str {
-  question    | "#ffffff" | "#5a6673"
-  action      | "#e6f4e4" | "#3f7d3a"
-  not_covered | "#fdeceb" | "#b3261e"
+table Look    | fill: Str | edge: Str | radius: u8 {
+  question    | "#ffffff" | "#5a6673" | 0
+  action      | "#e6f4e4" | "#3f7d3a" | 10
+  not_covered | "#fdeceb" | "#b3261e" | 10
+  reference   | "#fff3c4" | "#1c2733" | 19
 }
 
 fn look(kind: Kind) -> Look {
@@ -32,6 +33,7 @@ fn look(kind: Kind) -> Look {
     :question => :question
     :action => :action
     :not_covered => :not_covered
+    :reference => :reference
   }
 }
 
@@ -128,7 +130,7 @@ fn draw_box(placed: Placed) -> Html {
 
   for at in 0..card.tabs.size { parts.push(draw_tab(placed, at)) }
 
-  radius = if card.kind is :question { 0 } else { 10 }
+  radius = style.radius
   dashes = if card.kind is :not_covered { "6 4" } else { "none" }
   (edge, thickness) = if placed.is_busiest { (busiest_color, 3.0) } else { (style.edge, 1.5) }
 
