@@ -118,3 +118,20 @@ pub fn Traffic.split(self, table: Table, question: Size, exits: [Arrow]) -> List
 
   parts
 }
+
+// Returns the share of all calls that are among these, and give each of a question's answers.
+pub fn Traffic.by_answer(self, table: Table, question: Size) -> List<F64> {
+  proved require @is_from(table) and question < table.questions.size
+  claim never panics
+  claim result.size == table.questions[question].answers.size
+
+  var shares = List.filled(table.questions[question].answers.size, 0.0), open = 0.0
+  for flow in @flows {
+    match table.rows[flow.row].conditions[question] {
+      :anything => open += flow.share
+      :one_of(allowed) => for answer in allowed { shares[answer] += flow.share / F64(allowed.size) }
+    }
+  }
+
+  shares.map(share => share + open / F64(shares.size))
+}

@@ -8,13 +8,19 @@ import ./traffic { Traffic }
 pub data Route { boxes: List<Id>, share: F64 }
 
 pub data Usage {
-  shares: List<F64>,  // of all calls, for each box
+  shares: List<F64>,               // of all calls, for each box
+  answer_shares: List<List<F64>>,  // of all calls, for each answer at each box
   questions_per_call: F64,
   busiest: Route,
 }
 
 pub spec fn Usage.is_of(self, chart: Chart) -> Bool {
-  @shares.size == chart.diagram.nodes.size and every box in @busiest.boxes { box < @shares.size }
+  @shares.size == chart.diagram.nodes.size
+    and (every box in @busiest.boxes { box < @shares.size })
+    and @answer_shares.size == @shares.size
+    and every id, own in @answer_shares {
+      own.size == chart.diagram.nodes[id].shape.branches().size
+    }
 }
 
 // The busiest arrow doesn't always begin the busiest route, since its calls may split up later. But
@@ -58,6 +64,7 @@ pub fn measure(chart: Chart, table: Table) -> Usage {
   nodes = chart.diagram.nodes
   var arriving = List.filled(nodes.size, List<Traffic>())
   var shares = List.filled(nodes.size, 0.0), questions_per_call = 0.0
+  var answer_shares = List.filled(nodes.size, List<F64>())
   arriving[chart.start].push(Traffic.all(table))
 
   // A box's id is larger than the id of any box that it leads to.
@@ -70,11 +77,12 @@ pub fn measure(chart: Chart, table: Table) -> Usage {
     shares[id] = calls.share()
     :fork(question, branches) = node.shape else continue
     questions_per_call += shares[id]
+    answer_shares[id] = calls.by_answer(table, question)
     exits = traffic.arrows(branches)
     for at, part in calls.split(table, question, exits) { arriving[exits[at].to].push(part) }
   }
 
   var route: List<Id> = [chart.start], busiest = Route { boxes: [], share: 0.0 }
   find_busiest(chart, table, edit route, Traffic.all(table), edit busiest)
-  Usage { shares, questions_per_call, busiest }
+  Usage { shares, answer_shares, questions_per_call, busiest }
 }
