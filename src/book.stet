@@ -19,6 +19,20 @@ pub fn Part.height(self) -> Amount {
   }
 }
 
+// The questions that begin here, in the order that they're read.
+pub fn Part.openings(self) -> List<Id> {
+  match self {
+    :drawn(drawing) => drawing.reading_order()
+  }
+}
+
+// The questions that it says to go to.
+pub fn Part.references(self) -> List<Id> {
+  match self {
+    :drawn(drawing) => drawing.references()
+  }
+}
+
 pub fn height(page: [Part]) -> Amount { amount.sum(page.map(part => gap + part.height())) }
 
 // The first and the last page that a question is on.

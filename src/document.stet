@@ -1,8 +1,11 @@
 // Draws the pages as one HTML document, with an SVG picture for each sheet.
 import markup
-import ./amount
-import ./cards { small_font_size }
-import ./layout { Layout }
+import ./amount { Amount }
+import ./book { Book, Part }
+import ./cards { font_size, line_inset, small_font_size }
+import ./diagram { Id }
+import ./excerpt { Excerpt }
+import ./labels { Label }
 import ./lettering
 import ./paper { Frame, Paper, margin }
 import ./picture { ink, quiet_ink, small_text }
@@ -41,6 +44,47 @@ fn draw_header(frame: Frame, page: Size, page_count: Size) -> List<Html> {
   parts
 }
 
+const label_height = 20
+
+// It stands on the top edge of a question's box, to the right of any line that enters there.
+fn draw_label(label: Label, box_left: Amount, box_top: Amount) -> Html {
+  (x, y) = (box_left + line_inset + cards.grid, box_top - label_height)
+  text = label.text()
+  words = picture.text_block([text], x + 8, y + 1, font_size, cards.line_height, "#ffffff", 700)
+  """
+    <g class='label'><rect x='{x}' y='{y}' width='{lettering.width(text, font_size) + 16}' height='{label_height}' fill='{ink}'/>{words}</g>
+
+    """
+}
+
+fn draw_excerpt(drawing: Excerpt, all_labels: Map<Id, Label>) -> List<Html> {
+  var layout = drawing.layout, tags = List<Html>()
+  for at, source in drawing.sources {
+    placed = drawing.layout.boxes[at]
+    if placed.card.kind is :reference {
+      layout.boxes[at].card.lines = [cards.reference_text(all_labels[source].text())]
+    } else if all_labels.get(source) is some(label) {
+      tags.push(draw_label(label, placed.corner.x, placed.corner.y))
+    }
+  }
+
+  picture.draw_chart(layout) + tags
+}
+
+fn draw_parts(page: [Part], top: Amount, all_labels: Map<Id, Label>) -> List<Html> {
+  var drawn = List<Html>()
+  for at, part in page {
+    content = match part {
+      :drawn(drawing) => draw_excerpt(drawing, all_labels)
+    }
+
+    y = top + book.height(page[..at]) + book.gap
+    drawn.push("<g transform='translate(0 {y})'>\n{content}</g>\n")
+  }
+
+  drawn
+}
+
 fn draw_page(frame: Frame, page: Size, page_count: Size, content: [Html]) -> Html {
   size = frame.paper
   """
@@ -54,11 +98,16 @@ fn draw_page(frame: Frame, page: Size, page_count: Size, content: [Html]) -> Htm
     """
 }
 
-pub fn draw(chart: Layout, frame: Frame, title: Str) -> Text {
+pub fn draw(bound: Book, frame: Frame, title: Str) -> Text {
   claim never panics except [amount.too_large]
   claim terminates
 
-  content: Html = "<g transform='translate(0 {frame.top(0) + 24})'>{picture.draw_chart(chart)}</g>"
+  pages = bound.pages
+  all_labels = labels.assign(pages)
+  sheets: List<Html> = List.filled_by(pages.size, number => {
+    draw_page(frame, number, pages.size, draw_parts(pages[number], frame.top(number), all_labels))
+  })
+
   document: Html = """
     <!DOCTYPE html>
     <html lang='en'>
@@ -69,7 +118,7 @@ pub fn draw(chart: Layout, frame: Frame, title: Str) -> Text {
     {page_style}
     </head>
     <body>
-    {draw_page(frame, 0, 1, [content])}</body>
+    {sheets}</body>
     </html>
 
     """

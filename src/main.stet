@@ -4,9 +4,11 @@ import io
 import ./amount
 import ./cases { Table }
 import ./chart { Chart }
+import ./division
 import ./document
 import ./graph { Graph }
 import ./layout { Layout }
+import ./original { Original }
 import ./paper { Frame, Paper }
 import ./picture
 import ./sheet
@@ -58,22 +60,30 @@ fn write_chart(out: cli.FileOrDash?, text: Str) { io.save_or_print(out?.path(), 
 // What's printed or saved, and what's said about it on standard error.
 type Output { text: Text, summary: Text }
 
-fn draw(chart: Chart, table: Table, title: Str, size: Paper?) -> Output {
-  proved require chart.diagram.is_for(table)
+fn draw_picture(chart: Chart, table: Table, use: Usage, title: Str) -> Output {
+  proved require chart.diagram.is_for(table) and use.is_of(chart)
 
-  use = usage.measure(chart, table)
-  whole = Layout.new(Graph.new(chart, table, use))
-  sheets = size
-    else return Output { text: picture.draw(whole, use, title), summary: summary(chart, use) }
+  svg = picture.draw(Layout.new(Graph.new(chart, table, use)), use, title)
+  Output { text: svg, summary: summary(chart, use) }
+}
 
-  frame = Frame.new(sheets, title, picture.caption(use))
-  if whole.width > frame.width() or whole.height + 24 > frame.height(0) {
-    fail Failure { exit: :bad_table, message: "the chart doesn't fit on one page" }
+// How much of a text is quoted when it's too long, in bytes.
+const quoted_size = 60
+
+fn draw_pages(chart: Chart, table: Table, use: Usage, title: Str, size: Paper) -> Output {
+  proved require chart.diagram.is_for(table) and use.is_of(chart)
+
+  whole = Original.new(chart, table, use)
+  frame = Frame.new(size, title, picture.caption(use))
+  bound = division.divide(whole, frame) catch e {
+    start = e.text.first_bytes(quoted_size)
+    fail Failure { exit: :bad_table, message: "\"{start}…\" is too long for a page of {size}" }
   }
 
+  average = bound.pages_per_call(whole).to_fixed(1)
   Output {
-    text: document.draw(whole, frame, title),
-    summary: "{summary(chart, use)}\nPages: 1. The average call uses 1.0.",
+    text: document.draw(bound, frame, title),
+    summary: "{summary(chart, use)}\nPages: {bound.pages.size}. The average call uses {average}.",
   }
 }
 
@@ -99,7 +109,12 @@ fn run(options: Options) {
     fail Failure { exit: :bad_table, message: "nothing was drawn, because rows conflict" }
   }
 
-  output = draw(chart, table, options.title, options.paper)
+  use = usage.measure(chart, table)
+  output = match options.paper {
+    some(size) => draw_pages(chart, table, use, options.title, size)
+    none => draw_picture(chart, table, use, options.title)
+  }
+
   write_chart(options.out, output.text) catch e {
     fail Failure { exit: :lost_output, message: "{e}" }
   }

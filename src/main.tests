@@ -231,3 +231,45 @@ test "pages never overwrite the table, and are saved whole or not at all" with s
     check_all_or_nothing("cases.csv --paper A4 -o chart.html")
   })
 }
+
+const example: [u8] = embed "../examples/helpline.csv"
+const large_example: [u8] = embed "../examples/mobile_money.csv"
+
+// Returns what's said on standard error, having checked that the document has that many pages.
+fn printed_on(size: Str, table: [u8]) -> Text {
+  write_file("cases.csv", table)
+  result = run_command("cases.csv --paper {size} --out chart.html")
+  expect result.exit_code == 0 and result.stdout == ""
+  html = read_file("chart.html") else panic("it's saved")
+  expect result.stderr.contains("\nPages: {html.count("<svg ")}. ")
+  result.stderr
+}
+
+test "the example fits one sheet of A3" with scenarios {
+  with_tool(() => {
+    expect printed_on("a3", example).ends_with("Pages: 1. The average call uses 1.0.\n")
+  })
+}
+
+test "the table of 31 rows takes ten sheets of A4 at most" with scenarios {
+  with_tool(() => {
+    report = printed_on("A4", large_example)
+    expect report.starts_with("The chart has 55 boxes.")
+    expect read_file("chart.html") is some(html) and html.count("<svg ") <= 10
+  })
+}
+
+// Six checks fit on a page, and 94 calls in 100 pass the first six.
+test "a long run of checks goes on from page to page" with scenarios {
+  headings = List.filled_by(12, at => "Did check {at + 1} pass?,").join("")
+  faults =
+    List.filled_by(12, at => "{"yes,".repeat(at)}no,{",".repeat(11 - at)}Mend fault {at + 1},1\n")
+  table = "{headings}Action,Count\n{faults.join("")}{"yes,".repeat(12)}Release the payment,88\n"
+  with_tool(() => {
+    expect printed_on("Letter", table) == """
+      The chart has 25 boxes. The average call is asked 11.3 questions.
+      Pages: 2. The average call uses 1.9.
+
+      """
+  })
+}
