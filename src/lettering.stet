@@ -72,14 +72,20 @@ fn extra_width(letter: Char) -> u8 {
   if letter > '~' and wide_letters.has(letter) { 26 } else { 0 }
 }
 
-// A text may overrun its box a little, but not a page's margin, so this allows for wide letters.
-pub fn safe_width(text: Str, font_size: u8) -> Amount {
-  var extra: Amount = 0
+// In hundredths of a pixel, so that the widths of a line's words add up to the line's.
+fn exact_safe_width(text: Str, font_size: u8) -> Amount {
+  var hundredths: Amount = 0
   for letter in text.chars {
-    extra = amount.of(extra + Int(extra_width(letter)) * font_size)
+    hundredths =
+      amount.of(hundredths + (Int(letter_width(letter)) + extra_width(letter)) * font_size)
   }
 
-  amount.of(width(text, font_size) + extra.ceil_div(100))
+  hundredths
+}
+
+// A text may overrun its box a little, but not a page's margin, so this allows for wide letters.
+pub fn safe_width(text: Str, font_size: u8) -> Amount {
+  exact_safe_width(text, font_size).ceil_div(100)
 }
 
 fn cut_strictly(line: Str, font_size: u8, room: Amount) -> List<Text> {
@@ -109,7 +115,8 @@ pub fn wrap_strictly(text: Str, font_size: u8, room: Amount) -> List<Text> {
   claim never panics except [amount.too_large]
   claim terminates
 
-  lines = wrapping.at_spaces(text, F64(room), word => F64(safe_width(word, font_size)))
+  lines =
+    wrapping.at_spaces(text, 100.0 * F64(room), word => F64(exact_safe_width(word, font_size)))
   lines.flat_map(line => if safe_width(line, font_size) > room {
     cut_strictly(line, font_size, room)
   } else {
@@ -153,6 +160,7 @@ expect wrap("Ask the caller to try again", 14, 100) == ["Ask the caller", "to tr
 expect wrap("Dial *150*00*1234#", 14, 70) == ["Dial", "*150*00*1234#"]
 expect wrap("请确认短信是否已经收到", 14, 70) == ["请确认短", "信是否已", "经收到"]
 expect wrap_strictly("Dial *150*00*1234#", 14, 70) == ["Dial", "*150*00*1", "234#"]
+expect wrap_strictly("Anything else", 13, safe_width("Anything else", 13)) == ["Anything else"]
 
 test "no line is wider than its room, whatever it's made of" (text: Text) {
   awkward = each("", "œ", "👩\u{200d}").repeat(50)
