@@ -2,20 +2,23 @@
 import ./amount { Amount }
 import ./diagram { Id }
 import ./excerpt { Excerpt }
-import ./original { Original }
+import ./listing { Listing }
+import ./original { Answer, Original }
 
 // Something that takes the whole width of a page.
-pub type Part = drawn(Excerpt)
+pub type Part = drawn(Excerpt) | listed(Listing)
 
 // From top to bottom.
 pub type Page = List<Part>
 
-// This is left above each part, and has room for the labels on its top row.
-pub const gap = 24
+// What's left above a page's first part, and above each other. Both have room for a label.
+const top_gap = 24
+const part_gap = 40
 
 pub fn Part.height(self) -> Amount {
   match self {
     :drawn(drawing) => drawing.layout.height
+    :listed(list) => list.height()
   }
 }
 
@@ -23,6 +26,7 @@ pub fn Part.height(self) -> Amount {
 pub fn Part.openings(self) -> List<Id> {
   match self {
     :drawn(drawing) => drawing.reading_order()
+    :listed(list) => if list.is_continued { [] } else { [list.question] }
   }
 }
 
@@ -30,10 +34,14 @@ pub fn Part.openings(self) -> List<Id> {
 pub fn Part.references(self) -> List<Id> {
   match self {
     :drawn(drawing) => drawing.references()
+    :listed(list) => list.references()
   }
 }
 
-pub fn height(page: [Part]) -> Amount { amount.sum(page.map(part => gap + part.height())) }
+// How far below the page's header the next part starts.
+pub fn next_top(page: [Part]) -> Amount {
+  amount.of(top_gap + amount.sum(page.map(part => part.height() + part_gap)))
+}
 
 // The first and the last page that a question is on.
 pub data Span { first: Size, last: Size }
@@ -69,12 +77,36 @@ pub fn Book.put(edit self, number: Size, take page: Page, group: [Id]) {
   for question in group { @spans[question] = Span { first: number, last: number } }
 }
 
+// Adds a list to the foot of a page, with each further part on a new one.
+pub fn Book.put_list(edit self, number: Size, question: Id, parts: [Listing]) {
+  for at, part in parts {
+    if number + at == @pages.size { @pages.push([]) }
+    @pages[number + at].push(:listed(part))
+  }
+
+  @spans[question] = Span { first: number, last: number + parts.size - 1 }
+}
+
+// The share of all calls that give one of these answers, and leave this page for the next question.
+fn Book.share_leaving(self, number: Size, answers: [Answer]) -> F64 {
+  answers
+    .filter(answer => @spans.get(answer.to) is some(next) and next.first != number)
+    .sum(answer => answer.share)
+}
+
 // A call never goes back, so each time that it turns to another page, that's one more.
 pub fn Book.pages_per_call(self, whole: Original) -> F64 {
   var total = 1.0
-  for question, span in @spans {
-    for answer in whole.items[question].answers {
-      if @spans.get(answer.to) is some(next) and next.first != span.first { total += answer.share }
+  for number, page in @pages {
+    for part in page {
+      total += match part {
+        :drawn(drawing) =>
+          drawing.members.sum(member => @share_leaving(number, whole.items[member].answers))
+        :listed(list) => {
+          turning_here = if list.is_continued { list.share } else { 0.0 }
+          turning_here + @share_leaving(number, list.entries.map(entry => entry.answer))
+        }
+      }
     }
   }
 

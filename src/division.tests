@@ -18,6 +18,7 @@ fn sample(seed: u32) -> Sample {
 fn asks(part: Part, question: Id) -> Bool {
   match part {
     :drawn(drawing) => drawing.reading_order().has(question)
+    :listed(list) => list.question == question and not list.is_continued
   }
 }
 
@@ -41,7 +42,8 @@ test "each question is on one page, and no call goes back" (seed: u32) {
 test "no page is empty or too full" (seed: u32) {
   found = sample(seed)
   for number, page in found.pages.pages {
-    expect not page.is_empty() and book.height(page) <= found.frame.height(number)
+    expect page.last() is some(last)
+      and book.next_top(page[..page.size - 1]) + last.height() <= found.frame.height(number)
   }
 }
 

@@ -7,6 +7,8 @@ import ./diagram { Id }
 import ./excerpt { Excerpt }
 import ./labels { Label }
 import ./lettering
+import ./list_picture
+import ./listing { Listing }
 import ./paper { Frame, Paper, margin }
 import ./picture { ink, quiet_ink, small_text }
 
@@ -71,14 +73,31 @@ fn draw_excerpt(drawing: Excerpt, all_labels: Map<Id, Label>) -> List<Html> {
   picture.draw_chart(layout) + tags
 }
 
-fn draw_parts(page: [Part], top: Amount, all_labels: Map<Id, Label>) -> List<Html> {
+fn draw_list(list: Listing, number: Size, all_labels: Map<Id, Label>) -> List<Html> {
+  var filled_in = copy list
+  for edit entry in filled_in.entries {
+    if entry.kind is :reference {
+      entry.lines = [cards.reference_text(all_labels[entry.answer.to].text())]
+    }
+  }
+
+  var drawn: List<Html> = [list_picture.draw(filled_in, number)]
+  if not list.is_continued and all_labels.get(list.question) is some(label) {
+    drawn.push(draw_label(label, 0, 0))
+  }
+
+  drawn
+}
+
+fn draw_parts(page: [Part], number: Size, top: Amount, all_labels: Map<Id, Label>) -> List<Html> {
   var drawn = List<Html>()
   for at, part in page {
     content = match part {
       :drawn(drawing) => draw_excerpt(drawing, all_labels)
+      :listed(list) => draw_list(list, number, all_labels)
     }
 
-    y = top + book.height(page[..at]) + book.gap
+    y = top + book.next_top(page[..at])
     drawn.push("<g transform='translate(0 {y})'>\n{content}</g>\n")
   }
 
@@ -105,7 +124,12 @@ pub fn draw(bound: Book, frame: Frame, title: Str) -> Text {
   pages = bound.pages
   all_labels = labels.assign(pages)
   sheets: List<Html> = List.filled_by(pages.size, number => {
-    draw_page(frame, number, pages.size, draw_parts(pages[number], frame.top(number), all_labels))
+    draw_page(
+      frame,
+      number,
+      pages.size,
+      draw_parts(pages[number], number, frame.top(number), all_labels),
+    )
   })
 
   document: Html = """

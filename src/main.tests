@@ -273,3 +273,61 @@ test "a long run of checks goes on from page to page" with scenarios {
       """
   })
 }
+
+// Of the 282 calls, 86 are for the first 22 codes, 131 for the next 22, and 65 for the rest.
+test "60 error codes become a list, on three sheets" with scenarios {
+  rows = List.filled_by(60, at => {
+    "E{at + 101},Follow procedure {at + 1},{if at == 39 { 50 } else { (at + 1) % 7 + 1 }}\n"
+  })
+
+  with_tool(() => {
+    expect printed_on("A4", "Which error code is shown?,Action,Count\n{rows.join("")}") == """
+      The chart has 62 boxes. The average call is asked 1.0 questions.
+      Pages: 3. The average call uses 1.9.
+
+      """
+    html = read_file("chart.html") else panic("it's saved")
+    expect html.count(">Which error code is shown?<") == 3
+    expect html.count(">Continued from page ") == 2
+      and html.count(">More answers follow on page ") == 2
+  })
+}
+
+test "a text that's too long for a page is quoted, and nothing is printed or saved" with scenarios {
+  long = "Apologise{" and read the terms to the caller".repeat(400)}"
+  (title, table) = each(
+    (long, small_table),
+    (long, "Action\nWait"),
+    ("Help", "{long}?,Action\nyes,Wait\nno,Try again"),
+    ("Help", "Paid?,Action\nyes,Wait\n{long},Try again"),
+    ("Help", "Paid?,Action\nyes,Wait\nno,{long}"),
+    ("Help", "Action\n{long}"),
+  )
+
+  with_tool(() => {
+    write_file("chart.html", "last week's")
+    command = "- --paper A4 --title '{title}' {each("", "--out chart.html")}"
+    expect run_command(command, input: table) == CommandResult {
+      exit_code: 1,
+      stderr: "question-chart: \"{long[..60]}…\" is too long for a page of A4\n",
+    }
+
+    expect read_file("chart.html") == "last week's"
+  })
+}
+
+// The widest letters, in words of every length that could leave half of each line empty.
+test "texts of 200 characters fit, all at once" with scenarios {
+  word = "確".repeat(each(5, 12, 17, 21, 30, 41, 60, 200))
+  text = "{word} ".repeat(200).char_list()[..199].map(letter => "{letter}").join("")
+  table = each(
+    "{text}?,Action\n{text}一,{text}一\n{text}二,{text}二\n{text}三,{text}三",
+    "Action\n{text}一",
+  )
+  with_tool(() => {
+    expect run_command(
+      "- --paper {each("A4", "Letter")} --title '{text}一'",
+      input: table,
+    ).exit_code == 0
+  })
+}

@@ -15,20 +15,21 @@ const corner_radius = 7
 
 pub const ink = "#1c2733"
 pub const quiet_ink = "#5a6673"
-const busiest_color = "#0b5cad"
+pub const busiest_color = "#0b5cad"
+pub const tab_color = "#e9edf1"
 
 // Lines that meet at a shared box have its color, which helps the eye across a crossing. Nothing
 // depends on color, so the chart can be printed in gray.
 const shared_colors = ["#b35c00", "#7b3fa0", "#00796b", "#b0306e", "#6b7500", "#7a5138"]
 
-table Look    | fill: Str | edge: Str | radius: u8 {
-  question    | "#ffffff" | "#5a6673" | 0
-  action      | "#e6f4e4" | "#3f7d3a" | 10
-  not_covered | "#fdeceb" | "#b3261e" | 10
-  reference   | "#fff3c4" | "#1c2733" | 19
+pub table Look | fill: Str | edge: Str | radius: u8 {
+  question     | "#ffffff" | "#5a6673" | 0
+  action       | "#e6f4e4" | "#3f7d3a" | 10
+  not_covered  | "#fdeceb" | "#b3261e" | 10
+  reference    | "#fff3c4" | "#1c2733" | 19
 }
 
-fn look(kind: Kind) -> Look {
+pub fn look(kind: Kind) -> Look {
   match kind {
     :question => :question
     :action => :action
@@ -96,7 +97,7 @@ fn draw_tab(placed: Placed, at: Size) -> Html {
   (fill, color) = if placed.is_busiest and at == 0 {
     (busiest_color, "#ffffff")
   } else {
-    ("#e9edf1", ink)
+    (tab_color, ink)
   }
 
   label = small_text(card.tabs[at].lines, x + padding, y + padding / 2, color, 700)
