@@ -10,8 +10,8 @@ import xml.etree.ElementTree as ElementTree
 SVG = "{http://www.w3.org/2000/svg}"
 
 
-def run(text, seconds=None):
-    return subprocess.run([os.environ["PROGRAM"], "-"], input=text, capture_output=True, encoding="utf-8", timeout=seconds)
+def run(text, seconds=None, options=()):
+    return subprocess.run([os.environ["PROGRAM"], "-", *options], input=text, capture_output=True, encoding="utf-8", timeout=seconds)
 
 
 def points_in(text):
@@ -20,7 +20,7 @@ def points_in(text):
 
 
 def words_in(text):
-    return " ".join(span.text for span in text)
+    return " ".join(span.text for span in text if span.text)
 
 
 class Line:
@@ -69,18 +69,11 @@ class Box(Panel):
         self.is_heavy = float(outline.get("stroke-width")) > 2
 
 
-class Picture:
-    def __init__(self, text, seconds=None):
-        """`text` is the table, as CSV."""
-        result = run(text, seconds)
-        assert result.returncode == 0, result.stderr
-        self.summary = result.stderr
-        page = ElementTree.fromstring(result.stdout)
-        self.caption = words_in(page.findall(SVG + "text")[1])
-        chart = page.find(SVG + "g")
-        [(x, y)] = points_in(chart.get("transform"))
-        _, (width, height) = points_in(page.get("viewBox"))
-        self.edges = (-x, -y, width - x, height - y)
+class Drawing:
+    """Boxes and the lines between them. `edges` are those of the space that it has."""
+
+    def __init__(self, chart, edges):
+        self.edges = edges
 
         # Each colored path is followed by its arrowhead, whose first point is the tip.
         self.lines, lines_by_start = [], {}
@@ -91,11 +84,10 @@ class Picture:
                     self.lines.append(line)
                     lines_by_start.setdefault(line.points[0], []).append(line)
 
-        self.boxes = [Box(group, lines_by_start) for group in chart.findall(SVG + "g")]
+        self.boxes = [Box(group, lines_by_start) for group in chart.findall(SVG + "g") if group.get("class") != "label"]
         self.boxes_by_top = {}
         for box in self.boxes:
             self.boxes_by_top.setdefault(box.top, []).append(box)
-        self.start = self.box_at(1, 0)
 
         for box in self.boxes:
             for tab in box.tabs:
@@ -104,6 +96,21 @@ class Picture:
     def box_at(self, x, y):
         [box] = [box for box in self.boxes_by_top[y] if box.left < x < box.right]
         return box
+
+
+class Picture(Drawing):
+    def __init__(self, text, seconds=None):
+        """`text` is the table, as CSV."""
+        result = run(text, seconds)
+        assert result.returncode == 0, result.stderr
+        self.summary = result.stderr
+        page = ElementTree.fromstring(result.stdout)
+        self.caption = words_in(page.findall(SVG + "text")[1])
+        chart = page.find(SVG + "g")
+        [(x, y)] = points_in(chart.get("transform"))
+        _, (width, height) = points_in(page.get("viewBox"))
+        super().__init__(chart, (-x, -y, width - x, height - y))
+        self.start = self.box_at(1, 0)
 
     def route(self, caller):
         """The boxes that a caller passes through. `caller` maps each question to an answer."""
