@@ -83,12 +83,38 @@ fn Room.is_far_too_small(self, all_cards: [Card]) -> Bool {
   all_cards.sum(card => F64(card.width) * F64(card.height())) > F64(@width) * F64(@height)
 }
 
+// In each row that's too wide, this picks every second ending or marker to go in the next one.
+fn Room.boxes_to_lower(self, layout: Layout) -> List<Id> {
+  var lowered = List<Id>()
+  ids = List.filled_by(layout.boxes.size, id => Id(id)).sorted_by(id => layout.boxes[id].corner.x)
+  for _, row in ids.group_by(id => layout.boxes[id].corner.y) {
+    if row.all(id => @holds_box(layout.boxes[id])) { continue }
+    var is_after_gap = true
+    for id in row {
+      is_after_gap = not is_after_gap and layout.boxes[id].card.tabs.is_empty()
+      if is_after_gap { lowered.push(id) }
+    }
+  }
+
+  lowered
+}
+
+// Returns none if it doesn't fit, even with its widest rows staggered.
+fn Room.lay_out(self, part: Graph) -> Layout? {
+  if @is_far_too_small(part.cards) { return none }
+  plain = Layout.new(part)
+  if @holds(plain) { return plain }
+
+  lowered = @boxes_to_lower(plain)
+  if plain.height > @height or lowered.is_empty() { return none }
+  staggered = Layout.new(Graph { ..part, lowered })
+  if @holds(staggered) { staggered } else { none }
+}
+
 // Returns none if they don't fit.
 pub fn Excerpt.new(whole: Graph, members: [Id], marker: Card, room: Room) -> Excerpt? {
   cutting = Cutting.new(whole, members, marker)
-  if room.is_far_too_small(cutting.graph.cards) { return none }
-  layout = Layout.new(cutting.graph)
-  if room.holds(layout) { Excerpt { members, sources: cutting.sources, layout } } else { none }
+  Excerpt { members, sources: cutting.sources, layout: try room.lay_out(cutting.graph) }
 }
 
 // The questions that its markers stand for.

@@ -58,3 +58,13 @@ test "wide letters that would overrun the edge don't fit" {
   expect Excerpt.new(graph_for("Action\n{"e".repeat(16)}"), [0], marker, room) is not none
   expect Excerpt.new(graph_for("Action\n{"œ".repeat(16)}"), [0], marker, room) is none
 }
+
+test "endings that don't fit side by side are staggered in two rows" {
+  rows = List.filled_by(7, at => "T{at},Action {at}\n").join("")
+  whole = graph_for("Topic?,Action\n{rows}")
+  question = Id(whole.cards.size - 1)
+  (width, row_count) = each((2000, 2), (1128, 3))
+  found = Excerpt.new(whole, [question], marker, Room { width, height: 700 }) else panic("it fits")
+  expect found.layout.width <= width
+  expect Set.of(found.layout.boxes.map(placed => placed.corner.y)).size == row_count
+}

@@ -11,6 +11,7 @@ pub data Graph {
   cards: List<Card> = [],
   shares: List<F64> = [],  // of all calls, for each card
   busiest: List<Id> = [],  // the cards on the busiest route, in its order
+  lowered: List<Id> = [],  // cards that go a layer lower than they have to, to save width
 }
 
 pub spec fn Graph.is_sound(self) -> Bool {

@@ -34,12 +34,12 @@ pub spec fn are_layers_of(layers: [Layer], graph: Graph) -> Bool {
 // More rounds than this seldom remove another crossing.
 const untangling_rounds = 12
 
-// Each box goes just below the lowest box that leads to it.
+// Each box goes just below the lowest box that leads to it, or one further if it's lowered.
 fn depths(graph: Graph) -> List<Int> {
   proved require graph.is_sound()
   claim never panics
   claim result.size == graph.cards.size
-  claim every depth in result { 0 <= depth <= result.size }
+  claim every depth in result { 0 <= depth <= 2 * result.size }
   claim every id, card in graph.cards {
     every tab in card.tabs { result[tab.to] > result[id] }
   }
@@ -47,17 +47,18 @@ fn depths(graph: Graph) -> List<Int> {
   var found = List.filled(graph.cards.size, 0)
   for id, card in reverse graph.cards {
     invariant found.size == graph.cards.size
-      and every box, depth in found { 0 <= depth <= found.size - box }
+      and every box, depth in found { 0 <= depth <= 2 * (found.size - box) }
 
     spec before = found
     for at, tab in card.tabs {
       invariant found.size == before.size and every box, depth in found {
-        before[box] <= depth <= found.size - box and (box < id or depth == before[box])
+        before[box] <= depth <= 2 * (found.size - box) and (box < id or depth == before[box])
       }
 
       invariant every done in card.tabs[..at] { found[done.to] > found[id] }
 
-      found[tab.to] = max(found[tab.to], found[id] + 1)
+      step = if graph.lowered.has(tab.to) { 2 } else { 1 }
+      found[tab.to] = max(found[tab.to], found[id] + step)
     }
   }
 
@@ -105,7 +106,7 @@ fn first_draft(graph: Graph) -> List<Layer> {
   depth_of = depths(graph)
   var layers = List<Layer>(), boxes = graph.starts()
   while not boxes.is_empty() {
-    decreases depth_of.size + 1 - layers.size
+    decreases 2 * depth_of.size + 1 - layers.size
     invariant every box in boxes { box < depth_of.size and depth_of[box] >= layers.size }
     invariant if layers.is_empty() {
       not boxes.is_empty() and every id: Id {
