@@ -104,10 +104,12 @@ fn draw_parts(page: [Part], number: Size, top: Amount, all_labels: Map<Id, Label
   drawn
 }
 
+// Unless it's asked for precision, a browser may round each letter's width up, and overrun a
+// margin.
 fn draw_page(frame: Frame, page: Size, page_count: Size, content: [Html]) -> Html {
   size = frame.paper
   """
-    <svg xmlns='http://www.w3.org/2000/svg' width='{millimeters(size.long_side)}' height='{millimeters(size.short_side)}' viewBox='0 0 {size.width()} {size.height()}' font-family='Arial, Helvetica, Liberation Sans, sans-serif'>
+    <svg xmlns='http://www.w3.org/2000/svg' width='{millimeters(size.long_side)}' height='{millimeters(size.short_side)}' viewBox='0 0 {size.width()} {size.height()}' font-family='Arial, Helvetica, Liberation Sans, sans-serif' text-rendering='geometricPrecision'>
     <rect width='{size.width()}' height='{size.height()}' fill='#ffffff'/>
     <g transform='translate({margin} {margin})'>
     {draw_header(frame, page, page_count)}

@@ -66,9 +66,10 @@ pub fn wrap(text: Str, font_size: u8, room: Amount) -> List<Text> {
 // These are wider in Arial than `letter_width` says.
 const wide_letters: List<Char> = "æǽœŵẁẃẅπψωώмфшщыюљњЉЊЩЮ№₧".char_list()
 
-// A control character is drawn as U+FFFD.
+// A control character is drawn as U+FFFD, and an @ is wider when it isn't bold.
 fn extra_width(letter: Char) -> u8 {
   if letter < ' ' { return 100 }
+  if letter == '@' { return 4 }
   if letter > '~' and wide_letters.has(letter) { 26 } else { 0 }
 }
 
