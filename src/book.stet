@@ -1,7 +1,9 @@
 // The pages, as far as they've been filled. They're counted from 0.
+part proofs/book
+
 import ./amount { Amount }
 import ./diagram { Id }
-import ./excerpt { Excerpt }
+import ./excerpt { Excerpt, are_references_of, is_next_question }
 import ./listing { Listing }
 import ./original { Answer, Original }
 
@@ -24,16 +26,22 @@ pub fn Part.height(self) -> Amount {
 
 // The questions that begin here, in the order that they're read.
 pub fn Part.openings(self) -> List<Id> {
+  claim never panics
+  claim every box: Id { result.has(box) == @opens(box) }
+
   match self {
-    :drawn(drawing) => drawing.reading_order()
+    :drawn(drawing) => drawing.members
     :listed(list) => if list.is_continued { [] } else { [list.question] }
   }
 }
 
 // The questions that it says to go to.
 pub fn Part.references(self) -> List<Id> {
+  claim never panics
+  claim every box: Id { result.has(box) == @refers_to(box) }
+
   match self {
-    :drawn(drawing) => drawing.references()
+    :drawn(drawing) => drawing.references
     :listed(list) => list.references()
   }
 }
@@ -55,8 +63,16 @@ pub fn Book.has(self, question: Id) -> Bool { @spans.has(question) }
 // The first page that these questions could go on together, so that no reference leads back. It's
 // none until everything else that leads to them has its page.
 pub fn Book.earliest(self, whole: Original, group: [Id]) -> Size? {
+  proved require @is_of(whole) and every question in group { question < whole.items.size }
+  claim never panics
+  claim if result is some(page) { page <= @pages.size and @may_take(whole, group, page) }
+  claim if @may_take(whole, group, @pages.size) { result is not none }
+
   var page: Size = 0
-  for question in group {
+  for at, question in group {
+    invariant page <= @pages.size
+      and every done in group[..at] { @may_have(whole, group, done, page) }
+
     if @has(question) { return none }
     for parent in whole.items[question].parents {
       if not group.has(parent) { page = max(page, (try @spans.get(parent)).last) }
@@ -71,20 +87,64 @@ pub fn Book.page(self, number: Size) -> Page {
   if number == @pages.size { [] } else { @pages[number] }
 }
 
-// Replaces or adds a page, which now has the questions in `group` too.
-pub fn Book.put(edit self, number: Size, take page: Page, group: [Id]) {
+fn Book.set_page(edit self, number: Size, take page: Page) {
   if number == @pages.size { @pages.push(page) } else { @pages[number] = page }
+}
+
+// Replaces or adds a page, which now has the questions in `group` too.
+pub fn Book.put(edit self, whole: Original, number: Size, take page: Page, group: [Id]) {
+  proved require @is_of(whole) and number <= @pages.size and @may_take(whole, group, number)
+  proved require is_page_of(page, whole) and adds(page, @page(number), group)
+  claim never panics
+  claim @is_of(whole)
+  claim every box: Id { @spans.has(box) == ((old @spans).has(box) or group.has(box)) }
+
+  @set_page(number, page)
   for question in group { @spans[question] = Span { first: number, last: number } }
 }
 
-// Adds a list to the foot of a page, with each further part on a new one.
-pub fn Book.put_list(edit self, number: Size, question: Id, parts: [Listing]) {
-  for at, part in parts {
-    if number + at == @pages.size { @pages.push([]) }
-    @pages[number + at].push(:listed(part))
+// Adds a part of a list to the last page of `span`.
+fn Book.add_part(edit self, whole: Original, span: Span, part: Listing) {
+  proved require @is_of(whole) and part.is_of(whole) and span.first <= span.last <= @pages.size
+  proved require if part.is_continued {
+    @spans.get(part.question) is some(was)
+      and was.first == span.first
+      and was.last < span.last
+      and every box, _ in @spans { not whole.items[box].parents.has(part.question) }
+  } else {
+    span.first == span.last and @may_take(whole, [part.question], span.first)
   }
 
-  @spans[question] = Span { first: number, last: number + parts.size - 1 }
+  claim never panics
+  claim @is_of(whole) and span.last < @pages.size
+  claim every box: Id {
+    @spans.get(box) == if box == part.question { span } else { (old @spans).get(box) }
+  }
+
+  @set_page(span.last, @page(span.last) + [Part.listed(part)])
+  @spans[part.question] = span
+}
+
+// Adds a list to the foot of a page, with each further part on a new one.
+pub fn Book.put_list(edit self, whole: Original, number: Size, question: Id, parts: [Listing]) {
+  proved require @is_of(whole) and number <= @pages.size and @may_take(whole, [question], number)
+  proved require are_parts_for(parts, question, whole) and not parts.is_empty()
+  claim never panics
+  claim @is_of(whole)
+  claim every box: Id {
+    @spans.has(box) == ((old @spans).has(box) or box == question)
+  }
+
+  for at, part in parts {
+    invariant number + at <= @pages.size and @spans.has(question) == (at > 0) and @is_of(whole)
+    invariant every box: Id {
+      if box != question { @spans.get(box) == (old @spans).get(box) }
+    }
+
+    invariant at == 0 or @spans[question] == Span { first: number, last: number + at - 1 }
+
+    @add_part(whole, Span { first: number, last: number + at }, part)
+  }
 }
 
 // The share of all calls that give one of these answers, and leave this page for the next question.
@@ -96,6 +156,9 @@ fn Book.share_leaving(self, number: Size, answers: [Answer]) -> F64 {
 
 // A call never goes back, so each time that it turns to another page, that's one more.
 pub fn Book.pages_per_call(self, whole: Original) -> F64 {
+  proved require @is_of(whole)
+  claim never panics
+
   var total = 1.0
   for number, page in @pages {
     for part in page {

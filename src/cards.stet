@@ -98,7 +98,7 @@ pub spec fn are_tabs_for(tabs: [Tab], branches: [Id]) -> Bool {
 fn question_card(question: Question, branches: [Id]) -> Card {
   proved require branches.size == question.answers.size
   claim never panics except [amount.too_large]
-  claim are_tabs_for(result.tabs, branches)
+  claim are_tabs_for(result.tabs, branches) and result.kind is :question
 
   var tabs = traffic.arrows(branches).map(exit => tab_for(question, exit))
   needed = total_width(tabs)
@@ -135,7 +135,7 @@ pub fn Card.new(table: Table, shape: Shape, share: F64) -> Card {
 
   claim never panics except [amount.too_large]
   claim terminates
-  claim are_tabs_for(result.tabs, shape.branches())
+  claim are_tabs_for(result.tabs, shape.branches()) and result.kind is not :reference
 
   match shape {
     :fork(question, branches) => question_card(table.questions[question], branches)

@@ -17,7 +17,7 @@ fn sample(seed: u32) -> Sample {
 
 fn asks(part: Part, question: Id) -> Bool {
   match part {
-    :drawn(drawing) => drawing.reading_order().has(question)
+    :drawn(drawing) => drawing.members.has(question)
     :listed(list) => list.question == question and not list.is_continued
   }
 }

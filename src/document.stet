@@ -1,7 +1,7 @@
 // Draws the pages as one HTML document, with an SVG picture for each sheet.
 import markup
 import ./amount { Amount }
-import ./book { Book, Part }
+import ./book { Book, Part, lead_forward, refers_to }
 import ./cards { font_size, line_inset, small_font_size }
 import ./diagram { Id }
 import ./excerpt { Excerpt }
@@ -60,10 +60,14 @@ fn draw_label(label: Label, box_left: Amount, box_top: Amount) -> Html {
 }
 
 fn draw_excerpt(drawing: Excerpt, all_labels: Map<Id, Label>) -> List<Html> {
+  proved require every question in drawing.references { all_labels.has(question) }
+  claim never panics except [amount.too_large]
+  claim terminates
+
   var layout = drawing.layout, tags = List<Html>()
   for at, source in drawing.sources {
     placed = drawing.layout.boxes[at]
-    if placed.card.kind is :reference {
+    if drawing.references.has(source) {
       layout.boxes[at].card.lines = [cards.reference_text(all_labels[source].text())]
     } else if all_labels.get(source) is some(label) {
       tags.push(draw_label(label, placed.corner.x, placed.corner.y))
@@ -74,6 +78,13 @@ fn draw_excerpt(drawing: Excerpt, all_labels: Map<Id, Label>) -> List<Html> {
 }
 
 fn draw_list(list: Listing, number: Size, all_labels: Map<Id, Label>) -> List<Html> {
+  proved require every entry in list.entries {
+    entry.kind is not :reference or all_labels.has(entry.answer.to)
+  }
+
+  claim never panics except [amount.too_large]
+  claim terminates
+
   var filled_in = copy list
   for edit entry in filled_in.entries {
     if entry.kind is :reference {
@@ -90,6 +101,13 @@ fn draw_list(list: Listing, number: Size, all_labels: Map<Id, Label>) -> List<Ht
 }
 
 fn draw_parts(page: [Part], number: Size, top: Amount, all_labels: Map<Id, Label>) -> List<Html> {
+  proved require every question: Id {
+    if refers_to(page, question) { all_labels.has(question) }
+  }
+
+  claim never panics except [amount.too_large]
+  claim terminates
+
   var drawn = List<Html>()
   for at, part in page {
     content = match part {
@@ -120,6 +138,7 @@ fn draw_page(frame: Frame, page: Size, page_count: Size, content: [Html]) -> Htm
 }
 
 pub fn draw(bound: Book, frame: Frame, title: Str) -> Text {
+  proved require lead_forward(bound.pages)
   claim never panics except [amount.too_large]
   claim terminates
 

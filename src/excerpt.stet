@@ -1,5 +1,7 @@
 // Lays out some of a chart's questions by themselves. Each ending that they lead to comes with
 // them, and a marker stands in for each other question.
+part proofs/excerpt
+
 import ./amount { Amount }
 import ./cards { Card, Tab, font_size, padding, small_font_size }
 import ./diagram { Id }
@@ -7,10 +9,24 @@ import ./graph { Graph }
 import ./layout { Layout, Placed }
 import ./lettering
 
-// `sources` has the box of the whole chart that each card shows, or refers to.
-type Cutting { graph: Graph = Graph {}, sources: List<Id> = [], positions: Map<Id, Id> = Map() }
+type Cutting {
+  graph: Graph = Graph {},
+  sources: List<Id> = [],     // the box of the whole chart that each card shows, or is a marker for
+  references: List<Id> = [],  // the questions that have markers
+  positions: Map<Id, Id> = Map(),
+}
 
 fn Cutting.add(edit self, whole: Graph, source: Id, take card: Card) -> Id {
+  proved require whole.is_sound() and @is_of(whole) and source < whole.cards.size
+  proved require card.tabs.is_empty()
+    or are_same_tabs(card.tabs, whole.cards[source].tabs, @sources)
+  claim never panics
+  claim @is_of(whole) and @sources == old @sources + [source] and result == old @sources.size
+  claim @references == old @references
+  claim every box: Id {
+    @positions.has(box) == ((old @positions).has(box) or box == source)
+  }
+
   @positions[source] = @sources.size
   @sources.push(source)
   @graph.cards.push(card)
@@ -20,38 +36,104 @@ fn Cutting.add(edit self, whole: Graph, source: Id, take card: Card) -> Id {
 
 // The card that an answer leads to. It's added if this is the first answer that needs it.
 fn Cutting.target(edit self, whole: Graph, source: Id, marker: Card) -> Id {
-  if @positions.get(source) is some(position) { return position }
-  card = whole.cards[source]
-  @add(whole, source, if card.tabs.is_empty() { card } else { marker })
-}
-
-fn Cutting.new(whole: Graph, members: [Id], marker: Card) -> Cutting {
-  var cutting = Cutting {}
-
-  // A question comes after those that it leads to, so that they don't get markers.
-  for member in members.sorted() {
-    var card = whole.cards[member]
-    for edit tab in card.tabs { tab.to = cutting.target(whole, tab.to, marker) }
-    _ = cutting.add(whole, member, card)
+  proved require whole.is_sound() and @is_of(whole) and source < whole.cards.size
+  proved require marker.tabs.is_empty()
+  claim never panics
+  claim @is_of(whole) and (old @sources).is_prefix_of(@sources)
+  claim result < @sources.size and @sources[result] == source
+  claim every box in @references {
+    (old @references).has(box) or (box == source and not whole.cards[box].tabs.is_empty())
   }
 
-  // A copy of the busiest route's ending isn't on that route, unless the route leads to it here.
-  var is_led_to = false
-  for box in whole.busiest {
-    is_member = members.has(box)
-    if (is_member or is_led_to) and cutting.positions.get(box) is some(position) {
-      cutting.graph.busiest.push(position)
+  claim every box: Id {
+    if (old @positions).has(box) { @positions.has(box) }
+  }
+
+  if @positions.get(source) is some(position) { return position }
+  if whole.cards[source].tabs.is_empty() { return @add(whole, source, whole.cards[source]) }
+  @references.push(source)
+  @add(whole, source, marker)
+}
+
+fn Cutting.add_member(edit self, whole: Graph, member: Id, marker: Card) {
+  proved require whole.is_sound() and @is_of(whole) and member < whole.cards.size
+  proved require marker.tabs.is_empty()
+  claim never panics
+  claim @is_of(whole)
+  claim every box in @references {
+    (old @references).has(box) or is_next_question(whole, member, box)
+  }
+
+  claim every box: Id {
+    if (old @positions).has(box) or box == member { @positions.has(box) }
+  }
+
+  card = whole.cards[member]
+  var tabs = List<Tab>()
+  for at, tab in card.tabs {
+    invariant @is_of(whole) and are_same_tabs(tabs, card.tabs[..at], @sources)
+    invariant every box in @references {
+      (old @references).has(box) or is_next_question(whole, member, box)
     }
 
+    invariant every box: Id {
+      if (old @positions).has(box) { @positions.has(box) }
+    }
+
+    tabs.push(Tab { ..tab, to: @target(whole, tab.to, marker) })
+  }
+
+  _ = @add(whole, member, Card { ..card, tabs })
+}
+
+// The part of the busiest route that's here. A copy of its ending isn't on it, unless the route
+// leads to that copy.
+fn Cutting.busiest(self, whole: Graph, members: [Id]) -> List<Id> {
+  proved require @is_of(whole)
+  claim never panics
+  claim every box in result { box < @sources.size }
+
+  var route = List<Id>(), is_led_to = false
+  for box in whole.busiest {
+    is_member = members.has(box)
+    if (is_member or is_led_to) and @positions.get(box) is some(position) { route.push(position) }
     is_led_to = is_member
   }
 
+  route
+}
+
+fn Cutting.new(whole: Graph, members: [Id], marker: Card) -> Cutting {
+  proved require whole.is_sound() and marker.tabs.is_empty()
+  proved require every member in members { member < whole.cards.size }
+  claim never panics
+
+  // Each tab leads to the box that it did in the whole chart, or to a marker for that box.
+  claim result.is_of(whole)
+  claim every member in members { result.positions.has(member) }
+  claim are_references_of(result.references, members, whole)
+
+  var cutting = Cutting {}
+
+  // A question comes after those that it leads to, so that they don't get markers.
+  ordered = members.sorted()
+  for at, member in ordered {
+    invariant cutting.is_of(whole) and are_references_of(cutting.references, members, whole)
+    invariant every done in ordered[..at] { cutting.positions.has(done) }
+
+    cutting.add_member(whole, member, marker)
+  }
+
+  cutting.graph.busiest = cutting.busiest(whole, members)
   cutting
 }
 
-// `sources` has the box of the whole chart that each of the layout's boxes shows, or refers to.
-pub data Excerpt { members: List<Id>, sources: List<Id>, layout: Layout }
-  where sources.size == layout.boxes.size
+pub data Excerpt {
+  members: List<Id>,  // its questions, a row at a time from the top left
+  references: List<Id>,  // the questions that it has markers for
+  sources: List<Id>,  // the box of the whole chart that each of its own shows, or is a marker for
+  layout: Layout,
+} where sources.size == layout.boxes.size
 
 pub data Room { width: Amount, height: Amount }
 
@@ -63,6 +145,9 @@ fn Room.holds_words(self, lines: [Text], size: u8, left: Int) -> Bool {
 }
 
 fn Room.holds_box(self, placed: Placed) -> Bool {
+  claim never panics except [amount.too_large]
+  claim terminates
+
   card = placed.card
   for at, tab in card.tabs {
     left = placed.corner.x + card.tab_offset(at)
@@ -85,6 +170,9 @@ fn Room.is_far_too_small(self, all_cards: [Card]) -> Bool {
 
 // In each row that's too wide, this picks every second ending or marker to go in the next one.
 fn Room.boxes_to_lower(self, layout: Layout) -> List<Id> {
+  claim never panics except [amount.too_large]
+  claim terminates
+
   var lowered = List<Id>()
   ids = List.filled_by(layout.boxes.size, id => Id(id)).sorted_by(id => layout.boxes[id].corner.x)
   for _, row in ids.group_by(id => layout.boxes[id].corner.y) {
@@ -101,6 +189,11 @@ fn Room.boxes_to_lower(self, layout: Layout) -> List<Id> {
 
 // Returns none if it doesn't fit, even with its widest rows staggered.
 fn Room.lay_out(self, part: Graph) -> Layout? {
+  proved require part.is_sound() and not part.cards.is_empty()
+  claim never panics except [amount.too_large, "deep recursion"]
+  claim terminates
+  claim if result is some(layout) { layout.boxes.size == part.cards.size }
+
   if @is_far_too_small(part.cards) { return none }
   plain = Layout.new(part)
   if @holds(plain) { return plain }
@@ -113,26 +206,26 @@ fn Room.lay_out(self, part: Graph) -> Layout? {
 
 // Returns none if they don't fit.
 pub fn Excerpt.new(whole: Graph, members: [Id], marker: Card, room: Room) -> Excerpt? {
-  cutting = Cutting.new(whole, members, marker)
-  Excerpt { members, sources: cutting.sources, layout: try room.lay_out(cutting.graph) }
-}
-
-// The questions that its markers stand for.
-pub fn Excerpt.references(self) -> List<Id> {
-  var found = List<Id>()
-  for at, placed in @layout.boxes {
-    if placed.card.kind is :reference { found.push(@sources[at]) }
+  proved require whole.is_sound() and marker.tabs.is_empty() and not members.is_empty()
+  proved require every member in members { member < whole.cards.size }
+  claim never panics except [amount.too_large, "deep recursion"]
+  claim terminates
+  claim if result is some(found) {
+    (every box: Id { found.members.has(box) == members.has(box) })
+      and are_references_of(found.references, members, whole)
   }
 
-  found
-}
+  cutting = Cutting.new(whole, members, marker)
+  layout = try room.lay_out(cutting.graph)
+  in_reading_order = members.sorted_by(member => {
+    corner = layout.boxes[cutting.positions[member]].corner
+    (corner.y, corner.x)
+  })
 
-// Its questions, a row at a time from the top left.
-pub fn Excerpt.reading_order(self) -> List<Id> {
-  positions = List
-    .filled_by(@sources.size, at => Size(at))
-    .filter(at => @layout.boxes[at].card.kind is :question)
-  positions
-    .sorted_by(at => (@layout.boxes[at].corner.y, @layout.boxes[at].corner.x))
-    .map(at => @sources[at])
+  Excerpt {
+    members: in_reading_order,
+    references: cutting.references,
+    sources: cutting.sources,
+    layout,
+  }
 }

@@ -30,6 +30,7 @@ pub fn Graph.new(chart: Chart, table: Table, use: Usage) -> Graph {
   claim result.is_sound() and result.cards.size == chart.diagram.nodes.size
   claim every id, card in result.cards {
     cards.are_tabs_for(card.tabs, chart.diagram.nodes[id].shape.branches())
+      and card.kind is not :reference
   }
 
   nodes = chart.diagram.nodes

@@ -1,8 +1,9 @@
 // Sets out a question as a list down the page, with an entry for each answer. Beside the answer is
 // its ending, or a reference to its next question.
 import ./amount { Amount }
-import ./cards { Kind, font_size, line_height, padding, small_font_size, small_line_height }
+import ./cards { Card, Kind, font_size, line_height, padding, small_font_size, small_line_height }
 import ./diagram { Id }
+import ./excerpt { is_next_question }
 import ./lettering { safe_width, wrap_strictly }
 import ./original { Answer, Item, Original }
 
@@ -44,6 +45,15 @@ pub data Listing {
   is_busiest_further: Bool = false,  // the busiest route has an entry in a later part
 }
 
+// Each reference is to a question that this one leads to.
+pub spec fn Listing.is_of(self, whole: Original) -> Bool {
+  @question < whole.items.size and every entry in @entries {
+    entry.answer.to < whole.items.size
+      and (entry.kind is not :reference
+        or is_next_question(whole.graph, @question, entry.answer.to))
+  }
+}
+
 fn note_width(note: Text?) -> Int {
   if note is some(text) { note_gap + safe_width(text, small_font_size) } else { 0 }
 }
@@ -65,39 +75,69 @@ fn width_beside(whole: Original, answer: Answer) -> Amount {
   amount.of(safe_width(whole.items[answer.to].text, font_size) + note_width(note) + 2 * padding)
 }
 
-pub fn Listing.new(whole: Original, question: Id, room: Amount) -> Listing {
-  Item { text, answers, .. } = whole.items[question]
-  heading = wrap_strictly(text, font_size, room - 2 * padding)
+// Each room is the width that's left for a column's words.
+fn Entry.new(
+  whole: Original,
+  answer: Answer,
+  is_busiest: Bool,
+  answer_room: Amount,
+  ending_room: Amount,
+) -> Entry {
+  proved require whole.is_sound() and answer.to < whole.items.size
+  claim never panics except [amount.too_large]
+  claim terminates
+  claim result.answer.to == answer.to
+    and (result.kind is :reference) == whole.is_question(answer.to)
 
-  // If the columns can't both have what they need, the answers get up to two fifths.
+  answer_lines = wrap_strictly(answer.text, small_font_size, answer_room)
+  if whole.is_question(answer.to) {
+    return Entry { answer, answer_lines, kind: :reference, lines: [], note: none, is_busiest }
+  }
+
+  Card { kind, note, .. } = whole.graph.cards[answer.to]
+  lines = wrap_ending(whole.items[answer.to].text, note, ending_room)
+  Entry { answer, answer_lines, kind, lines, note, is_busiest }
+}
+
+// The width of the answers' column, and of the whole list. If the columns can't both have what they
+// need, the answers get up to two fifths.
+fn widths(whole: Original, answers: [Answer], heading: [Text], room: Amount) -> (Amount, Amount) {
+  proved require whole.is_sound() and every answer in answers { answer.to < whole.items.size }
+  claim never panics except [amount.too_large]
+  claim terminates
+
   shared = room - indent
   beside = answers.map(answer => width_beside(whole, answer)).max() else 0
   widest = answers.map(answer => safe_width(answer.text, small_font_size)).max() else 0
-  answer_width =
+  answer_width = amount.of(
     min(max(widest + 2 * padding, min_answer_width), max(shared - beside, shared * 2 / 5))
+  )
   heading_width = (heading.map(line => safe_width(line, font_size)).max() else 0) + 2 * padding
-  width = min(max(indent + answer_width + beside, heading_width), room)
+  (answer_width, amount.of(min(max(indent + answer_width + beside, heading_width), room)))
+}
 
+pub fn Listing.new(whole: Original, question: Id, room: Amount) -> Listing {
+  proved require whole.is_sound() and question < whole.items.size
+  claim never panics except [amount.too_large]
+  claim terminates
+  claim result.is_of(whole) and result.question == question
+
+  // Each answer has its own entry, in order, which leads where that answer does.
+  claim result.entries.size == whole.items[question].answers.size
+  claim every at, entry in result.entries {
+    entry.answer.to == whole.items[question].answers[at].to
+  }
+
+  Item { text, answers, .. } = whole.items[question]
+  heading = wrap_strictly(text, font_size, amount.of(room - 2 * padding))
+  (answer_width, width) = widths(whole, answers, heading, room)
+  answer_room = amount.of(answer_width - 2 * padding)
+  ending_room = amount.of(width - indent - answer_width - 2 * padding)
   route = whole.graph.busiest
-  busiest_next = route.find(question).map(at => at + 1)
-  entries = answers.map(answer => {
-    card = whole.graph.cards[answer.to]
-    is_ending = not whole.is_question(answer.to)
-    ending_room = width - indent - answer_width - 2 * padding
-    Entry {
-      answer,
-      answer_lines: wrap_strictly(answer.text, small_font_size, answer_width - 2 * padding),
-      kind: if is_ending { card.kind } else { :reference },
-      lines: if is_ending {
-        wrap_ending(whole.items[answer.to].text, card.note, ending_room)
-      } else {
-        []
-      },
-      note: card.note,
-      is_busiest: busiest_next is some(at) and route.get(at) == answer.to,
-    }
-  })
-
+  busiest_next = if route.find(question) is some(at) { route.get(at + 1) } else { none }
+  entries = answers.map(
+    answer => Entry.new(whole, answer, busiest_next == answer.to, answer_room, ending_room)
+  )
   Listing { question, heading, entries, answer_width, width, share: whole.graph.shares[question] }
 }
 
@@ -117,8 +157,33 @@ pub fn Listing.is_busiest(self) -> Bool {
   @is_busiest_further or @entries.any(entry => entry.is_busiest)
 }
 
+fn count_fitting(entries: [Entry], room: Amount) -> Size {
+  claim never panics except [amount.too_large]
+  claim result <= entries.size
+
+  var left = room
+  for at, entry in entries {
+    if entry.height() > left { return at }
+    left -= entry.height()
+  }
+
+  entries.size
+}
+
 // As many of the entries from `start` on as fit, or none if not even one does.
 pub fn Listing.part(self, start: Size, room: Amount) -> Listing? {
+  proved require start <= @entries.size
+  claim never panics except [amount.too_large]
+  claim terminates
+  claim if result is some(found) {
+    found.question == @question
+      and found.is_continued == (start > 0)
+      and 0 < found.entries.size <= @entries.size - start
+      and found.has_more == (start + found.entries.size < @entries.size)
+      and every at, entry in found.entries { identical(entry, @entries[start + at]) }
+  }
+
+  rest = @entries[start..]
   var part = Listing {
     question: @question,
     heading: @heading,
@@ -126,22 +191,18 @@ pub fn Listing.part(self, start: Size, room: Amount) -> Listing? {
     answer_width: @answer_width,
     width: @width,
     is_continued: start > 0,
-    share: @entries[start..].sum(entry => entry.answer.share),
+    share: rest.sum(entry => entry.answer.share),
   }
 
   // Only the last part needs no footer.
-  rest = @entries[start..]
-  var left = room - part.heading_height()
-  part.has_more = amount.sum(rest.map(entry => Int(entry.height()))) > left
-  if part.has_more { left -= footer_height }
-  for entry in rest {
-    if entry.height() > left { break }
-    left -= entry.height()
-    part.entries.push(entry)
-  }
+  left = amount.of(room - part.heading_height())
+  var count = count_fitting(rest, left)
+  if count < rest.size { count = count_fitting(rest, amount.of(left - footer_height)) }
+  if count == 0 { return none }
 
-  if part.entries.is_empty() { return none }
-  part.is_busiest_further = @entries[start + part.entries.size..].any(entry => entry.is_busiest)
+  part.entries = rest[..count]
+  part.has_more = count < rest.size
+  part.is_busiest_further = rest[count..].any(entry => entry.is_busiest)
   part
 }
 

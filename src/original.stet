@@ -1,8 +1,9 @@
 // The whole chart, in the form that its pages are made from.
 import ./amount
+import ./cards { Card }
 import ./cases { Table, not_covered_text }
 import ./chart { Chart }
-import ./diagram { Id }
+import ./diagram { Id, Shape }
 import ./graph { Graph }
 import ./usage { Usage }
 
@@ -19,10 +20,23 @@ pub data Item {
 pub data Original { graph: Graph, items: List<Item> }
 
 pub spec fn Original.is_sound(self) -> Bool {
-  @graph.is_sound() and @items.size == @graph.cards.size and every id, item in @items {
-    (every answer in item.answers { @graph.cards[id].leads_to(answer.to) })
-      and (every parent in item.parents { id < parent < @items.size and @is_question(parent) })
-      and every tab in @graph.cards[id].tabs { @items[tab.to].parents.has(id) }
+  @graph.is_sound()
+    and @items.size == @graph.cards.size
+    and @items.size > 0
+    and (every card in @graph.cards { card.kind is not :reference })
+    and (every id, item in @items { are_answers_for(item.answers, @graph.cards[id]) })
+    and (every id, item in @items { are_parents_of(item.parents, @graph, id) })
+}
+
+// The answers lead where the card's tabs do.
+spec fn are_answers_for(answers: [Answer], card: Card) -> Bool {
+  (every answer in answers { card.leads_to(answer.to) })
+    and (card.tabs.is_empty() or answers.size > 0)
+}
+
+spec fn are_parents_of(parents: [Id], whole: Graph, id: Int) -> Bool {
+  every other: Id {
+    parents.has(other) == (other < whole.cards.size and whole.cards[other].leads_to(id))
   }
 }
 
@@ -38,13 +52,54 @@ pub fn Original.questions(self) -> List<Id> {
 
 fn find_parents(whole: Graph) -> List<List<Id>> {
   proved require whole.is_sound()
+  claim never panics
+  claim result.size == whole.cards.size
+  claim every id, parents in result { are_parents_of(parents, whole, id) }
 
-  var parents = List.filled(whole.cards.size, List<Id>())
+  var found = List.filled(whole.cards.size, List<Id>())
   for id, card in whole.cards {
-    for tab in card.tabs { parents[tab.to].push(id) }
+    invariant found.size == whole.cards.size and every box, parents in found {
+      every other: Id {
+        parents.has(other) == (other < id and whole.cards[other].leads_to(box))
+      }
+    }
+
+    for at, tab in card.tabs {
+      invariant found.size == whole.cards.size and every box, parents in found {
+        every other: Id {
+          parents.has(other)
+            == ((other < id and whole.cards[other].leads_to(box))
+              or (other == id and any done in card.tabs[..at] { done.to == box }))
+        }
+      }
+
+      found[tab.to].push(id)
+    }
   }
 
-  parents
+  found
+}
+
+fn text_of(table: Table, shape: Shape) -> Text {
+  match shape {
+    :fork(question, _) => table.questions[question].text
+    :ending(:action(action)) => table.actions[action]
+    :ending(:not_covered) => not_covered_text
+  }
+}
+
+fn answers_at(chart: Chart, table: Table, use: Usage, id: Id) -> List<Answer> {
+  proved require chart.diagram.is_for(table) and use.is_of(chart) and id < chart.diagram.nodes.size
+  claim never panics
+  claim result.size == chart.diagram.nodes[id].shape.branches().size
+  claim every at, answer in result { answer.to == chart.diagram.nodes[id].shape.branches()[at] }
+
+  :fork(question, branches) = chart.diagram.nodes[id].shape else return []
+  List.filled_by(branches.size, at => Answer {
+    text: table.questions[question].answers[at],
+    to: branches[at],
+    share: use.answer_shares[id][at],
+  })
 }
 
 pub fn Original.new(chart: Chart, table: Table, use: Usage) -> Original {
@@ -55,22 +110,16 @@ pub fn Original.new(chart: Chart, table: Table, use: Usage) -> Original {
 
   whole = Graph.new(chart, table, use)
   parents = find_parents(whole)
-  items = List.filled_by(whole.cards.size, id => match chart.diagram.nodes[id].shape {
-    :fork(question, branches) => Item {
-      text: table.questions[question].text,
-      answers: List.filled_by(branches.size, at => Answer {
-        text: table.questions[question].answers[at],
-        to: branches[at],
-        share: use.answer_shares[id][at],
-      }),
-      parents: parents[id],
+  var items = List<Item>()
+  for id, node in chart.diagram.nodes {
+    invariant items.size == id and every done, item in items {
+      are_answers_for(item.answers, whole.cards[done]) and item.parents == parents[done]
     }
-    :ending(found) => Item {
-      text: if found is :action(action) { table.actions[action] } else { not_covered_text },
-      answers: [],
-      parents: parents[id],
-    }
-  })
+
+    answers = answers_at(chart, table, use, id)
+    prove are_answers_for(answers, whole.cards[id])
+    items.push(Item { text: text_of(table, node.shape), answers, parents: parents[id] })
+  }
 
   Original { graph: whole, items }
 }
