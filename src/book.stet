@@ -88,6 +88,13 @@ pub fn Book.page(self, number: Size) -> Page {
 }
 
 fn Book.set_page(edit self, number: Size, take page: Page) {
+  proved require number <= @pages.size
+  claim never panics
+  claim identical(@spans, old @spans) and @pages.size == max(old @pages.size, number + 1)
+  claim every at, own in @pages {
+    identical(own, if at == number { old page } else { (old @pages)[at] })
+  }
+
   if number == @pages.size { @pages.push(page) } else { @pages[number] = page }
 }
 
@@ -100,7 +107,16 @@ pub fn Book.put(edit self, whole: Original, number: Size, take page: Page, group
   claim every box: Id { @spans.has(box) == ((old @spans).has(box) or group.has(box)) }
 
   @set_page(number, page)
-  for question in group { @spans[question] = Span { first: number, last: number } }
+  span = Span { first: number, last: number }
+  for at, question in group {
+    invariant every box: Id {
+      @spans.get(box) == if group[..at].has(box) { span } else { (old @spans).get(box) }
+    }
+
+    @spans[question] = span
+  }
+
+  proof putting_keeps_order(old self, self, whole, number, group)
 }
 
 // Adds a part of a list to the last page of `span`.
@@ -127,7 +143,8 @@ fn Book.add_part(edit self, whole: Original, span: Span, part: Listing) {
 
 // Adds a list to the foot of a page, with each further part on a new one.
 pub fn Book.put_list(edit self, whole: Original, number: Size, question: Id, parts: [Listing]) {
-  proved require @is_of(whole) and number <= @pages.size and @may_take(whole, [question], number)
+  proved require whole.is_sound() and @is_of(whole)
+  proved require number <= @pages.size and @may_take(whole, [question], number)
   proved require are_parts_for(parts, question, whole) and not parts.is_empty()
   claim never panics
   claim @is_of(whole)

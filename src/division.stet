@@ -40,7 +40,10 @@ fn Job.new(take whole: Original, take frame: Frame) -> Job {
 }
 
 // The room for another part, below those on `page`.
-fn Job.room(self, page: [Part], number: Size) -> Room {
+fn Job.room(self, page: [Part], number: Int) -> Room {
+  claim never panics except [amount.too_large]
+  claim terminates
+
   height = amount.of(@frame.height(number) - book.next_top(page))
   Room { width: @frame.width(), height }
 }
@@ -98,6 +101,9 @@ fn Job.add_group(self, so_far: Book, number: Size, group: [Id]) -> Page? {
 // How many pages it saves the average call to have this question with those before it. A call that
 // ends here is saved a whole one, and the rest get a little further.
 fn Job.worth(self, question: Id) -> F64 {
+  proved require question < @whole.items.size
+  claim never panics
+
   @whole.items[question].answers.sum(
     answer => answer.share / if @whole.is_question(answer.to) { questions_per_page } else { 1.0 }
   )
@@ -147,6 +153,7 @@ fn Job.best_step(self, so_far: Book, group: [Id], missed: [Id]) -> List<Id>? {
   claim if result is some(step) { @are_boxes(step) and not step.is_empty() }
 
   steps = @nearby(so_far, group).filter_map(question => @with_ancestors(so_far, group, question))
+  prove every step in steps { @are_boxes(step) and not step.is_empty() }
   steps
     .filter(step => not step.any(question => missed.has(question)))
     .max_by(step => step.sum(question => @worth(question)) / F64(step.size))
@@ -184,6 +191,9 @@ fn Job.fill(self, so_far: Book, number: Size, seed: Id) -> Filled? {
 
 // Blames the title, unless one of the other texts takes more lines. Each comes with its lines.
 fn Job.too_long(self, texts: [(Text, Size)]) -> TooLong {
+  claim never panics
+  claim terminates
+
   var (worst, most) = (@frame.title.join(" "), @frame.title.size)
   for (text, lines) in texts {
     if lines > most { (worst, most) = (text, lines) }

@@ -1,6 +1,6 @@
 // The whole chart, in the form that its pages are made from.
 import ./amount
-import ./cards { Card }
+import ./cards { Card, are_tabs_for }
 import ./cases { Table, not_covered_text }
 import ./chart { Chart }
 import ./diagram { Id, Shape }
@@ -32,6 +32,10 @@ pub spec fn Original.is_sound(self) -> Bool {
 spec fn are_answers_for(answers: [Answer], card: Card) -> Bool {
   (every answer in answers { card.leads_to(answer.to) })
     and (card.tabs.is_empty() or answers.size > 0)
+}
+
+spec fn follow(answers: [Answer], branches: [Id]) -> Bool {
+  answers.size == branches.size and every at, answer in answers { answer.to == branches[at] }
 }
 
 spec fn are_parents_of(parents: [Id], whole: Graph, id: Int) -> Bool {
@@ -91,8 +95,7 @@ fn text_of(table: Table, shape: Shape) -> Text {
 fn answers_at(chart: Chart, table: Table, use: Usage, id: Id) -> List<Answer> {
   proved require chart.diagram.is_for(table) and use.is_of(chart) and id < chart.diagram.nodes.size
   claim never panics
-  claim result.size == chart.diagram.nodes[id].shape.branches().size
-  claim every at, answer in result { answer.to == chart.diagram.nodes[id].shape.branches()[at] }
+  claim follow(result, chart.diagram.nodes[id].shape.branches())
 
   :fork(question, branches) = chart.diagram.nodes[id].shape else return []
   List.filled_by(branches.size, at => Answer {
@@ -108,12 +111,20 @@ pub fn Original.new(chart: Chart, table: Table, use: Usage) -> Original {
   claim terminates
   claim result.is_sound() and result.items.size == chart.diagram.nodes.size
 
+  // Its tabs and its answers lead where the chart's do.
+  claim every id, node in chart.diagram.nodes {
+    are_tabs_for(result.graph.cards[id].tabs, node.shape.branches())
+      and follow(result.items[id].answers, node.shape.branches())
+  }
+
   whole = Graph.new(chart, table, use)
   parents = find_parents(whole)
   var items = List<Item>()
   for id, node in chart.diagram.nodes {
     invariant items.size == id and every done, item in items {
-      are_answers_for(item.answers, whole.cards[done]) and item.parents == parents[done]
+      are_answers_for(item.answers, whole.cards[done])
+        and item.parents == parents[done]
+        and follow(item.answers, chart.diagram.nodes[done].shape.branches())
     }
 
     answers = answers_at(chart, table, use, id)

@@ -59,12 +59,12 @@ pub fn Frame.width(self) -> Amount { Int(@paper.width()) - 2 * margin }
 pub fn Frame.title_height(self) -> Amount { amount.of(max(@title.size, 1) * title_line_height) }
 
 // How far below the margin the chart may start. Pages are counted from 0.
-pub fn Frame.top(self, page: Size) -> Amount {
+pub fn Frame.top(self, page: Int) -> Amount {
   amount.of(@title_height() + if page == 0 { 4 + @caption.size * small_line_height } else { 0 })
 }
 
 // The height that's left for the chart. A very long title leaves less than none.
-pub fn Frame.height(self, page: Size) -> Amount {
+pub fn Frame.height(self, page: Int) -> Amount {
   amount.of(Int(@paper.height()) - 2 * margin - @top(page))
 }
 

@@ -166,3 +166,41 @@ pub proof fn references_lead_forward(bound: Book, whole: Original) {
     reference_leads_forward(bound, whole, number, part, next)
   }
 }
+
+// `after` is `before`, with the questions in `group` added to a page.
+proof fn putting_keeps_order(
+  before: Book,
+  after: Book,
+  whole: Original,
+  number: Size,
+  group: [Id],
+) {
+  require before.is_of(whole)
+    and number <= before.pages.size
+    and before.may_take(whole, group, number)
+  require after.pages.size == max(before.pages.size, number + 1)
+  require every at, page in after.pages { at == number or identical(page, before.pages[at]) }
+  require is_page_of(after.pages[number], whole)
+    and adds(after.pages[number], before.page(number), group)
+  require every box: Id {
+    after.spans.get(box)
+      == if group.has(box) { Span { first: number, last: number } } else { before.spans.get(box) }
+  }
+
+  claim after.is_of(whole)
+
+  prove every box: Id {
+    if group.has(box) { before.may_have(whole, group, box, number) }
+  }
+
+  prove every box: Id {
+    opens(before.page(number), box)
+      == (before.spans.get(box) is some(span) and span.first == number)
+  }
+
+  prove every box: Id {
+    if has_answers(before.page(number), box) {
+      before.spans.get(box) is some(span) and number <= span.last
+    }
+  }
+}
