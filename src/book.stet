@@ -69,10 +69,7 @@ pub fn Book.earliest(self, whole: Original, group: [Id]) -> Size? {
   claim if @may_take(whole, group, @pages.size) { result is not none }
 
   var page: Size = 0
-  for at, question in group {
-    invariant page <= @pages.size
-      and every done in group[..at] { @may_have(whole, group, done, page) }
-
+  for question in group {
     if @has(question) { return none }
     for parent in whole.items[question].parents {
       if not group.has(parent) { page = max(page, (try @spans.get(parent)).last) }

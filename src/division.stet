@@ -174,8 +174,6 @@ fn Job.fill(self, so_far: Book, number: Size, seed: Id) -> Filled? {
   var filled = Filled { group: [seed], page: try @add_group(so_far, number, [seed]) }
   var missed = List<Id>()
   for _ in @whole.items {
-    invariant filled.group.has(seed) and @may_put(so_far, number, filled.page, filled.group)
-
     if missed.size == misses_allowed { break }
     step = @best_step(so_far, filled.group, missed) else break
     group = filled.group + step
@@ -215,7 +213,6 @@ fn Job.cut_list(self, list: Listing, page: [Part], number: Size) -> List<Listing
   while list.entries.get(start) is some(entry) {
     decreases list.entries.size - start
     invariant parts.size <= start <= list.entries.size and (start > 0) == (parts.size > 0)
-    invariant are_parts_for(parts, list.question, @whole)
 
     room = @room(if start == 0 { page } else { [] }, number + parts.size)
     part = list.part(start, room.height) else fail @too_long([
@@ -358,7 +355,6 @@ pub fn divide(whole: Original, frame: Frame) -> Book {
 
   while not waiting.is_empty() {
     decreases waiting.size
-    invariant so_far.is_of(whole)
     invariant every box: Id {
       waiting.has(box) == (whole.is_question(box) and not so_far.spans.has(box))
     }

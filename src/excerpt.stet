@@ -72,9 +72,6 @@ fn Cutting.add_member(edit self, whole: Graph, member: Id, marker: Card) {
   var tabs = List<Tab>()
   for at, tab in card.tabs {
     invariant @is_of(whole) and are_same_tabs(tabs, card.tabs[..at], @sources)
-    invariant every box in @references {
-      (old @references).has(box) or is_next_question(whole, member, box)
-    }
 
     invariant every box: Id {
       if (old @positions).has(box) { @positions.has(box) }
@@ -118,7 +115,6 @@ fn Cutting.new(whole: Graph, members: [Id], marker: Card) -> Cutting {
   // A question comes after those that it leads to, so that they don't get markers.
   ordered = members.sorted()
   for at, member in ordered {
-    invariant cutting.is_of(whole) and are_references_of(cutting.references, members, whole)
     invariant every done in ordered[..at] { cutting.positions.has(done) }
 
     cutting.add_member(whole, member, marker)

@@ -42,7 +42,6 @@ fn label_page(edit found: Map<Id, Label>, page: [Part], number: Size, wanted: Se
   questions = page.flat_map(part => part.openings()).filter(question => wanted.has(question))
   prove every box: Id { questions.has(box) == (opens(page, box) and wanted.has(box)) }
   for position, question in questions {
-    invariant are_distinct(found)
     invariant every box: Id {
       if questions[..position].has(box) {
         found.get(box) is some(label) and label.page == number and label.position < position

@@ -49,12 +49,7 @@ fn depths(graph: Graph) -> List<Int> {
     invariant found.size == graph.cards.size
       and every box, depth in found { 0 <= depth <= 2 * (found.size - box) }
 
-    spec before = found
     for at, tab in card.tabs {
-      invariant found.size == before.size and every box, depth in found {
-        before[box] <= depth <= 2 * (found.size - box) and (box < id or depth == before[box])
-      }
-
       invariant every done in card.tabs[..at] { found[done.to] > found[id] }
 
       step = if graph.lowered.has(tab.to) { 2 } else { 1 }
@@ -116,12 +111,6 @@ fn first_draft(graph: Graph) -> List<Layer> {
       has_starts(layers[0], graph)
         and every box: Id { boxes.has(box) == has_exit(layers[layers.size - 1], box) }
     }
-
-    invariant every layer in layers {
-      every slot in layer { slot.is_of(graph) }
-    }
-
-    invariant every depth in 1..layers.size { leads_into(layers[depth - 1], layers[depth]) }
 
     depth = layers.size
     busiest = graph.busiest.first_where(box => depth_of[box] >= depth)

@@ -34,8 +34,6 @@ fn sort_tabs(graph: Graph, all_layers: [Layer]) -> List<Card> {
     invariant are_cards_of(made, graph)
 
     for slot in layer {
-      invariant are_cards_of(made, graph)
-
       if not slot.is_lane {
         made[slot.box].tabs.sort_by(
           tab => slot.exits.find(tab.to) else panic("each tab is an exit")
@@ -206,7 +204,6 @@ pub fn Layout.new(graph: Graph) -> Layout {
 
   all_layers = layers.arrange(graph)
   all_cards = sort_tabs(graph, all_layers)
-  prove every layer in all_layers { placement.has_cards(layer, all_cards) }
 
   lines = placement.place(all_layers, all_cards, has_busiest: not graph.busiest.is_empty())
 
@@ -223,10 +220,8 @@ pub fn Layout.new(graph: Graph) -> Layout {
     prove every wire in page.open { has_slot(layer, wire.to) }
     entries = entries_of(layer, lines[depth])
     top = if depth == 0 { 0 } else { cross_gap(edit page.open, entries, page.bottom) }
-    prove every wire in page.open { has_slot(layer, wire.to) }
     leaving = page.add_boxes(layer, entries, top, all_cards)
     page.finish_wires(entries, top)
-    prove every wire in page.open { has_slot(layer, wire.to) and not has_box(layer, wire.to) }
     prove every wire in page.open { has_exit(layer, wire.to) }
     page.open.append(leaving)
   }

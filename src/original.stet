@@ -62,12 +62,6 @@ fn find_parents(whole: Graph) -> List<List<Id>> {
 
   var found = List.filled(whole.cards.size, List<Id>())
   for id, card in whole.cards {
-    invariant found.size == whole.cards.size and every box, parents in found {
-      every other: Id {
-        parents.has(other) == (other < id and whole.cards[other].leads_to(box))
-      }
-    }
-
     for at, tab in card.tabs {
       invariant found.size == whole.cards.size and every box, parents in found {
         every other: Id {

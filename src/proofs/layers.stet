@@ -54,10 +54,7 @@ proof fn lane_ends(layers: [Layer], graph: Graph, depth: Int, box: Id) {
   decreases layers.size - depth
   claim any layer in layers { has_box(layer, box) }
 
-  if not has_box(layers[depth], box) {
-    prove has_exit(layers[depth], box)
-    lane_ends(layers, graph, depth + 1, box)
-  }
+  if not has_box(layers[depth], box) { lane_ends(layers, graph, depth + 1, box) }
 }
 
 // Unless it's a start, some other box leads to this one, and that has a larger id.
