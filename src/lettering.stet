@@ -118,11 +118,17 @@ pub fn wrap_strictly(text: Str, font_size: u8, room: Amount) -> List<Text> {
 
   lines =
     wrapping.at_spaces(text, 100.0 * F64(room), word => F64(exact_safe_width(word, font_size)))
-  lines.flat_map(line => if safe_width(line, font_size) > room {
+  by_words = lines.flat_map(line => if safe_width(line, font_size) > room {
     cut_strictly(line, font_size, room)
   } else {
     [line]
   })
+
+  // Words that are nearly as long as a line can leave most lines nearly empty. Then the text is cut
+  // wherever a line is full, so that there's a limit to how tall a short text can be.
+  if by_words.size <= 3 { return by_words }
+  by_letters = cut_strictly(text, font_size, room)
+  if by_words.size > by_letters.size * 3 / 2 + 1 { by_letters } else { by_words }
 }
 
 // The right-to-left scripts that are in everyday use.

@@ -331,3 +331,17 @@ test "texts of 200 characters fit, all at once" with scenarios {
     ).exit_code == 0
   })
 }
+
+// A short word, and then one that's just too long for a line, would take three lines between them.
+test "texts of 200 characters fit, even if their words are the worst for their lines"
+    with scenarios {
+  (size, lengths) = each(("A4", [44, 64, 26, 37]), ("Letter", [41, 60, 24, 34]))
+  [title, question, answer, action] = lengths.map(length => {
+    "一 {"確".repeat(length)} ".repeat(9).char_list()[..200].map(letter => "{letter}").join("")
+  }) else panic("there are four")
+
+  with_tool(() => {
+    table = "{question},Action\n{answer},{action}"
+    expect run_command("- --paper {size} --title '{title}'", input: table).exit_code == 0
+  })
+}
