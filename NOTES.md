@@ -1,7 +1,8 @@
 # Notes
 
 ## Open questions about the spec
-None.
+- **May a reference lead further down its own page?** It does here, but only to or from a list, as in "Go to 1A" on page 1. The ticket forbids only earlier pages, and this saves callers a page.
+- **Which entry is highlighted when several of a list's answers are on the busiest route?** All of them are, as they share the heavy tab in the single picture.
 
 ## Rules that must always hold
 1. Whatever a caller answers, the chart leads to the action that the table gives. If the table gives none, it leads to "Not covered".
@@ -29,7 +30,7 @@ None.
 - Between equally good questions, the one in the earlier column is usually asked. The same table always gives the same chart.
 - Answers that lead to the same box share a tab. Tabs are ordered to keep lines from crossing, so yes isn't always first.
 - A text whose letters are mostly Arabic, Hebrew or another right-to-left script reads from right to left, with its lines still against the left of its box. A code such as `*150*00#` in it reads from the left.
-- The chart's own words are English, and its text widths are estimates for Arial. Wide letters may overrun a box, as 13 of œ in a row do.
+- The chart's own words are English, and its text widths are estimates for Arial. Wide letters may overrun a box, as 13 of œ in a row do. A page's margins allow for the wide letters of Latin, Greek and Cyrillic, and go by the estimates for other scripts.
 - Tables of tens of thousands of rows, or thousands of answers to a question, needn't be quick.
 - Each row that conflicts with earlier ones gets one report, with an example for the first of them and the numbers of the rest. Rows are numbered as in a spreadsheet.
 - A saved chart is replaced whole or not at all, and `--out` can't name a file that holds the table, even if the table came on standard input or the file is an exact copy.
@@ -37,3 +38,7 @@ None.
 - On paper, a chart that fits one page takes one. Otherwise the aim is few pages for the average call, and then few in all. The same table and options always give the same pages.
 - A call uses each page that it visits, including a list's pages up to the one with its answer.
 - A list has an entry for each answer, in the order of the heading's list, or else of first appearance, with an added "Anything else" last. Each part says that more follows, or that it's continued.
+- A question becomes a list if it doesn't fit on an empty page along with its endings and markers, in one row or two. So about ten different endings make a list, and so can one very long text. A list's heavy line runs down its left, to the busiest route's entries.
+- Text is the same size on every paper, and a small chart isn't enlarged. A title's line breaks become spaces on paper. A word is cut there if it's wider than its column, and a text of very long words may be cut wherever a line is full.
+- Only questions that are referred to have labels. A page's letters go in reading order, leave out I and O, and go on from Z to AA.
+- A text is too long when the title, a question, one answer and its ending don't fit on a page together as a list. The one with the most lines is quoted.
