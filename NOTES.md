@@ -1,8 +1,7 @@
 # Notes
 
 ## Open questions about the spec
-- **May a reference lead further down its own page?** It does here, but only to or from a list, as in "Go to 1A" on page 1. The ticket forbids only earlier pages, and this saves callers a page.
-- **Which entry is highlighted when several of a list's answers are on the busiest route?** All of them are, as they share the heavy tab in the single picture.
+- **Is a question that's named by `--first` asked even where its answer can't change the action?** Not here, since rule 4 always holds. So some callers may skip it, and one that never matters isn't in the chart at all. The ticket wants every call to open in the same way, but only forbids asking a named question late.
 
 ## Rules that must always hold
 1. Whatever a caller answers, the chart leads to the action that the table gives. If the table gives none, it leads to "Not covered".
@@ -17,6 +16,8 @@
 10. On paper, following the lines and references, every caller is asked the same questions, and reaches the same ending, as in the single picture. Each question box is drawn once, and a list that's continued isn't asking twice.
 11. Every reference leads to exactly one labelled question, and never to an earlier page.
 12. Nothing is drawn outside a page's margins of 10 mm, and no text is under 9 points.
+13. No route asks a question that's named by `--first` after one that isn't named, or after one that's named later.
+14. Every caller reaches the same ending with `--first` as without it.
 
 ## Other rules
 - Questions, answers and actions that differ only in capitals, extra spaces, invisible characters or a curly apostrophe are the same, and the chart uses the first spelling. As answers, y and true mean yes, and n and false mean no.
@@ -24,7 +25,8 @@
 - A caller may give an answer that the table never names, which is what "Anything else" is for. A column that has an answer called "Other" or "Anything else" isn't given another catch-all.
 - Cells may be separated by commas, semicolons or tabs, and only the row of headings decides which. Blank rows and wholly empty columns are ignored. A row with too many or too few cells is refused, and so is a second row of headings, even if only it lists the actions. Only the table's first mistake is reported, and a column that doesn't look like a question comes after any mistake in the rows.
 - A count may be 0 but not blank, and the counts can't all be 0. Rows that overlap each add their own calls. A row's calls are divided evenly among the answers that it leaves open.
-- The order of questions aims for few questions on the average call, and an extra box is worth having if it saves a question on more than 1 call in 50. That's an aim and not a guarantee, and a very large chart trades longer calls for fewer boxes. Where the same decision is left to make on two routes, it's drawn once, even if two differently ordered copies would be a little quicker.
+- A name after `--first` is a question's heading without its list of answers, and is compared as headings are. One that isn't a question, or that repeats one, exits with 2. Only the first wrong name is reported, after any mistake in the table and before any conflicts.
+- After any that are named by `--first`, the order of questions aims for few questions on the average call, and an extra box is worth having if it saves a question on more than 1 call in 50. That's an aim and not a guarantee, and a very large chart trades longer calls for fewer boxes. Where the same decision is left to make on two routes, it's drawn once, even if two differently ordered copies would be a little quicker.
 - The busiest route is the one whole way, from the start to an ending, that most calls take. It needn't begin with the commonest answer. An ending's percentage counts every route to it.
 - Percentages are rounded to whole numbers, but a share below 1% is "under 1%", and one between 99% and 100% is "over 99%". A difference of less than one call in a million million counts as none there.
 - Between equally good questions, the one in the earlier column is usually asked. The same table always gives the same chart.
@@ -36,9 +38,10 @@
 - A saved chart is replaced whole or not at all, and `--out` can't name a file that holds the table, even if the table came on standard input or the file is an exact copy.
 - The number of boxes and the average call's length go to standard error.
 - On paper, a chart that fits one page takes one. Otherwise the aim is few pages for the average call, and then few in all. The same table and options always give the same pages.
+- A reference may lead further down its own page, but only to or from a list.
 - A call uses each page that it visits, including a list's pages up to the one with its answer.
 - A list has an entry for each answer, in the order of the heading's list, or else of first appearance, with an added "Anything else" last. Each part says that more follows, or that it's continued.
-- A question becomes a list if it doesn't fit on an empty page along with its endings and markers, in one row or two. So about ten different endings make a list, and so can one very long text. A list's heavy line runs down its left, to the busiest route's entries.
+- A question becomes a list if it doesn't fit on an empty page along with its endings and markers, in one row or two. So about ten different endings make a list, and so can one very long text. A list's heavy line runs down its left, to the busiest route's entries, which are all highlighted.
 - Text is the same size on every paper, and a small chart isn't enlarged. A title's line breaks become spaces on paper. A word is cut there if it's wider than its column, and a text of very long words may be cut wherever a line is full.
 - Only questions that are referred to have labels. A page's letters go in reading order, leave out I and O, and go on from Z to AA.
 - A text is too long when the title, a question, one answer and its ending don't fit on a page together as a list. The one with the most lines is quoted.
