@@ -95,7 +95,8 @@ spec fn Chart.leads_to(self, answers: [Size], found: Outcome) -> Bool {
   outcome(@diagram.nodes, @start, answers) == found
 }
 
-pub fn Chart.new(table: Table) -> Chart fails RowsConflict {
+// The `named` questions come before all others, in that order, for each caller who needs them.
+pub fn Chart.new(table: Table, named: [Size] = []) -> Chart fails RowsConflict {
   // It ends with a chart or a report, and never with an internal error.
   claim never panics except ["deep recursion"]
   claim terminates
@@ -144,7 +145,7 @@ pub fn Chart.new(table: Table) -> Chart fails RowsConflict {
 
   var draft = Diagram.new(table, draft_order.choose(table))
   whole = draft.from_rows(table.rows)
-  plan = planner.choose_questions(edit draft, whole, table)
+  plan = planner.choose_questions(edit draft, whole, table, named)
   var builder = Builder { draft, plan, boxes: Diagram.new(table, []) }
   start = builder.build(whole)
   prove every answers: List<Size> {

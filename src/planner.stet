@@ -1,5 +1,7 @@
 // Chooses the question to ask at each fork.
 //
+// The questions that the supervisor named come first, wherever they matter. The rest are chosen.
+//
 // The aim is a short average call and a small chart. Finding the very best order takes exponential
 // time, so the search looks one question ahead, then two, and so on, until it has seen every order
 // or used up its allowance. Past that horizon it guesses. The allowance counts steps and not
@@ -61,6 +63,7 @@ type OutOfSteps {}
 
 type Search {
   table: read Table,
+  named: [Size],  // the questions that come before all others, in order
   costs: Map<Situation, F64> = Map(),
   splits: F64 = 0.0,  // a count, in a type that can't overflow
   step_limit: F64? = none,
@@ -246,7 +249,13 @@ fn pass_on(edit waiting: Waiting, step: Step, calls: Traffic, draft: Diagram, ta
   }
 }
 
-// How a plan chooses its questions. Where this gives none, a fork asks what the draft does.
+// The first of these questions that a node still asks.
+fn first_open(node: Node, questions: [Size]) -> Size? {
+  questions.first_where(question => node.asks.get(question) == true)
+}
+
+// How a plan chooses its questions, once no named one is left. Where this gives none, a fork asks
+// what the draft does.
 type Method =
   | search(until_cost: F64)  // Past that cost, there's no point in going on with the search.
   | in_order(List<Size>)
@@ -266,6 +275,7 @@ fn Search.question_by(
   claim @table == old @table
   claim grew(old draft, draft) and asks(draft.nodes, id, result)
 
+  if first_open(draft.nodes[id], @named) is some(question) { return question }
   if method is :search(until_cost) and cost_so_far < until_cost and draft.nodes.size < max_nodes {
     return @best_question(edit draft, id, calls)
   }
@@ -278,7 +288,7 @@ fn Search.question_by(
     :keep(steps) => if steps.get(id) is some(step) { [step.question] } else { [] }
   }
 
-  wanted.first_where(question => node.asks.get(question) == true) else drafted
+  first_open(node, wanted) else drafted
 }
 
 // The step to take at one node, and at each fork that those steps lead to. The cost counts each
@@ -354,16 +364,21 @@ fn Search.plan(
 }
 
 // Returns the step to take at `start`, and at each fork that those steps lead to.
-pub fn choose_questions(edit draft: Diagram, start: Id, table: Table) -> Map<Id, Step> {
+pub fn choose_questions(
+  edit draft: Diagram,
+  start: Id,
+  table: Table,
+  named: [Size],
+) -> Map<Id, Step> {
   proved require draft.is_for(table) and start < draft.nodes.size
   claim never panics except ["deep recursion"]
   claim terminates
   claim grew(old draft, draft) and is_plan(result, draft, start)
 
   calls = Traffic.all(table)
-  var search = Search { table }
+  var search = Search { table, named }
   drafted = search.plan(edit draft, start, calls, :in_order([]))
   searched = search.plan(edit draft, start, calls, :search(drafted.cost))
   cheaper = if is_cheaper(drafted.cost, searched.cost) { drafted } else { searched }
-  improve(edit draft, start, table, cheaper).steps
+  improve(edit draft, start, table, named, cheaper).steps
 }

@@ -81,7 +81,7 @@ fn callers_at(table: Table, draft: Diagram, plan: Plan, start: Id, fork: Id) -> 
 
 test "at each fork, the search begins a cheapest way for that fork's own calls" (seed: u32) {
   table = samples.sound_table(seed, 4)
-  var draft = Diagram.new(table, draft_order.choose(table)), search = Search { table }
+  var draft = Diagram.new(table, draft_order.choose(table)), search = Search { table, named: [] }
   start = draft.from_rows(table.rows)
   plan = search.plan(edit draft, start, Traffic.all(table), :search(F64.infinity()))
   for id, step in plan.steps {
@@ -123,6 +123,7 @@ test "a large table that was written from a flowchart needs no more boxes than t
 }
 
 test "any two of twelve warning signs need only two boxes for each sign" {
+  named: List<Size> = each([], [7], [11, 0, 5])
   var rng = random.new(1)
   var text = List.filled_by(12, sign => "Sign {sign},").join("") + "Action,Count\n"
   for late in 0..12 {
@@ -133,7 +134,7 @@ test "any two of twelve warning signs need only two boxes for each sign" {
   }
 
   // In any one order, there's a box for each sign with none seen so far, and another with one seen.
-  expect Chart.new(sheet.read_table(text)).diagram.nodes.size == 2 * 11 + 2
+  expect Chart.new(sheet.read_table(text), named).diagram.nodes.size == 2 * 11 + 2
 }
 
 test "each kind of call gets its own order" {
@@ -180,9 +181,11 @@ fn all_orders(questions: [Size]) -> List<List<Size>> {
 
 test "no one order of the questions would be cheaper, counting the boxes that are drawn" (
   seed: u32,
+  naming: u32,
 ) {
   table = samples.sound_table(seed)
-  chart = Chart.new(table)
+  named: List<Size> = each([], samples.some_questions(table, naming))
+  chart = Chart.new(table, named)
   forks = chart.diagram.nodes.count(node => node.shape is :fork(_, _))
   cost = usage.measure(chart, table).questions_per_call + 0.02 * F64(forks)
   shares = samples.shares(table)
@@ -191,9 +194,10 @@ test "no one order of the questions would be cheaper, counting the boxes that ar
     callers.push(Caller { answers, outcome: samples.look_up(table, answers), share: shares[at] })
   }
 
-  for order in all_orders(List.filled_by(table.questions.size, at => Size(at))) {
+  others = List.filled_by(table.questions.size, at => Size(at)).filter(at => not named.has(at))
+  for order in all_orders(others) {
     var boxes = Set<Text>()
-    questions = questions_in_order(callers, order, edit boxes)
+    questions = questions_in_order(callers, named + order, edit boxes)
     expect cost < questions + 0.02 * F64(boxes.size) + 1e-8
   }
 }

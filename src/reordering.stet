@@ -18,6 +18,11 @@ fn Opening.least_cost(self) -> F64 {
   @cost + @reached.values().sum(calls => calls.share() + cost_of_a_fork)
 }
 
+// Whether some fork that it leads to still asks this question.
+fn Opening.leaves_open(self, draft: Diagram, question: Size) -> Bool {
+  @reached.any((id, _) => draft.nodes[id].asks.get(question) == true)
+}
+
 fn Search.ask_next(edit self, edit draft: Diagram, opening: Opening, question: Size) -> Opening {
   proved require draft.is_for(@table) and holds_calls(opening.reached, draft, @table)
   proved require question < draft.answer_counts.size
@@ -72,10 +77,12 @@ fn Search.extend(
 
   var found = Map<List<Size>, Opening>()
   for opening in openings {
+    next_named = @named.first_where(question => opening.leaves_open(draft, question))
     for question in 0..draft.answer_counts.size {
       invariant every _, kept in found { holds_calls(kept.reached, draft, @table) }
 
-      if not opening.reached.any((id, _) => draft.nodes[id].asks[question]) { continue }
+      if next_named is some(due) and question != due { continue }
+      if not opening.leaves_open(draft, question) { continue }
       if @step_limit is some(limit) and @steps(draft) > limit { fail OutOfSteps {} }
 
       longer = @ask_next(edit draft, opening, question)
@@ -177,13 +184,19 @@ fn Search.reordered(
   if is_cheaper(whole.cost, plan.cost) { whole } else { none }
 }
 
-fn improve_below(edit draft: Diagram, start: Id, table: Table, take first: Plan) -> Plan {
+fn improve_below(
+  edit draft: Diagram,
+  start: Id,
+  table: Table,
+  named: [Size],
+  take first: Plan,
+) -> Plan {
   proved require draft.is_for(table) and first.is_for(draft, start, table)
   claim never panics except ["deep recursion"]
   claim terminates
   claim grew(old draft, draft) and result.is_for(draft, start, table)
 
-  var search = Search { table }, plan = first
+  var search = Search { table, named }, plan = first
 
   // A change only affects forks that have fewer questions left.
   for left in reverse 2..draft.nodes[start].open_count() {
@@ -207,14 +220,14 @@ fn improve_below(edit draft: Diagram, start: Id, table: Table, take first: Plan)
 
 // The start goes last, since one order for the whole chart is only worth having if it beats an
 // order for each kind of call.
-fn improve(edit draft: Diagram, start: Id, table: Table, take first: Plan) -> Plan {
+fn improve(edit draft: Diagram, start: Id, table: Table, named: [Size], take first: Plan) -> Plan {
   proved require draft.is_for(table) and first.is_for(draft, start, table)
   claim never panics except ["deep recursion"]
   claim terminates
   claim grew(old draft, draft) and result.is_for(draft, start, table)
 
-  plan = improve_below(edit draft, start, table, first)
-  var search = Search { table }
+  plan = improve_below(edit draft, start, table, named, first)
+  var search = Search { table, named }
   better = search.reordered(edit draft, start, plan, start, Traffic.all(table)) else return plan
-  improve_below(edit draft, start, table, better)
+  improve_below(edit draft, start, table, named, better)
 }

@@ -64,6 +64,13 @@ pub fn sound_table(seed: u32, max_questions: Size = 5) -> Table {
   Table { ..table, rows }
 }
 
+// Any number of the table's questions, in any order, as --first might name them.
+pub fn some_questions(table: Table, seed: u32) -> List<Size> {
+  var rng = random.new(seed), questions = List.filled_by(table.questions.size, at => Size(at))
+  rng.shuffle(edit questions)
+  questions.first_items(rng.below(questions.size + 1))
+}
+
 pub fn look_up(table: Table, answers: [Size]) -> Outcome {
   row = table.rows.first_where(each_row => row_fits(each_row, answers)) else return :not_covered
   :action(row.action)
