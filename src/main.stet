@@ -11,19 +11,24 @@ import ./layout { Layout }
 import ./original { Original }
 import ./paper { Frame, Paper }
 import ./picture
-import ./sheet
+import ./sheet { WrongName }
 import ./usage { Usage }
 
 // Turns a table of troubleshooting cases into a question chart, drawn as SVG.
 data Options {
   cases: cli.FileOrDash,                    // the table, as CSV, or - for standard input
+  first: List<Text>,                        // ask this first, in the order given
   out: cli.FileOrDash?,                     // save the chart here, and don't print it
   paper: Paper?,                            // divide it into pages of A4, A3 or Letter, as HTML
   title: Text = "Helpline question chart",  // the heading above the chart
 }
 
 Options is cli.Cli {
-  cases as "TABLE", out as "-o --out FILE", paper as "--paper SIZE", title as "--title TEXT"
+  cases as "TABLE",
+  first as "--first QUESTION",
+  out as "-o --out FILE",
+  paper as "--paper SIZE",
+  title as "--title TEXT"
 }
 
 table Exit    | code: u8 {
@@ -48,6 +53,19 @@ fn holds_table(out: cli.FileOrDash?, input: [u8]) -> Bool {
   path = out?.path() else return false
   stat = io.stat(path) else return false
   stat.kind is :file and stat.size == input.size and io.read(path) == input
+}
+
+fn explain(wrong: WrongName, table: Table) -> Text {
+  match wrong {
+    :repeated(question) => "--first: \"{question}\" is named twice"
+    :unknown(name) if table.questions.is_empty() => {
+      "--first: \"{name}\" isn't a question, and the table has none"
+    }
+    :unknown(name) => {
+      listed = table.questions.map(question => "\n  {question.text}").join("")
+      "--first: \"{name}\" isn't one of the table's questions, which are:{listed}"
+    }
+  }
 }
 
 fn summary(chart: Chart, use: Usage) -> Text {
@@ -96,6 +114,10 @@ fn run(options: Options) {
   }
 
   table = sheet.read_table(input) catch e { fail Failure { exit: :bad_table, message: e.message } }
+  named = sheet.find_questions(table, options.first) catch e {
+    fail Failure { exit: :bad_input, message: explain(e, table) }
+  }
+
   is_table = holds_table(options.out, input) catch e {
     fail Failure { exit: :lost_output, message: "{e}" }
   }
@@ -104,7 +126,7 @@ fn run(options: Options) {
     fail Failure { exit: :bad_input, message: "the chart would overwrite the table" }
   }
 
-  chart = Chart.new(table) catch e {
+  chart = Chart.new(table, named) catch e {
     for conflict in e.conflicts { io.print_error(conflict.explain(table)) }
     fail Failure { exit: :bad_table, message: "nothing was drawn, because rows conflict" }
   }

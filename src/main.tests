@@ -345,3 +345,132 @@ test "texts of 200 characters fit, even if their words are the worst for their l
     expect run_command("- --paper {size} --title '{title}'", input: table).exit_code == 0
   })
 }
+
+const calls_table = """
+  Call about? [Transfer | PIN],Passed ID?,Message arrived?,Action,Count
+  Transfer,,yes,Read the receipt,60
+  Transfer,,no,Try again,20
+  PIN,yes,,Reset the PIN,15
+  PIN,no,,Visit a centre,5
+  """
+
+// Returns what's said on standard error, having checked that the saved chart has this question in
+// its top left corner.
+fn starting_with(question: Str, options: Str, table: Str) -> Text {
+  write_file("cases.csv", table)
+  result = run_command("cases.csv {options} --out chart")
+  expect result.exit_code == 0 and result.stdout == ""
+  chart = read_file("chart") else panic("it's saved")
+  corner = chart.cut_text("<rect x='0' y='0'").1 else panic("it has a first box")
+  expect corner.cut_text("</text>").0.contains(">{question}<")
+  result.stderr
+}
+
+test "a named question comes first, though the chart grows" with scenarios {
+  with_tool(() => {
+    expect starting_with("Call about?", "", calls_table)
+      == "The chart has 7 boxes. The average call is asked 2.0 questions.\n"
+    expect starting_with("Passed ID?", "--first 'Passed ID?'", calls_table)
+      == "The chart has 8 boxes. The average call is asked 2.8 questions.\n"
+  })
+}
+
+test "several questions can be named, and the chart keeps the table's spelling" with scenarios {
+  with_tool(() => {
+    expect starting_with(
+      "Passed ID?",
+      "--first 'passed  id?' --first 'MESSAGE ARRIVED?'",
+      calls_table,
+    ) == "The chart has 11 boxes. The average call is asked 3.0 questions.\n"
+  })
+}
+
+test "named questions come in the order given, and not in the table's" with scenarios {
+  table = """
+    Passed ID?,Call about? [Transfer | Airtime | PIN],Action
+    yes,Transfer,Start a reversal
+    no,Transfer,Give a reference
+    yes,Airtime,Refund the airtime
+    no,Airtime,Ask them to restart the phone
+    yes,PIN,Reset the PIN
+    no,PIN,Visit a centre
+    """
+  with_tool(() => {
+    expect starting_with("Call about?", "--first 'Call about?' --first 'Passed ID?'", table)
+      == "The chart has 10 boxes. The average call is asked 2.0 questions.\n"
+  })
+}
+
+test "a named question comes first on paper" with scenarios {
+  with_tool(() => {
+    expect starting_with("Message arrived?", "--first 'Message arrived?' --paper A4", calls_table)
+      == """
+        The chart has 8 boxes. The average call is asked 2.2 questions.
+        Pages: 1. The average call uses 1.0.
+
+        """
+  })
+}
+
+test "a name may have a comma, or begin with a dash" with scenarios {
+  table = "Paid?,\"Late, or lost?\",-5 or less?,Action\nyes,yes,yes,Refund"
+  name = each("Late, or lost?", "-5 or less?")
+  with_tool(() => { _ = starting_with(name, "--first '{name}'", table) })
+}
+
+// Returns what's reported, having checked that no chart is printed and the saved one is left alone.
+fn wrong_name(options: Str, table: Str) -> Text {
+  write_file("chart.svg", "last week's")
+  result = run_command("- {options}", input: table)
+  expect result.exit_code == 2 and result.stdout == ""
+  expect run_command("- {options} --out chart.svg", input: table) == result
+  expect read_file("chart.svg") == "last week's"
+  result.stderr
+}
+
+test "a name that isn't a question is quoted, and the questions are listed" with scenarios {
+  name = each("Count", "Action", "passed id")
+  with_tool(() => {
+    expect wrong_name("--first '{name}' {each("", "--paper A4")}", calls_table) == """
+      question-chart: --first: "{name}" isn't one of the table's questions, which are:
+        Call about?
+        Passed ID?
+        Message arrived?
+
+      """
+  })
+}
+
+test "a table may have no questions to list" with scenarios {
+  with_tool(() => {
+    expect wrong_name("--first Paid?", "Action\nWait")
+      == "question-chart: --first: \"Paid?\" isn't a question, and the table has none\n"
+  })
+}
+
+test "a question can't be named twice" with scenarios {
+  with_tool(() => {
+    expect wrong_name("--first 'Passed ID?' --first 'PASSED ID?'", calls_table)
+      == "question-chart: --first: \"Passed ID?\" is named twice\n"
+  })
+}
+
+test "a mistake in the table is reported before a wrong name" with scenarios {
+  options = each("--first Late?", "--first Paid? --first Paid?")
+  with_tool(() => {
+    expect run_command("- {options}", input: "Paid?,Action\nyes,\n")
+      == CommandResult { exit_code: 1, stderr: "question-chart: row 2: it has no action\n" }
+  })
+}
+
+test "a wrong name is reported before any conflicts" with scenarios {
+  table = "Passed ID?,Locked?,Action\nyes,,Reset the PIN\nyes,yes,Unlock the account\n"
+  with_tool(() => {
+    report = wrong_name("--first 'ID shown?'", table)
+    expect report.contains("\"ID shown?\"") and not report.contains("Rows")
+
+    result = run_command("- --first Locked?", input: table)
+    expect result.exit_code == 1 and result.stderr.starts_with("Rows 2 and 3")
+    expect result == run_command("-", input: table)
+  })
+}

@@ -372,3 +372,20 @@ pub fn read_table(bytes: [u8]) -> Table {
   questions = header.columns.map(column => column.question())
   Table { questions, actions: actions.spellings, rows }
 }
+
+// Why a name that was given for a question can't be used.
+pub type WrongName = unknown(Text) | repeated(Text)
+
+// Returns the question that each name stands for, comparing them as headings are compared.
+pub fn find_questions(table: Table, names: [Text]) -> List<Size> fails WrongName {
+  var found = List<Size>()
+  for name in names {
+    key = name_key(name)
+    at = table.questions.find_where(question => name_key(question.text) == key)
+      else fail WrongName.unknown(name)
+    if found.has(at) { fail WrongName.repeated(table.questions[at].text) }
+    found.push(at)
+  }
+
+  found
+}
