@@ -1,14 +1,16 @@
 """Checks that a small table which is hard to plan still gets its chart in seconds."""
 from picture import Picture
+from rules import check_order
 from tables import Table
 
 YES_NO = ["yes", "no"]
 
 
-def check_quick(name, questions, rows, box_count=None):
+def check_quick(name, questions, rows, box_count=None, first=()):
     """Each takes under 10 seconds alone, so the limit leaves room for a slow or busy machine."""
     print(name, flush=True)
-    picture = Picture(Table({text: YES_NO for text in questions}, rows).csv(), seconds=90)
+    picture = Picture(Table({text: YES_NO for text in questions}, rows).csv(), seconds=90, first=first)
+    check_order(picture, first)
     assert box_count in (None, len(picture.boxes)), len(picture.boxes)
 
 

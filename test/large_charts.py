@@ -8,7 +8,7 @@ import math
 import random
 
 from picture import Picture
-from rules import check_geometry, check_tabs, follow_heavy_line
+from rules import check_geometry, check_order, check_tabs, follow_heavy_line
 from tables import Row, Table, overlap
 
 
@@ -58,8 +58,9 @@ class Callers:
         )
 
 
-def check_large_chart(table):
-    picture, callers = Picture(table.csv()), Callers(table.questions)
+def check_large_chart(table, first=()):
+    picture, callers = Picture(table.csv(), first=first), Callers(table.questions)
+    check_order(picture, first)
     check_tabs(picture, table)
     check_geometry(picture)
     follow_heavy_line(picture)
@@ -129,4 +130,6 @@ for question_count in 10, 13, 16, 20:
     for make_table in scattered_table, flowchart_table:
         print(f"{make_table.__name__} with {question_count} questions")
         rng = random.Random(question_count)
-        check_large_chart(make_table(rng, random_questions(rng, question_count)))
+        table = make_table(rng, random_questions(rng, question_count))
+        check_large_chart(table)
+        check_large_chart(table, first=rng.sample(list(table.questions), 3))

@@ -87,10 +87,10 @@ def check_busiest_route(printout, picture, twins):
             assert part.pointed_at == [(entry.answer.left, (entry.answer.top + entry.answer.bottom) // 2) for entry in marked]
 
 
-def check_pages(text, paper, table=None, title="Helpline", seconds=None):
+def check_pages(text, paper, table=None, title="Helpline", seconds=None, first=()):
     """With `table`, which has to be small enough to try every caller, it checks the order of lists and the average."""
     try:
-        picture, printout = Picture(text), Printout(text, paper, title, seconds)
+        picture, printout = Picture(text, first=first), Printout(text, paper, title, seconds, first)
         twins = check_same_chart(printout, picture)
         for page in printout.pages:
             check_page(printout, page, title)

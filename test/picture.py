@@ -14,6 +14,10 @@ def run(text, seconds=None, options=()):
     return subprocess.run([os.environ["PROGRAM"], "-", *options], input=text, capture_output=True, encoding="utf-8", timeout=seconds)
 
 
+def naming(first):
+    return [word for name in first for word in ("--first", name)]
+
+
 def points_in(text):
     numbers = [int(number) for number in re.findall(r"-?\d+", text)]
     return list(zip(numbers[::2], numbers[1::2]))
@@ -99,9 +103,9 @@ class Drawing:
 
 
 class Picture(Drawing):
-    def __init__(self, text, seconds=None):
-        """`text` is the table, as CSV."""
-        result = run(text, seconds)
+    def __init__(self, text, seconds=None, first=()):
+        """`text` is the table, as CSV, and `first` has the questions to ask first."""
+        result = run(text, seconds, naming(first))
         assert result.returncode == 0, result.stderr
         self.summary = result.stderr
         page = ElementTree.fromstring(result.stdout)

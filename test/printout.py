@@ -5,7 +5,7 @@ It goes only by what's drawn: words, lines, labels and references.
 import re
 import xml.etree.ElementTree as ElementTree
 
-from picture import SVG, Drawing, Panel, points_in, run, words_in
+from picture import SVG, Drawing, Panel, naming, points_in, run, words_in
 
 MILLIMETERS = {"A4": (297, 210), "A3": (420, 297), "Letter": (279.4, 215.9)}
 
@@ -65,9 +65,9 @@ class Page:
 
 
 class Printout:
-    def __init__(self, text, paper, title="Helpline", seconds=None):
-        """`text` is the table, as CSV."""
-        result = run(text, seconds, ["--paper", paper, "--title", title])
+    def __init__(self, text, paper, title="Helpline", seconds=None, first=()):
+        """`text` is the table, as CSV, and `first` has the questions to ask first."""
+        result = run(text, seconds, ["--paper", paper, "--title", title, *naming(first)])
         assert result.returncode == 0, result.stderr
         self.html, self.summary = result.stdout, result.stderr
         pictures = re.findall(r"<svg .*?</svg>", self.html, re.DOTALL)

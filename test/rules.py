@@ -35,6 +35,14 @@ def check_tabs(picture, table):
             assert sorted(answer for tab in box.tabs for answer in tab.answers) == sorted(table.questions[box.words]), box
 
 
+def check_order(picture, first):
+    """No line leads to a named question from one that wasn't named, or that was named later."""
+    for box in picture.boxes:
+        for tab in box.tabs:
+            if tab.to.words in first:
+                assert box.words in first[: first.index(tab.to.words)], f"{tab.to} is asked after {box}"
+
+
 def follow_heavy_line(picture):
     """Returns the boxes on the heavy line, which has to run straight down the left to an ending."""
     boxes, lines = [picture.start], []
@@ -134,11 +142,12 @@ def check_geometry(picture):
             assert to is other, f"the lines to {to} and {other} run into each other"
 
 
-def check_chart(table, text=None):
+def check_chart(table, text=None, first=()):
     """Draws a table that's small enough to try every caller. `text` is its CSV, if it isn't the plain one."""
     text = text or table.csv()
     try:
-        picture = Picture(text)
+        picture = Picture(text, first=first)
+        check_order(picture, first)
         check_tabs(picture, table)
         check_endings(picture, table, table.callers())
         check_figures(picture, table)
