@@ -5,7 +5,7 @@ import ./cases { Outcome, Row, Table }
 import ./conflicts { Conflict, contradict, lists_pair }
 import ./diagram {
   Diagram, Id, are_alike, asked, asks, depends_on, grew, has_no_repeats, has_no_twins, has_way_in,
-  is_combination, is_order, outcome,
+  is_combination, is_order, may_come_first, outcome, puts_first,
 }
 import ./draft_order
 import ./planner { Step, is_planned }
@@ -28,10 +28,12 @@ pub data RowsConflict { conflicts: List<Conflict> }
 // work.
 type Builder { draft: Diagram, plan: Map<Id, Step>, boxes: Diagram, built: Map<Id, Id> = Map() }
   claim @boxes.answer_counts == @draft.answer_counts and @boxes.action_count == @draft.action_count
-  claim @boxes.order.is_empty()
   claim is_order(@draft.order, @draft.answer_counts.size)
   claim every id, step in @plan {
     step.splits(@draft, id) and every next in step.branches { is_planned(@plan, @draft, next) }
+  }
+  claim every id, step in @plan {
+    may_come_first(@boxes.order, step.question, @draft.nodes[id])
   }
   claim every id, box in @built { stands_for(@boxes, box, @draft, id) }
   claim every box in 0..@boxes.nodes.size {
@@ -140,18 +142,31 @@ pub fn Chart.new(table: Table, named: [Size] = []) -> Chart fails RowsConflict {
     }
   }
 
+  // Nobody is asked a named question after one that wasn't named, or that was named later.
+  claim if succeeds {
+    every answers: List<Size> {
+      puts_first(named, asked(result.diagram.nodes, result.start, answers))
+    }
+  }
+
   found = conflicts.find_all(table.rows)
   if not found.is_empty() { fail RowsConflict { conflicts: found } }
 
   var draft = Diagram.new(table, draft_order.choose(table))
   whole = draft.from_rows(table.rows)
   plan = planner.choose_questions(edit draft, whole, table, named)
-  var builder = Builder { draft, plan, boxes: Diagram.new(table, []) }
+  var builder = Builder { draft, plan, boxes: Diagram.new(table, named) }
   start = builder.build(whole)
   prove every answers: List<Size> {
     has_no_repeats(asked(builder.boxes.nodes, start, answers))
   } by {
     diagram.never_asks_twice(builder.boxes, start, answers)
+  }
+
+  prove every answers: List<Size> {
+    puts_first(named, asked(builder.boxes.nodes, start, answers))
+  } by {
+    diagram.routes_keep_the_order(builder.boxes, start, answers)
   }
 
   proof boxes_differ(builder)

@@ -23,7 +23,7 @@ pub data Node {
 pub type Diagram {
   pub readonly answer_counts: List<Size>,
   pub readonly action_count: Size,
-  pub readonly order: List<Size>,  // empty if forks may ask their questions in any order
+  pub readonly order: List<Size>,  // any questions that it leaves out come last, in any order
   pub readonly nodes: List<Node> = [],
   ids: Map<Shape, Id> = Map(),
   known_givens: Map<(Id, Size, Size), Id> = Map(),
@@ -67,6 +67,19 @@ pub spec fn asked(nodes: [Node], id: Int, answers: [Size]) -> [Size] {
 pub spec fn has_no_repeats(questions: [Size]) -> Bool {
   every late in 0..questions.size {
     every early in 0..late { questions[early] != questions[late] }
+  }
+}
+
+// Before one of the `named` questions, there are only those that were named before it.
+pub spec fn puts_first(named: [Size], questions: [Size]) -> Bool {
+  every late in 0..questions.size {
+    every at in 0..named.size {
+      if questions[late] == named[at] {
+        every early in 0..late {
+          any before in 0..at { questions[early] == named[before] }
+        }
+      }
+    }
   }
 }
 

@@ -109,6 +109,13 @@ fn run(options: Options) {
   claim never uses Stdout except [write_chart]
   claim if succeeds { write_chart returned _ }
 
+  // Nothing is drawn or saved until a chart has been made for the very names that were given.
+  claim before write_chart(_, _) {
+    any sheet.find_questions(table, names) returned named {
+      names == options.first and Chart.new(table, named) returned _
+    }
+  }
+
   input = io.reader_or_stdin(options.cases.path()).read_all() catch e {
     fail Failure { exit: :bad_input, message: "{e}" }
   }

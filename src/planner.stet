@@ -12,7 +12,7 @@
 part reordering, proofs/planner
 
 import ./cases { Row, Table }
-import ./diagram { Diagram, Id, Node, asks, grew, is_given }
+import ./diagram { Diagram, Id, Node, asks, grew, is_given, may_come_first }
 import ./traffic { Traffic }
 
 // A fork's allowance is its share of the calls times the first of these, plus the second. It
@@ -48,9 +48,11 @@ pub spec fn is_planned(plan: Map<Id, Step>, draft: Diagram, id: Int) -> Bool {
   0 <= id < draft.nodes.size and (draft.nodes[id].shape is :ending(_) or plan.has(id))
 }
 
-pub spec fn is_plan(plan: Map<Id, Step>, draft: Diagram, start: Int) -> Bool {
+pub spec fn is_plan(plan: Map<Id, Step>, draft: Diagram, start: Int, named: [Size]) -> Bool {
   is_planned(plan, draft, start) and every id, step in plan {
-    step.splits(draft, id) and every next in step.branches { is_planned(plan, draft, next) }
+    step.splits(draft, id)
+      and may_come_first(named, step.question, draft.nodes[id])
+      and every next in step.branches { is_planned(plan, draft, next) }
   }
 }
 
@@ -274,6 +276,7 @@ fn Search.question_by(
   claim terminates
   claim @table == old @table
   claim grew(old draft, draft) and asks(draft.nodes, id, result)
+  claim may_come_first(@named, result, draft.nodes[id])
 
   if first_open(draft.nodes[id], @named) is some(question) { return question }
   if method is :search(until_cost) and cost_so_far < until_cost and draft.nodes.size < max_nodes {
@@ -306,7 +309,7 @@ fn Search.plan(
   claim never panics except ["deep recursion"]
   claim terminates
   claim @table == old @table
-  claim grew(old draft, draft) and result.is_for(draft, start, @table)
+  claim grew(old draft, draft) and result.is_for(draft, start, @table, @named)
 
   // Each answer leaves fewer questions, so a fork that several routes share has all of its calls by
   // the time that it's planned.
@@ -324,7 +327,9 @@ fn Search.plan(
     invariant holds_calls(calls_at, draft, table)
     invariant every count, nodes in waiting { holds_nodes(nodes, count, draft, table) }
     invariant every id, step in chosen {
-      step.splits(draft, id) and every next in step.branches { reached.has(next) }
+      step.splits(draft, id)
+        and may_come_first(@named, step.question, draft.nodes[id])
+        and every next in step.branches { reached.has(next) }
     }
 
     invariant every id in reached { chosen.has(id) or is_waiting(waiting, left, id) }
@@ -338,7 +343,9 @@ fn Search.plan(
       invariant holds_nodes(ready, left, draft, table) and holds_calls(calls_at, draft, table)
       invariant every count, nodes in waiting { holds_nodes(nodes, count, draft, table) }
       invariant every fork, step in chosen {
-        step.splits(draft, fork) and every next in step.branches { reached.has(next) }
+        step.splits(draft, fork)
+          and may_come_first(@named, step.question, draft.nodes[fork])
+          and every next in step.branches { reached.has(next) }
       }
 
       invariant every next in reached {
@@ -373,7 +380,7 @@ pub fn choose_questions(
   proved require draft.is_for(table) and start < draft.nodes.size
   claim never panics except ["deep recursion"]
   claim terminates
-  claim grew(old draft, draft) and is_plan(result, draft, start)
+  claim grew(old draft, draft) and is_plan(result, draft, start, named)
 
   calls = Traffic.all(table)
   var search = Search { table, named }

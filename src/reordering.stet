@@ -173,7 +173,7 @@ fn Search.reordered(
   claim never panics except ["deep recursion"]
   claim terminates
   claim @table == old @table and grew(old draft, draft)
-  claim if result is some(better) { better.is_for(draft, start, @table) }
+  claim if result is some(better) { better.is_for(draft, start, @table, @named) }
 
   @step_limit = @steps(draft) + @allowance(calls)
   as_it_is = @plan(edit draft, id, calls, :keep(plan.steps))
@@ -191,21 +191,23 @@ fn improve_below(
   named: [Size],
   take first: Plan,
 ) -> Plan {
-  proved require draft.is_for(table) and first.is_for(draft, start, table)
+  proved require draft.is_for(table) and first.is_for(draft, start, table, named)
   claim never panics except ["deep recursion"]
   claim terminates
-  claim grew(old draft, draft) and result.is_for(draft, start, table)
+  claim grew(old draft, draft) and result.is_for(draft, start, table, named)
 
   var search = Search { table, named }, plan = first
 
   // A change only affects forks that have fewer questions left.
   for left in reverse 2..draft.nodes[start].open_count() {
-    invariant search.table == table and grew(old draft, draft) and plan.is_for(draft, start, table)
+    invariant search.table == table
+      and grew(old draft, draft)
+      and plan.is_for(draft, start, table, named)
 
     for id, calls in copy plan.calls {
       invariant search.table == table
         and grew(old draft, draft)
-        and plan.is_for(draft, start, table)
+        and plan.is_for(draft, start, table, named)
 
       if draft.nodes[id].open_count() != left { continue }
       if search.steps_left <= 0.0 { return plan }
@@ -221,10 +223,10 @@ fn improve_below(
 // The start goes last, since one order for the whole chart is only worth having if it beats an
 // order for each kind of call.
 fn improve(edit draft: Diagram, start: Id, table: Table, named: [Size], take first: Plan) -> Plan {
-  proved require draft.is_for(table) and first.is_for(draft, start, table)
+  proved require draft.is_for(table) and first.is_for(draft, start, table, named)
   claim never panics except ["deep recursion"]
   claim terminates
-  claim grew(old draft, draft) and result.is_for(draft, start, table)
+  claim grew(old draft, draft) and result.is_for(draft, start, table, named)
 
   plan = improve_below(edit draft, start, table, named, first)
   var search = Search { table, named }

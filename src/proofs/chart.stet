@@ -27,3 +27,20 @@ proof fn boxes_differ(builder: Builder) {
     diagram.alike_nodes_are_one(builder.draft, first, second)
   }
 }
+
+// Naming questions changes no caller's ending, and doesn't change whether there's a chart.
+pub fn naming_keeps_endings(table: Table, named: [Size], answers: [Size]) -> ProofOnly<Bool> {
+  claim result
+
+  plain: Chart? = Chart.new(table) catch _ { none }
+  chart: Chart? = Chart.new(table, named) catch _ { none }
+  proof_only(
+    match (plain, chart) {
+      (some(one), some(other)) => not is_combination_for(table, answers)
+        or outcome(one.diagram.nodes, one.start, answers)
+          == outcome(other.diagram.nodes, other.start, answers)
+      (none, none) => true
+      else => false
+    }
+  )
+}

@@ -192,6 +192,22 @@ pub proof fn never_asks_twice(diagram: Diagram, id: Int, answers: [Size]) {
   }
 }
 
+pub proof fn routes_keep_the_order(diagram: Diagram, id: Int, answers: [Size]) {
+  decreases id
+  claim puts_first(diagram.order, asked(diagram.nodes, id, answers))
+
+  if diagram.nodes.get(id) is some(node)
+      and node.shape is :fork(question, branches)
+      and answers.get(question) is some(answer)
+      and branches.get(answer) is some(next) {
+    routes_keep_the_order(diagram, next, answers)
+    never_asks_twice(diagram, next, answers)
+    prove every later in asked(diagram.nodes, next, answers) {
+      later != question and place(diagram.order, question) <= place(diagram.order, later)
+    }
+  }
+}
+
 proof fn ignores_unasked(diagram: Diagram, id: Int, answers: [Size], question: Int, answer: Size) {
   require 0 <= question < answers.size and not asks(diagram.nodes, id, question)
   decreases id

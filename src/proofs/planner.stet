@@ -30,6 +30,6 @@ spec fn are_openings(openings: [Opening], draft: Diagram, table: Table) -> Bool 
   every opening in openings { holds_calls(opening.reached, draft, table) }
 }
 
-spec fn Plan.is_for(self, draft: Diagram, start: Int, table: Table) -> Bool {
-  is_plan(@steps, draft, start) and holds_calls(@calls, draft, table)
+spec fn Plan.is_for(self, draft: Diagram, start: Int, table: Table, named: [Size]) -> Bool {
+  is_plan(@steps, draft, start, named) and holds_calls(@calls, draft, table)
 }
