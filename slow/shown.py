@@ -1,0 +1,46 @@
+#!/usr/bin/env python3
+"""Checks that Chromium shows lines in the order that test/viewer.py says. It needs Chromium, so the gate doesn't run it.
+
+    slow/shown.py
+"""
+import html
+import json
+import pathlib
+import random
+import re
+import subprocess
+import sys
+import tempfile
+
+sys.path.insert(0, str(pathlib.Path(__file__).parent.parent / "test"))
+from viewer import from_the_left, is_visible
+
+# Reports each line, and where the middle of each of its characters is.
+MEASURE = """<script>
+document.body.textContent = JSON.stringify([...document.querySelectorAll("tspan")].map(span => {
+  const middle = box => box.x + box.width / 2;
+  return [span.textContent, Array.from({length: span.getNumberOfChars()}, (_, at) => middle(span.getExtentOfChar(at)))];
+}));
+</script>"""
+
+
+def check(pictures):
+    with tempfile.TemporaryDirectory() as folder:
+        page = pathlib.Path(folder, "chart.html")
+        page.write_text(f"<meta charset='utf-8'><style>text {{ font-variant-ligatures: none }}</style><body>{pictures}{MEASURE}</body>")
+        command = ["chromium", "--headless", "--no-sandbox", "--dump-dom", page]
+        printed = subprocess.run(command, capture_output=True, text=True, timeout=120).stdout
+    lines = json.loads(html.unescape(re.search("<body>(.*)</body>", printed, re.DOTALL)[1]))
+    assert len(lines) == pictures.count("<tspan")
+    for line, middles in lines:
+        visible = [middle for letter, middle in zip(line, middles, strict=True) if is_visible(letter)]
+        assert sorted(range(len(visible)), key=visible.__getitem__) == from_the_left(line), ascii(line)
+
+
+def random_line(rng):
+    pieces = [*"aبש12١*#-.()\u00a0\u200e\u200f\u061c\u202a\u202b\u202c\u202c\u202d\u202e\u2066\u2067\u2069", "a b", "ب ش", "1 2"]
+    return "." + "".join(rng.choices(pieces, k=rng.randrange(15))) + "."
+
+
+check("".join(f"<svg><text><tspan x='0' y='20'>{random_line(random.Random(seed))}</tspan></text></svg>" for seed in range(3000)))
+print("Chromium shows each line as test/viewer.py says.")
