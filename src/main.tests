@@ -474,3 +474,31 @@ test "a wrong name is reported before any conflicts" with scenarios {
     expect result == run_command("-", input: table)
   })
 }
+
+// The chart that's saved for a table, as a picture or on paper.
+fn saved_chart(table: Str, boxes: Int) -> Text {
+  result = run_command("- --out chart {each("", "--paper A4")}", input: table)
+  expect result.exit_code == 0 and result.stderr.starts_with("The chart has {boxes} boxes.")
+  read_file("chart") else panic("it wasn't saved")
+}
+
+test "a no-break space keeps a number together, and the text is still the same" with scenarios {
+  table = """
+    Paid?,Action
+    yes,أعد 10\u{a0}500 فرنك
+    yes,أعد 10 500 فرنك
+    no,اتصل على 0800\u{202f}123\u{202f}456
+    """
+  with_tool(() => {
+    chart = saved_chart(table, boxes: 3)
+    expect chart.contains("10\u{a0}500") and chart.contains("0800\u{202f}123\u{202f}456")
+  })
+}
+
+test "a number between direction marks has them on each of its lines" with scenarios {
+  action = "اطلب من العميل الاتصال على \u{202a}+255 22 123 4567\u{202c} غدا"
+  with_tool(() => {
+    chart = saved_chart("Paid?,Action\nyes,{action}\nno,Wait", boxes: 3)
+    expect chart.contains("\u{202a}+255 22\u{202c}") and chart.contains("\u{202a}123 4567\u{202c}")
+  })
+}
