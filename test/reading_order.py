@@ -1,0 +1,67 @@
+#!/usr/bin/env python3
+"""Reads generated texts from the picture and the pages, in the order that a viewer shows them.
+
+A number that's kept together reads from the left, and doesn't disturb the words around it.
+"""
+import html
+import itertools
+import random
+import re
+
+from sentences import PDF, RLE, Sample, visible
+from viewer import from_the_left, is_visible, shown
+
+
+def pieces_on_lines(pieces, lines):
+    """For each line, the pieces that are on it, each with the part of its text that's there."""
+    letters = iter([(at, letter) for at, piece in enumerate(pieces) for letter in piece.text])
+    for line in lines:
+        found, left = [], len(visible(line))
+        while left:
+            found.append(next(letters))
+            left -= is_visible(found[-1][1])
+        parts = itertools.groupby(found, key=lambda pair: pair[0])
+        yield [(pieces[at], "".join(letter for _, letter in part)) for at, part in parts]
+
+
+def check_from_the_left(line, parts):
+    order, start = from_the_left(line), 0
+    for piece, part in parts:
+        own = list(range(start, start + len(visible(part))))
+        if piece.stand_in and own:
+            assert order[order.index(start) :][: len(own)] == own, f"{part!a} is scrambled in {line!a}, shown as {shown(line)!a}"
+        start += len(own)
+
+
+def check_neighbors(line, parts):
+    """All else is where Unicode's rules put it, with the stand-ins in place."""
+    plain = ""
+    for piece, part in parts:
+        opener, letter, closer = piece.stand_in or ("", "", "")
+        plain += opener + letter * len(visible(part)) + closer if letter else part
+    if line.startswith(RLE):
+        plain = RLE + plain + PDF
+    assert from_the_left(line) == from_the_left(plain), f"{line!a} isn't in the order of {plain!a}"
+
+
+def check_chart(sample, chart, is_messy):
+    found = set()
+    for text in re.findall("<text .*?</text>", chart):
+        lines = [html.unescape(line) for line in re.findall("<tspan .*?>(.*?)</tspan>", text)]
+        found.add(key := visible("".join(lines)))
+        if key in sample.texts:
+            for line, parts in zip(lines, pieces_on_lines(sample.texts[key], lines)):
+                check_from_the_left(line, parts)
+                if not is_messy:
+                    check_neighbors(line, parts)
+    assert sample.expected <= found, sample.table
+
+
+lists = 0
+for seed in range(400):
+    is_messy = seed % 2 == 1
+    sample = Sample(random.Random(seed), is_messy)
+    check_chart(sample, sample.chart([]), is_messy)
+    check_chart(sample, pages := sample.chart(["--paper", "A4"]), is_messy)
+    lists += "class='list'" in pages
+assert 100 < lists < 300, f"{lists} of 400 are lists on paper, so one form is hardly tested"
