@@ -3,6 +3,7 @@ import markup
 import ./amount { Amount }
 import ./cards { Card, Kind, padding }
 import ./diagram { Id }
+import ./direction
 import ./layout { Layout, Placed, Point, Wire }
 import ./lettering
 import ./usage { Usage }
@@ -74,7 +75,7 @@ pub fn text_block(
   color: Str,
   weight: Int,
 ) -> Html {
-  marked = lettering.with_direction(lines)
+  marked = direction.with_direction(lines)
   spans: List<Html> = List.filled_by(marked.size, at => {
     span: Html = "<tspan x='{x}' y='{amount.of(top) + size + at * step}'>{marked[at]}</tspan>"
     span
