@@ -7,7 +7,8 @@ import ./amount { Amount }
 // In hundredths of the font's size.
 fn letter_width(letter: Char) -> u8 {
   match letter {
-    ' ' | 'i' | 'j' | 'l' | 'I' | '.' | ',' | '\'' | '/' | '|' => 28
+    ' ' | '\u{a0}' | '\u{202f}' => 28
+    'i' | 'j' | 'l' | 'I' | '.' | ',' | '\'' | '/' | '|' => 28
     'f' | 't' | '!' | ':' | ';' | '(' | ')' | '[' | ']' | '-' => 34
     'r' | '*' => 39
     'a' | 'c' | 'e' | 'k' | 's' | 'v' | 'x' | 'y' | 'z' | '0'..='9' => 56

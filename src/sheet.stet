@@ -2,6 +2,7 @@
 import csv
 import unicode
 import ./cases { Condition, Question, Row, Table, not_covered_text }
+import ./spacing
 
 // Something in the spreadsheet that the supervisor has to put right.
 pub data Mistake { message: Text }
@@ -23,7 +24,7 @@ fn name_key(name: Str) -> Text {
 // Line breaks and runs of spaces in a cell are only there for the spreadsheet's looks. A cell that
 // looks blank is blank.
 fn tidy(cell: Str) -> Text {
-  if name_key(cell).is_empty() { "" } else { unicode.words(cell).join(" ") }
+  if name_key(cell).is_empty() { "" } else { spacing.single_spaced(cell) }
 }
 
 // Two answers are the same if they have the same key.
