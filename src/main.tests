@@ -499,6 +499,6 @@ test "a number between direction marks has them on each of its lines" with scena
   action = "اطلب من العميل الاتصال على \u{202a}+255 22 123 4567\u{202c} غدا"
   with_tool(() => {
     chart = saved_chart("Paid?,Action\nyes,{action}\nno,Wait", boxes: 3)
-    expect chart.contains("\u{202a}+255 22\u{202c}") and chart.contains("\u{202a}123 4567\u{202c}")
+    expect chart.contains("\u{202d}+255 22\u{202c}") and chart.contains("\u{202d}123 4567\u{202c}")
   })
 }
