@@ -502,3 +502,14 @@ test "a number between direction marks has them on each of its lines" with scena
     expect chart.contains("\u{202d}+255 22\u{202c}") and chart.contains("\u{202d}123 4567\u{202c}")
   })
 }
+
+test "a dial code is marked to read from the left, whatever most of its text is in" with scenarios {
+  table = """
+    Paid?,Action
+    yes,اطلب *150*00# من Vodafone Cash
+    no,Check the balance / اطلب *150*00#
+    """
+  with_tool(() => {
+    expect saved_chart(table, boxes: 3).count("\u{202d}*150*00#\u{202c}") == 2
+  })
+}

@@ -41,3 +41,18 @@ check(f"{REFUND} \u202e10\u00a0500\u202c", f"10 500 {REFUND}")
 # These spans touch each other, or another number.
 check(f"{CALL} \u202a{FROM} \u202c\u202a12 34\u202c", f"{FROM} 12 34 {CALL}")
 check(f"{CALL} 1\u00a0\u00a02/\u206634 56\u2069", f"34 56 1 2/ {CALL}")
+
+OR, NUMBER, SUM = "أو", "الرقم", "المبلغ"
+
+check(f"{DIAL} *150*00# {FROM} Vodafone Cash", f"{FROM} *150*00# {DIAL}", "Vodafone Cash")
+check(f"Check the balance / {DIAL} *150*00#", "Check the balance /", f"*150*00# {DIAL}")
+check(f"Please / {DIAL} (*150#)", f"Please / (*150#) {DIAL}")
+check("Dial *\u0661\u0665*\u0660#", "Dial *\u0661\u0665*\u0660#")
+
+# A code that an Arabic word interrupts is shown a run at a time.
+check(f"{DIAL} *9*7*{NUMBER}*{SUM}#", f"#{SUM}*{NUMBER}*9*7* {DIAL}")
+check(f"{DIAL} *150#{OR}*151#", f"*151#{OR}*150# {DIAL}")
+check(f"{DIAL} *9*{NUMBER}# Vodafone Cash", f"#{NUMBER}*9* {DIAL}", "Vodafone Cash")
+
+# Stars for emphasis aren't a code.
+check(f"Please **{DIAL}** now", f"Please **{DIAL}** now")
