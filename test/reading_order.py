@@ -1,14 +1,14 @@
 #!/usr/bin/env python3
 """Reads generated texts from the picture and the pages, in the order that a viewer shows them.
 
-A number that's kept together reads from the left, and doesn't disturb the words around it.
+A dial code, or a number that's kept together, reads from the left, and doesn't disturb the words around it.
 """
 import html
 import itertools
 import random
 import re
 
-from sentences import PDF, RLE, Sample, visible
+from sentences import LRO, PDF, RLE, Sample, visible
 from viewer import from_the_left, is_visible, shown
 
 
@@ -34,10 +34,15 @@ def check_from_the_left(line, parts):
 
 
 def check_neighbors(line, parts):
-    """All else is where Unicode's rules put it, with the stand-ins in place."""
+    """All else is where Unicode's rules put it, with the stand-ins in place.
+
+    In a text that's mostly right to left, a whole code stands as a Latin word does, and not as a number.
+    """
     plain = ""
     for piece, part in parts:
         opener, letter, closer = piece.stand_in or ("", "", "")
+        if piece.is_whole_code and line.startswith(RLE):
+            opener, closer = LRO, PDF
         plain += opener + letter * len(visible(part)) + closer if letter else part
     if line.startswith(RLE):
         plain = RLE + plain + PDF
