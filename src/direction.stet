@@ -123,48 +123,68 @@ fn left_to_right(text: Str) -> Text {
   "{marked}{span_end}"
 }
 
-// A code such as *150*00# is dialed from the left in any language.
-fn mark_code(word: Str) -> Text {
-  (before, rest) = unicode.split_prefix_where(word, letter => not is_on_keypad(letter))
-  (code, after) = unicode.split_suffix_where(rest, letter => not is_on_keypad(letter))
-  is_code = (code.has('*') or code.has('#'))
-    and not code.char_list().any(letter => unicode.is_letter(letter) and is_right_to_left(letter))
-  if is_code { "{before}{left_to_right(code)}{after}" } else { word }
-}
-
 fn is_on_keypad(letter: Char) -> Bool { letter is '*' | '#' or unicode.is_digit(letter) }
 
 fn is_right_to_left_letter(letter: Char) -> Bool {
   unicode.is_letter(letter) and block_lean(letter) is not :left
 }
 
-// Makes `keys` read from the left, and take the place that a plain number would after a letter of
-// this lean. An isolate can't overlap another span, so keys with one among them do without.
-fn set_apart(keys: Str, lean: Lean) -> Text {
+// Makes `keys` read from the left. With the last letter's lean on both sides, they take the place
+// that a plain number would. An isolate can't overlap a span, so keys with one among them do
+// without.
+fn set_apart(keys: Str, before: Lean, after: Lean) -> Text {
   if keys.chars.any(is_span_mark) { return left_to_right(keys) }
-  "{lean.mark}\u{2066}{left_to_right(keys)}{isolate_end}{lean.mark}"
+  "{before.mark}\u{2066}{left_to_right(keys)}{isolate_end}{after.mark}"
 }
 
-// After U+202E, even the digits of a plain number run from the right.
-fn Context.may_override(self, keys: Str) -> Bool {
-  not keys.is_empty() and (@openers().has('\u{202e}') or keys.contains("\u{202e}"))
+// The keys run from the first character that's on a keypad to the last, with any letters that touch
+// them, as in *150*PIN. Returns what's before them, the keys, and what's after.
+fn split_keys(part: Str) -> (Text, Text, Text) {
+  (before, rest) = unicode.split_prefix_where(part, letter => not is_on_keypad(letter))
+  if rest.is_empty() { return (part, "", "") }
+
+  (keys, after) = unicode.split_suffix_where(rest, letter => not is_on_keypad(letter))
+  (start, first_word) = unicode.split_suffix_where(before, unicode.is_letter)
+  (last_word, end) = unicode.split_prefix_where(after, unicode.is_letter)
+  (start, "{first_word}{keys}{last_word}", end)
 }
 
-// A no-break space is nearly always enough for a number, so it only gets marks where that isn't so.
-fn Context.mark_word(edit self, word: Str) -> Text {
+// Stars or hashes that are by themselves, as for emphasis, read the same from either side.
+fn is_only_punctuation(part: Str) -> Bool {
+  not part.chars.any(letter => unicode.is_letter(letter) or unicode.is_digit(letter))
+    and not (part.has('*') and part.has('#'))
+}
+
+// Marks the codes and numbers in a word, in each stretch between its right-to-left letters. A code
+// such as *150*00# is dialed from the left in any language. A no-break space is nearly always
+// enough for a number, so that only gets marks where it isn't.
+fn Context.mark_word(edit self, word: Str, is_reversed: Bool) -> Text {
   letters = word.char_list()
-  var marked = ""
-  for part in letters.chunks_by(is_right_to_left_letter).map(chunk => Text.from_chars(chunk)) {
-    (before, rest) = unicode.split_prefix_where(part, letter => not is_on_keypad(letter))
-    (keys, after) = unicode.split_suffix_where(rest, letter => not is_on_keypad(letter))
+  parts = letters.chunks_by(is_right_to_left_letter).map(chunk => Text.from_chars(chunk))
+  is_unbroken = parts.count(part => part.chars.any(is_on_keypad)) == 1
+
+  // The rest of an interrupted code goes the way that it began, or its runs could end up touching.
+  var marked = "", code_lean: Lean? = none
+  for part in parts {
+    (before, keys, after) = split_keys(part)
     @read(before)
 
     // Keys that run on into a Latin word have to stay beside it.
     lean: Lean = if part.chars.any(unicode.is_letter) { :left } else { @lean }
-    is_at_risk = spacing.has_weak_joint(keys) or @may_override(keys)
-    shown = if is_at_risk { set_apart(keys, lean) + after } else { "{rest}" }
-    @read(shown)
-    marked.add("{before}{shown}")
+    has_sign = keys.has('*') or keys.has('#')
+    is_code = has_sign and (code_lean is some(:right | :arabic) or not is_only_punctuation(part))
+    if is_code and code_lean is none { code_lean = lean }
+
+    own = if has_sign and is_unbroken and is_reversed {
+      left_to_right(keys)
+    } else if is_code or spacing.has_weak_joint(keys) {
+      set_apart(keys, if code_lean == :left { :left } else { lean }, lean)
+    } else {
+      keys
+    }
+
+    @read(own + after)
+    marked.add("{before}{own}{after}")
   }
 
   marked
@@ -191,27 +211,31 @@ fn strengthen_spans(line: Str) -> Text {
 
 fn mark_line(line: Str, is_reversed: Bool) -> Text {
   var context = Context { lean: if is_reversed { :right } else { :left } }, words = List<Text>()
-  for word in strengthen_spans(line).split(' ') {
-    words.push(context.mark_word(if is_reversed { mark_code(word) } else { "{word}" }))
-  }
-
+  for word in strengthen_spans(line).split(' ') { words.push(context.mark_word(word, is_reversed)) }
   if is_reversed { right_to_left(words.join(" ")) } else { words.join(" ") }
 }
 
 // A viewer lays each line out from left to right, which scrambles the codes and Latin names in an
 // Arabic sentence. So if most of a text's letters run the other way, each line is marked to say so.
-// Either way, a number that's kept together is made to read from the left.
+// Either way, each code, and each number that's kept together, is made to read from the left.
 pub fn with_direction(lines: [Text]) -> List<Text> {
   if not lines.any(line => line.chars.any(can_reverse)) { return lines }
 
   letters = lines.flat_map(line => line.char_list()).filter(letter => unicode.is_letter(letter))
   is_reversed = letters.count(letter => is_right_to_left(letter)) > letters.size / 2
-  lines.map(line => mark_line(line, is_reversed))
+
+  // U+202E would reverse even the plainest piece of a code or a number, and U+202B doesn't.
+  has_keys =
+    lines.any(line => line.has('*') or line.has('#') or line.chars.any(spacing.is_no_break))
+  opener = if has_keys { "\u{202b}" } else { "\u{202e}" }
+  lines.map(line => mark_line(line.replace("\u{202e}", opener), is_reversed))
 }
 
-expect mark_code("(*150*PIN#).") == "({left_to_right("*150*PIN#")})."
-expect mark_code("*١٥٠#،") == "{left_to_right("*١٥٠#")}،"
-expect mark_code("*150*رمز#") == "*150*رمز#"
+expect mark_line("(*150*PIN#).", true) == right_to_left("({left_to_right("*150*PIN#")}).")
+expect mark_line("*١٥٠#،", true) == right_to_left("{left_to_right("*١٥٠#")}،")
+
+expect mark_line("*150*رمز#", true)
+  == right_to_left("{set_apart("*150*", :right, :right)}رمز{set_apart("#", :arabic, :arabic)}")
 
 expect carry_spans(["\u{202b}a \u{2066}1", "2", "3\u{2069}\u{202c}", "b"]) == [
   "\u{202b}a \u{2066}1\u{2069}\u{202c}",

@@ -2,7 +2,7 @@
 // their groups in order in right-to-left text, so it's part of the number.
 import unicode
 
-fn is_no_break(letter: Char) -> Bool { letter is '\u{a0}' | '\u{202f}' }
+pub fn is_no_break(letter: Char) -> Bool { letter is '\u{a0}' | '\u{202f}' }
 
 // Splits a text into gaps, of no-break spaces and invisible characters, and what's between them.
 fn split_at_gaps(letters: [Char]) -> List<[Char]> {

@@ -46,13 +46,20 @@ OR, NUMBER, SUM = "أو", "الرقم", "المبلغ"
 
 check(f"{DIAL} *150*00# {FROM} Vodafone Cash", f"{FROM} *150*00# {DIAL}", "Vodafone Cash")
 check(f"Check the balance / {DIAL} *150*00#", "Check the balance /", f"*150*00# {DIAL}")
-check(f"Please / {DIAL} (*150#)", f"Please / (*150#) {DIAL}")
+check(f"Please / {DIAL} *150*PIN", f"Please / {DIAL} *150*PIN")
+check(f"{DIAL} \u202c*150*PIN {FROM}", f"*150*PIN {DIAL} {FROM}")
+check("\u202e*150*0000000000000000000000000000000000000000*PIN", "*150*00000000000000000", "0" * 21, "00*PIN")
 check("Dial *\u0661\u0665*\u0660#", "Dial *\u0661\u0665*\u0660#")
 
+# A viewer turns these brackets around as it draws them.
+check(f"Please / {DIAL} (*150#)", f"Please / )*150#( {DIAL}")
+
 # A code that an Arabic word interrupts is shown a run at a time.
-check(f"{DIAL} *9*7*{NUMBER}*{SUM}#", f"#{SUM}*{NUMBER}*9*7* {DIAL}")
+check(f"{DIAL} *9*7*{NUMBER}*{SUM}#", DIAL, f"#{SUM}*{NUMBER}*9*7*")
 check(f"{DIAL} *150#{OR}*151#", f"*151#{OR}*150# {DIAL}")
 check(f"{DIAL} *9*{NUMBER}# Vodafone Cash", f"#{NUMBER}*9* {DIAL}", "Vodafone Cash")
+check(f"Dial *150#{OR}*151#", f"Dial *150#{OR}*151#")
+check(f"Or dial *9*{NUMBER}#", f"Or dial *9*{NUMBER}#")
 
 # Stars for emphasis aren't a code.
 check(f"Please **{DIAL}** now", f"Please **{DIAL}** now")

@@ -37,16 +37,27 @@ def check_neighbors(line, parts):
     """All else is where Unicode's rules put it, with the stand-ins in place.
 
     In a text that's mostly right to left, a whole code stands as a Latin word does, and not as a number.
+    A word that interrupts a code is shown between its runs.
     """
-    plain = ""
+    plain, roles = "", []
     for piece, part in parts:
         opener, letter, closer = piece.stand_in or ("", "", "")
-        if piece.is_whole_code and line.startswith(RLE):
+        if piece.role == "whole" and line.startswith(RLE):
             opener, closer = LRO, PDF
+        if letter and part in ("*", "#"):
+            return  # It's all that a cut has left of a code, so either side of its neighbor will do.
         plain += opener + letter * len(visible(part)) + closer if letter else part
+        roles += [piece.role] * len(visible(part))
     if line.startswith(RLE):
         plain = RLE + plain + PDF
-    assert from_the_left(line) == from_the_left(plain), f"{line!a} isn't in the order of {plain!a}"
+
+    order, usual = from_the_left(line), from_the_left(plain)
+    around = {at for at, role in enumerate(roles) if role not in ("word", "last")}
+    assert [at for at in order if at in around] == [at for at in usual if at in around], f"{line!a} isn't in the order of {plain!a}"
+
+    starts = [(role, order.index(next(places)[0])) for role, places in itertools.groupby(enumerate(roles), key=lambda pair: pair[1])]
+    for (role, first), (_, word), (_, last) in zip(starts, starts[1:], starts[2:]):
+        assert role != "first" or first < word < last or last < word < first, f"a code's runs are on one side of its word in {line!a}"
 
 
 def check_chart(sample, chart, is_messy):

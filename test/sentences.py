@@ -11,7 +11,8 @@ STRAY_MARKS = [LRE, RLE, PDF, LRO, RLO, LRI, RLI, PDI, "\u2068", "\u200e", "\u20
 
 # A piece with a `stand_in` has to read from the left. That's a pattern for something plainer, which
 # would take the same place among its neighbors: a character for each of the piece's, between two marks.
-Piece = namedtuple("Piece", "text stand_in is_whole_code", defaults=[None, False])
+# `role` marks a whole code, and the three pieces of one that's interrupted.
+Piece = namedtuple("Piece", "text stand_in role", defaults=[None, None])
 
 RIGHT_TO_LEFT = ["اطلب", "من", "فرنك", "العميل", "رمز؟", "بـ", "שלח", "הודעה", "ߞߏߝߐߟߌ"]
 LEFT_TO_RIGHT = ["Dial", "Vodafone", "Cash", "the", "balance", "код", "请拨打"]
@@ -47,16 +48,16 @@ def keys(rng):
 
 def code(rng):
     text = rng.choice(["*", "*", "#", "*#", "**", ""]) + keys(rng) + rng.choice(["#", "#", "*", "", "\u200f#", "*\u202a12\u202c#"])
-    return [Piece(text, ("", "x" if LRE in text else "0", ""), True)]
+    return [Piece(text, ("", "x" if LRE in text else "0", ""), "whole")]
 
 
 def code_with_latin_word(rng):
-    return [Piece(f"*{keys(rng)}*{rng.choice(['PIN#', 'PIN*1#', 'PIN'])}", ("", "x", ""), True)]
+    return [Piece(f"*{keys(rng)}*{rng.choice(['PIN#', 'PIN*1#', 'PIN'])}", ("", "x", ""), "whole")]
 
 
 def interrupted_code(rng):
-    first, last = (Piece(text, ("", "0", "")) for text in (f"*{keys(rng)}*", rng.choice([f"*{keys(rng)}#", "*#", "#1"])))
-    return [first, Piece(rng.choice(RIGHT_TO_LEFT)), last]
+    first, last = f"*{keys(rng)}*", rng.choice([f"*{keys(rng)}#", "*#", "#1"])
+    return [Piece(first, ("", "0", ""), "first"), Piece(rng.choice(RIGHT_TO_LEFT), None, "word"), Piece(last, ("", "0", ""), "last")]
 
 
 KEPT = [joined_number, oddly_joined_number, marked_number, code, code, code_with_latin_word, interrupted_code]
