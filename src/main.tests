@@ -513,3 +513,20 @@ test "a dial code is marked to read from the left, whatever most of its text is 
     expect saved_chart(table, boxes: 3).count("\u{202d}*150*00#\u{202c}") == 2
   })
 }
+
+test "an invisible character after a list doesn't turn the list off" with scenarios {
+  rows = ",Action\nyes,Refund\nN/A,Refund\n"
+  with_tool(() => {
+    result = run_command("-", input: "Paid? [yes | no | N/A]{each("\u{200b}", "\u{200f}")}{rows}")
+    expect result.stderr == small_summary and result.stdout.contains("Not covered")
+    expect result == run_command("-", input: "Paid? [yes | no | N/A]{rows}")
+  })
+}
+
+test "nor does it hide a named question, or the Action column" with scenarios {
+  table = "Topic? [Bill | PIN]\u{200f},Action [Refund | Reset]\u{200b}\nBill,Refund\nPIN,Reset\n"
+  with_tool(() => {
+    expect run_command("- --first Topic? --out chart.svg", input: table)
+      == CommandResult { stderr: small_summary }
+  })
+}
