@@ -140,6 +140,16 @@ expect wrap("请确认短信是否已经收到", 14, 70) == ["请确认短", "�
 expect wrap_strictly("Dial *150*00*1234#", 14, 70) == ["Dial", "*150*00*1", "234#"]
 expect wrap_strictly("Anything else", 13, safe_width("Anything else", 13)) == ["Anything else"]
 
+// Otherwise they could make a heading too long for a page. Hangul's fillers do take room.
+test "invisible characters take no room" {
+  for code in 0..=0xe0fff {
+    letter = Char.of(u32(code)) else continue
+    if unicode.is_default_ignorable(letter) and unicode.script(letter) is not :hangul {
+      expect safe_width("{letter}", 14) == 0
+    }
+  }
+}
+
 test "no line is wider than its room, whatever it's made of" (text: Text) {
   awkward = each("", "œ", "👩\u{200d}").repeat(50)
   expect wrap_strictly("{awkward}{text}", 14, 70).all(line => safe_width(line, 14) <= 70)

@@ -191,3 +191,36 @@ test "the first wrong name is the one that's reported" {
   )
   expect find_questions(table, ["X", "X"]) fails :unknown("X")
 }
+
+fn without_invisible(text: Str) -> Text {
+  seen = text.char_list().filter(letter => not unicode.is_default_ignorable(letter))
+  unicode.words(Text.from_chars(seen)).join(" ")
+}
+
+// What a table's text comes to, as far as anyone can see.
+fn reading(text: Str) -> Text {
+  table = read_table(text) catch e { return without_invisible(e.message).replace(" ", "") }
+  without_invisible("{table}").replace(" ", "")
+}
+
+test "an invisible character anywhere in a heading changes neither the table nor its refusal" {
+  gap = each(",", ";")
+  headings = each(
+    "Paid? [yes | no | N/A],Action [Wait | Refund],Count",
+    "Paid? [yes | Not applicable],Action,Notes [a | b]",
+    "Paid? | Umelipa? [yes | no],Action,Count [1 | 2]",
+    "Paid? [yes | Loan [new] | N/A],Action [Wait | Send [it]],Count",
+    "Paid [yes | no]?,Action,Count",
+    "Is it [Pending]?,Action [Reset | Refund],Count",
+    "[yes | no],Action,Count",
+    "Action [yes | N/A],Paid,Count",
+  ).replace(",", gap)
+  rows =
+    "\nyes,Wait,1\nN/A,Wait,2\n{each("", "Paid?,Action [Wait | Refund],Count")}".replace(",", gap)
+  mark = each("\u{200b}", "\u{200f}", "\u{202c}", "\u{ad}", "\u{feff}", "\u{fe0f}", "\u{3164}")
+  for at in 0..=headings.size {
+    (before, after) = (headings[..at], headings[at..])
+    expect reading("{before}{mark}{after}{rows}") == reading("{headings}{rows}")
+    expect reading("{before}{mark} {mark}{after}{rows}") == reading("{before} {after}{rows}")
+  }
+}
