@@ -16,6 +16,7 @@ fn letter_width(letter: Char) -> u8 {
     'm' | 'w' | 'M' | 'W' | '%' | '@' => 98
     'A'..='Z' | '&' => 78
     '!'..='~' => 62
+    _ if unicode.is_default_ignorable(letter) and not unicode.is_letter(letter) => 0
     else => match unicode.char_width(letter) {
       0 => 0
       1 => if unicode.is_letter(letter) and not unicode.is_upper(letter) { 72 } else { 100 }

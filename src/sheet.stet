@@ -65,9 +65,12 @@ fn split_answers(cell: Str, row: Size) -> List<Text> {
   answers
 }
 
+fn is_unseen(letter: Char) -> Bool { letter.is_space() or unicode.is_default_ignorable(letter) }
+
 // Returns a heading's name, and the list in brackets if it ends with one.
 fn split_heading(heading: Str) -> (Str, Str?) {
-  if heading.strip_suffix("]") is some(open)
+  (seen, _) = unicode.split_suffix_where(heading, is_unseen)
+  if seen.strip_suffix("]") is some(open)
       and open.cut_last('[') is (name, some(list))
       and list.has('|') {
     return (name, list)
