@@ -530,3 +530,24 @@ test "nor does it hide a named question, or the Action column" with scenarios {
       == CommandResult { stderr: small_summary }
   })
 }
+
+test "N/A is refused where the heading lists it in its other spelling" with scenarios {
+  with_tool(() => {
+    expect refusal("Paid? [yes | no | Not applicable],Action\nyes,Refund\nN/A,Refund\n")
+      == "question-chart: row 3: \"N/A\" isn't one of the answers listed for \"Paid?\"\n"
+  })
+}
+
+test "a dash is still a blank there, and the listed spelling is an answer" with scenarios {
+  table = """
+    Paid? [yes | no | Not applicable],Topic? [Bill | PIN],Action
+    —,PIN,Reset
+    yes,Bill,Refund
+    not applicable,Bill,Wait
+    """
+  with_tool(() => {
+    expect run_command("- --out chart.svg", input: table) == CommandResult {
+      stderr: "The chart has 6 boxes. The average call is asked 1.7 questions.\n",
+    }
+  })
+}
