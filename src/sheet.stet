@@ -99,9 +99,18 @@ fn Column.takes_as_blank(self, key: Str) -> Bool {
     or (key is "n/a" | "not applicable" | "–" | "—" and not @answers.positions.has(key))
 }
 
+spec fn mean_the_same(key: Str, other: Str) -> Bool {
+  key == other or (key is "n/a" | "not applicable" and other is "n/a" | "not applicable")
+}
+
 fn Column.read_condition(edit self, cell: Str, row: Size) -> Condition {
   claim @at == old @at and @answers.spellings.size >= old @answers.spellings.size
   claim if succeeds { result.is_within(@answers.spellings.size) }
+
+  // A cell that could mean one of the column's answers is never taken to fit every caller.
+  claim if succeeds and result is :anything and not means_any_answer(name_key(cell)) {
+    every key, _ in @answers.positions { not mean_the_same(key, name_key(cell)) }
+  }
 
   if @takes_as_blank(name_key(cell)) { return :anything }
 

@@ -36,9 +36,21 @@ test "N/A and long dashes are blanks, unless the heading lists them" {
   expect refusal("Q,Action\nyes | {cell},A").starts_with("row 2: each answer in \"yes | ")
 }
 
-test "a heading keeps only the name that it lists, and only in its own column" {
-  expect read_table("Q [a|N/A],R,Action\nnot applicable,N/A,A").rows[0].conditions
-    == [:anything, :anything]
+test "a heading keeps only the dash that it lists, and keeps names only in its own column" {
+  expect read_table(
+    "Q [a|N/A|–],R,Action\n—,{each("N/A", "not applicable", "–")},A"
+  ).rows[0].conditions == [:anything, :anything]
+}
+
+test "a heading that lists one spelling of N/A refuses the other, even among several answers" {
+  (listed, other) = each(("N/A", "not  Applicable"), ("Not applicable", "n/a\u{200b}"))
+  expect refusal("Q [a|{listed}],Action\n{each("", "a|")}{other},A")
+    == "row 2: \"{tidy(other)}\" isn't one of the answers listed for \"Q\""
+}
+
+test "a heading that lists both spellings has two answers" {
+  table = read_table("Q [N/A|Not applicable],Action\nn/a,A\nnot applicable,B")
+  expect table.rows.map(row => row.conditions[0]) == [:one_of([0]), :one_of([1])]
 }
 
 test "NA is an answer, and N/A is an action" {

@@ -29,8 +29,9 @@ ANSWER_SETS = [
 ]
 BLANKS = ["", "", "-", "*", "any"]
 
-# These are blanks too, except under a heading that lists them.
-NOT_APPLICABLE = ["n/a", "not applicable", "\u2013", "\u2014"]
+# These are blanks too, except under a heading that lists them, in either spelling.
+SPELLINGS_OF_NA = ["n/a", "not applicable"]
+NOT_APPLICABLE = [*SPELLINGS_OF_NA, "\u2013", "\u2014"]
 
 SYNONYMS = {"yes": ["yes", "y", "true"], "no": ["no", "n", "false"]}
 
@@ -59,7 +60,8 @@ def save(rng, lines):
 
 
 def stand_ins_for_blank(answers):
-    return [name for name in NOT_APPLICABLE if name not in answers]
+    taken = answers + SPELLINGS_OF_NA * any(name in answers for name in SPELLINGS_OF_NA)
+    return [name for name in NOT_APPLICABLE if name not in taken]
 
 
 class Names:
@@ -240,6 +242,16 @@ def check_stand_in_among_answers(rng):
     assert (code, chart) == (1, "") and f"row {number}: " in report and f'"{cell}"' in report, (cell, sheet.text)
 
 
+def check_other_spelling_of_na(rng):
+    question, (listed, other) = "Paid?", rng.sample(SPELLINGS_OF_NA, 2)
+    sheet = Sheet(rng, sound_table(rng, {question: ["yes", "no", listed], **random_questions(rng)}, tries=4))
+    number, typed = rng.choice(sheet.numbers), respell(rng, other)
+    code, chart, report = all_output(save(rng, sheet.lines_with({(number, question): rng.choice(["", "yes |"]) + typed})))
+    quoted = " ".join(typed.split())
+    problem = f'row {number}: "{quoted}" isn\'t one of the answers listed for "{question}"'
+    assert (code, chart, as_typed(report)) == (1, "", f"question-chart: {problem}\n"), sheet.text
+
+
 def check_stray_column(rng):
     """Numbers anywhere, or comments after Action, are refused. Headed Notes, they change nothing."""
     sheet = Sheet(rng, careless_table(rng))
@@ -303,6 +315,7 @@ for seed in range(300):
     check_sound_sheet(random.Random(seed))
     check_stand_ins_change_nothing(random.Random(seed))
     check_stand_in_among_answers(random.Random(seed))
+    check_other_spelling_of_na(random.Random(seed))
     check_stray_column(random.Random(seed))
     check_action_called_not_covered(random.Random(seed))
     check_misspelled_action(random.Random(seed))
