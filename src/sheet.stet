@@ -93,10 +93,15 @@ fn read_heading(heading: Str, at: Size, row: Size) -> Column {
   column
 }
 
-// N/A and its like stand for a blank, unless the heading lists them as answers.
+// N/A and its like stand for a blank, unless the heading lists them as answers. Where it lists N/A
+// in one spelling, the other was probably meant for that answer.
 fn Column.takes_as_blank(self, key: Str) -> Bool {
-  means_any_answer(key)
-    or (key is "n/a" | "not applicable" | "–" | "—" and not @answers.positions.has(key))
+  known = @answers.positions
+  match key {
+    "n/a" | "not applicable" => not known.has("n/a") and not known.has("not applicable")
+    "–" | "—" => not known.has(key)
+    else => means_any_answer(key)
+  }
 }
 
 spec fn mean_the_same(key: Str, other: Str) -> Bool {

@@ -234,7 +234,7 @@ def check_stand_ins_change_nothing(rng):
 
 
 def check_stand_in_among_answers(rng):
-    question, answers = "Paid?", rng.choice(ANSWER_SETS)
+    question, answers = "Paid?", rng.choice([answers for answers in ANSWER_SETS if stand_ins_for_blank(answers)])
     sheet = Sheet(rng, sound_table(rng, {question: answers, **random_questions(rng)}, tries=4))
     number = rng.choice(sheet.numbers)
     cell = " | ".join(rng.sample([rng.choice(answers), rng.choice(stand_ins_for_blank(answers)).upper()], 2))
