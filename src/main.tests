@@ -551,3 +551,22 @@ test "a dash is still a blank there, and the listed spelling is an answer" with 
     }
   })
 }
+
+test "brackets inside a list are part of an answer or an action" with scenarios {
+  table = """
+    Topic? [Loan [new] | Bill | PIN],Action [Send [amount] back | Wait]
+    Loan [new],Wait
+    Bill,Send [amount] back
+    """
+  with_tool(() => {
+    chart = saved_chart(table, boxes: 4)
+    expect chart.contains(each(">Topic?<", ">Loan [new]<", ">Send [amount] back<"))
+  })
+}
+
+test "a list that doesn't end its heading is refused, and the heading is quoted" with scenarios {
+  with_tool(() => {
+    report = refusal("Topic [Bill | PIN]?,Action\nBil,Refund\nPIN,Reset\n")
+    expect report.starts_with("question-chart: row 1: \"Topic [Bill | PIN]?\" ")
+  })
+}
