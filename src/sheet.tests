@@ -236,3 +236,83 @@ test "an invisible character anywhere in a heading changes neither the table nor
     expect reading("{before}{mark} {mark}{after}{rows}") == reading("{before} {after}{rows}")
   }
 }
+
+// Every text of up to this many characters, made of these.
+fn all_texts(letters: Str, most: Int) -> List<Text> {
+  if most == 0 { return [""] }
+  shorter = all_texts(letters, most - 1)
+  [""] + letters.char_list().flat_map(letter => shorter.map(rest => "{letter}{rest}"))
+}
+
+// Whether taking out pairs of brackets that have no bar in them leaves no brackets.
+fn pairs_up(text: Str) -> Bool {
+  var signs = Text.from_chars(text.char_list().filter(letter => letter is '[' | ']' | '|'))
+  while signs.contains("[]") { signs = signs.replace("[]", "") }
+  not signs.has('[') and not signs.has(']')
+}
+
+fn has_bar_after_bracket(text: Str) -> Bool { text.cut('[').1 is some(rest) and rest.has('|') }
+
+// Tries each bracket as the start of the list. It's none if the heading has to be refused.
+fn name_and_entries(heading: Str) -> (Text, List<Text>)? {
+  if not has_bar_after_bracket(heading) { return (heading, []) }
+
+  open = try heading.strip_suffix("]")
+  for at in 0..open.size {
+    (name, entries) = (open[..at], open[at + 1..].split('|').map(entry => "{entry}"))
+    is_list = open[at] == '[' and entries.size > 1 and entries.all(entry => pairs_up(entry))
+    if is_list and pairs_up(name) and not has_bar_after_bracket(name) { return (name, entries) }
+  }
+
+  none
+}
+
+test "a question's list is read whole, or the table is refused" {
+  for ending in all_texts("[]|a", 7) {
+    heading = "Q?{ending}"
+    text = "{heading},Action\n,Wait"
+    (name, entries) = name_and_entries(heading) else {
+      expect refusal(text).starts_with("row 1: \"{heading}\" ")
+      continue
+    }
+
+    if entries.has("") {
+      expect refusal(text).starts_with("row 1: each answer in ")
+    } else {
+      answers: List<Text> = if entries.is_empty() { ["yes", "no"] } else { Set.of(entries).keys() }
+      expect read_table(text).questions == [Question { text: name, answers }]
+    }
+  }
+}
+
+test "so is a list of actions, whatever separates the cells" {
+  (gap, start) = (each(",", ";", "\t"), each("Action [Wait, or not|", "Action [Send [it]|b"))
+  for ending in all_texts("[]|a", 5) {
+    heading = "{start}{ending}"
+    (name, entries) = name_and_entries(heading) else {
+      expect refusal("\"Q\"{gap}\"{heading}\"\nyes{gap}Wait").starts_with("row 1: \"{heading}\" ")
+      continue
+    }
+
+    rows = entries.map(entry => "\nyes{gap}\"{entry}\"").join("")
+    text = "\"Q\"{gap}\"{heading}\"{rows}"
+    expect name == "Action "
+    if entries.has("") {
+      expect refusal(text).starts_with("row 1: each answer in ")
+    } else {
+      expect read_table(text).actions == Set.of(entries).keys()
+      expect refusal("{text}\nno{gap}Wait")
+        .ends_with("isn't one of the actions listed in the heading")
+    }
+  }
+}
+
+test "bars before any bracket, and brackets before the list, are part of the question" {
+  name = each("Is it [Pending]?", "Paid? | Umelipa?", "Paid? | Umelipa? [KES]")
+  expect read_table("{name}{each("", " [yes | no]")},Action\nyes,A").questions
+    == [Question { text: name, answers: ["yes", "no"] }]
+}
+
+test "a cell may have brackets and bars that a heading couldn't" {
+  expect read_table("Q,Action\nLoan [new] | Bill,Press [1 | 2").actions == ["Press [1 | 2"]
+}

@@ -20,6 +20,7 @@ ANSWER_SETS = [
     ["cash out", "airtime", "café bill"],
     ["error 1", "error 10", "other"],
     ["by app", "by *150#, from a phone", "anything else"],
+    ["loan [new]", "[old] loan", "loan [a [b]]"],
     ["na", "eu"],
     ["1", "2", "30"],
     ["1", "2", "3 and over"],
@@ -35,7 +36,7 @@ NOT_APPLICABLE = [*SPELLINGS_OF_NA, "\u2013", "\u2014"]
 
 SYNONYMS = {"yes": ["yes", "y", "true"], "no": ["no", "n", "false"]}
 
-UNUSED_ACTIONS = ["wait", "call back, then wait; log it", "not covered", "n/a"]
+UNUSED_ACTIONS = ["wait", "call back, then wait; log it", "send [amount] back", "not covered", "n/a"]
 QUESTION_MARKS = "?\u061f\uff1f"
 
 # Text that's pasted from a page or a chat often brings these along.
