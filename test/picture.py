@@ -24,7 +24,9 @@ def points_in(text):
 
 
 def words_in(text):
-    return " ".join(span.text for span in text if span.text)
+    """It leaves out the marks that the program puts around a code, which test/reading_order.py checks."""
+    words = " ".join(span.text for span in text if span.text)
+    return re.sub("[\u200e\u200f\u061c]\u2066\u202d(.*?)\u202c\u2069[\u200e\u200f\u061c]", r"\1", words)
 
 
 class Line:
