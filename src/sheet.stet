@@ -67,15 +67,28 @@ fn split_answers(cell: Str, row: Size) -> List<Text> {
 
 fn is_unseen(letter: Char) -> Bool { letter.is_space() or unicode.is_default_ignorable(letter) }
 
-// Returns a heading's name, and the list in brackets if it ends with one.
+// A bar after an opening bracket can only be meant for a list.
+fn starts_list(heading: Str) -> Bool { heading.cut('[').1 is some(rest) and rest.has('|') }
+
+// Returns a heading's name, and the list in brackets if it ends with one. It only does if all of
+// its brackets pair up, and each bar after the first of them is between two of that list's entries.
 fn split_heading(heading: Str) -> (Str, Str?) {
   (seen, _) = unicode.split_suffix_where(heading, is_unseen)
-  if seen.strip_suffix("]") is some(open)
-      and open.cut_last('[') is (name, some(list))
-      and list.has('|') {
-    return (name, list)
+  open = seen.strip_suffix("]") else return (heading, none)
+  var depth = 0, start: Size? = none, has_bar = false
+  for at, byte in open.bytes {
+    match byte {
+      '[' if depth > 0 => depth += 1
+      '[' if not has_bar => (depth, start) = (1, at)
+      ']' if depth > 0 => depth -= 1
+      '|' if start is none => {}
+      '|' if depth == 1 => has_bar = true
+      '[' | ']' | '|' => return (heading, none)
+      else => {}
+    }
   }
 
+  if depth == 1 and has_bar and start is some(at) { return (open[..at], open[at + 1..]) }
   (heading, none)
 }
 
@@ -83,10 +96,16 @@ fn split_heading(heading: Str) -> (Str, Str?) {
 fn read_heading(heading: Str, at: Size, row: Size) -> Column {
   claim if succeeds { result.at == at }
 
+  // A list is never ignored.
+  claim if succeeds and starts_list(heading) { result.is_listed }
+
   var column = Column { at, text: heading }
   if split_heading(heading) is (text, some(list)) {
     column = Column { at, text: tidy(text), is_listed: true }
     for answer in split_answers(list, row) { _ = column.answers.add(answer_key(answer), answer) }
+  } else if starts_list(heading) {
+    rule = "its brackets have to pair up, with the list last, and a | only between its entries"
+    fail mistake(row, "\"{heading}\" can't be read as a heading with a list, since {rule}")
   }
 
   if column.text.is_empty() { fail mistake(row, "column {at + 1} has no question") }
@@ -261,8 +280,9 @@ fn heading_key(heading: Str) -> Text { name_key(split_heading(heading).0) }
 
 fn has_action_heading(cells: [Text]) -> Bool { cells.any(cell => heading_key(cell) == "action") }
 
-// The number of cells that this separator makes of the headings, or 0 if none of them is Action.
-fn count_headings(text: Str, separator: csv.Separator) -> Size {
+// Whether this separator makes one of the headings Action, and how many cells it makes of them.
+// With no Action, they only count if one has a list, so that a mistake in it can be quoted.
+fn count_headings(text: Str, separator: csv.Separator) -> (Bool, Size) {
   var reader = csv.reader(text, separator)
 
   // If the text can't be read with any separator, `read_lines` says why.
@@ -271,10 +291,12 @@ fn count_headings(text: Str, separator: csv.Separator) -> Size {
 
     cells = reader.row.map(cell => tidy(cell))
     if cells.all(cell => cell.is_empty()) { continue }
-    return if has_action_heading(cells) { cells.size } else { 0 }
+    has_action = has_action_heading(cells)
+    if has_action or cells.any(cell => starts_list(cell)) { return (has_action, cells.size) }
+    break
   }
 
-  0
+  (false, 0)
 }
 
 // Excel separates cells with semicolons in some countries. `csv.guess_separator` won't do, since it

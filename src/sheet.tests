@@ -313,6 +313,10 @@ test "bars before any bracket, and brackets before the list, are part of the que
     == [Question { text: name, answers: ["yes", "no"] }]
 }
 
+test "a list isn't blamed for a missing Action, whatever separates the cells" {
+  expect refusal("Q [a|b]{each(",", ";", "\t")}Do\na") == "row 1: no column is headed Action"
+}
+
 test "a cell may have brackets and bars that a heading couldn't" {
   expect read_table("Q,Action\nLoan [new] | Bill,Press [1 | 2").actions == ["Press [1 | 2"]
 }
