@@ -1,7 +1,7 @@
 # Notes
 
 ## Open questions about the spec
-- **Is a question that's named by `--first` asked even where its answer can't change the action?** Not here, since rule 4 always holds. So some callers may skip it, and one that never matters isn't in the chart at all. The ticket wants every call to open in the same way, but only forbids asking a named question late.
+- **Which spelling is drawn when only a later one keeps its number together?** The first, as for any texts that are the same. So if row 2 has `10 500` with an ordinary space and row 3 has it with a no-break space, an Arabic action still shows `500 10`, as row 2 does in the table.
 
 ## Rules that must always hold
 1. Whatever a caller answers, the chart leads to the action that the table gives. If the table gives none, it leads to "Not covered".
@@ -11,16 +11,21 @@
 5. The route that most calls take runs straight down the left, of the picture or of each page that it visits.
 6. The picture, and each page, can be followed: each answer's line leads to its own box, lines for different boxes never run together, and no box covers another box or a line.
 7. A table with no mistakes or conflicts gets a chart, and never an internal error. On paper it's refused only for a text that's too long for a page, and 200 characters never are.
-8. Writing N/A or a long dash in place of a blank answer changes neither the chart nor the conflicts, unless that column's heading lists it.
+8. Writing N/A or a long dash in place of a blank answer changes neither the chart nor the conflicts, unless that column's heading lists it. N/A and "Not applicable" are one name here.
 9. "Not covered" appears as an ending once at most, apart from rule 4's copies on paper, and only for callers whom no row fits.
 10. On paper, following the lines and references, every caller is asked the same questions, and reaches the same ending, as in the single picture. Each question box is drawn once, and a list that's continued isn't asking twice.
 11. Every reference leads to exactly one labelled question, and never to an earlier page.
 12. Nothing is drawn outside a page's margins of 10 mm, and no text is under 9 points.
 13. No route asks a question that's named by `--first` after one that isn't named, or after one that's named later.
 14. Every caller reaches the same ending with `--first` as without it.
+15. A dial code, or a number that's kept together, reads from the left in any text. If a right-to-left word interrupts a code, each unbroken run of digits, `*` and `#` does.
+16. Adding invisible characters to a heading changes no route or refusal. But Hangul's filler letters take room when they're drawn, as does a space that an invisible character keeps from merging, so by rule 12 they count toward a text that's too long for a page.
+17. A list in a question's or Action's heading is read whole, or the table is refused.
 
 ## Other rules
-- Questions, answers and actions that differ only in capitals, extra spaces, invisible characters or a curly apostrophe are the same, and the chart uses the first spelling. As answers, y and true mean yes, and n and false mean no.
+- Questions, answers and actions that differ only in capitals, extra spaces, their kind of space, invisible characters or a curly apostrophe are the same, and the chart uses the first spelling. As answers, y and true mean yes, and n and false mean no.
+- A no-break space is only kept between digits. Anywhere else, or beside an ordinary space, it becomes an ordinary one.
+- A heading with a broken list is refused even if it's Count or Notes. A character outside a cell's quotes is a mistake in the CSV, even if it's invisible.
 - A word that fits every answer is refused among several, as in `yes | any` or `yes | N/A`. N/A and long dashes are only blanks in a question's column, and a row that has nothing else is refused for having no action.
 - A caller may give an answer that the table never names, which is what "Anything else" is for. A column that has an answer called "Other" or "Anything else" isn't given another catch-all.
 - Cells may be separated by commas, semicolons or tabs, and only the row of headings decides which. Blank rows and wholly empty columns are ignored. A row with too many or too few cells is refused, and so is a second row of headings, even if only it lists the actions. Only the table's first mistake is reported, and a column that doesn't look like a question comes after any mistake in the rows.
@@ -31,7 +36,10 @@
 - Percentages are rounded to whole numbers, but a share below 1% is "under 1%", and one between 99% and 100% is "over 99%". A difference of less than one call in a million million counts as none there.
 - Between equally good questions, the one in the earlier column is usually asked. The same table always gives the same chart.
 - Answers that lead to the same box share a tab. Tabs are ordered to keep lines from crossing, so yes isn't always first.
-- A text whose letters are mostly Arabic, Hebrew or another right-to-left script reads from right to left, with its lines still against the left of its box. A code such as `*150*00#` in it reads from the left.
+- A text whose letters are mostly Arabic, Hebrew or another right-to-left script reads from right to left, with its lines still against the left of its box.
+- In any other text, a code after a right-to-left word is to the left of that word, as a number would be, unless the code has Latin letters. Stars or hashes by themselves, as in `**word**`, aren't a code there.
+- Direction marks that come in pairs cover every line of what's between them. U+202E counts as U+202B in a text that has a `*`, a `#` or a no-break space, so it can't reverse a code or a number.
+- N'Ko and Adlam digits are written from the right, so a number in them stays that way even if it's kept together. A dial code in them reads from the left.
 - The chart's own words are English, and its text widths are estimates for Arial. Wide letters may overrun a box, as 13 of œ in a row do. A page's margins allow for the wide letters of Latin, Greek and Cyrillic, and go by the estimates for other scripts.
 - Tables of tens of thousands of rows, or thousands of answers to a question, needn't be quick.
 - Each row that conflicts with earlier ones gets one report, with an example for the first of them and the numbers of the rest. Rows are numbered as in a spreadsheet.

@@ -1,5 +1,9 @@
 # Reviews
 
+Two of the bugs below are still open: the first review's bug 3, and the second review's bug 3. The
+others are fixed, within the limits that README.md gives. The owner has answered the questions: the
+other spelling of a listed N/A is now refused, and on the rest, the behavior stands.
+
 ## 2027-01-07, at e0914d5
 Four bugs, all outside what's proved. None is in `--first` or in dividing a chart into pages.
 
