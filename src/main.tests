@@ -570,3 +570,80 @@ test "a list that doesn't end its heading is refused, and the heading is quoted"
     expect report.starts_with("question-chart: row 1: \"Topic [Bill | PIN]?\" ")
   })
 }
+
+test "a table as Excel saves it is drawn with its busiest route down the left" with scenarios {
+  table = "\u{feff}Late?;Paid?;Action;Count\r\ntrue;Y;Refund;35\r\nN;yes;Wait;25\r\n"
+    + "-;FALSE;Try again;40\r\n"
+  with_tool(() => {
+    expect starting_with("Paid?", "", table)
+      == "The chart has 5 boxes. The average call is asked 1.6 questions.\n"
+    chart = read_file("chart") else panic("it's saved")
+    ending = chart.cut_text("<g class='action'><rect x='0' ").1 else panic("one is on the left")
+    expect ending.cut_text("</text>").0.contains(">Try again<")
+  })
+}
+
+test "a row that conflicts with several others names them all" with scenarios {
+  with_tool(() => {
+    expect refusal("Paid?,Late?,Action\nyes,,Wait\n,yes,wait\nyes,yes,Refund\n")
+      .contains("Row 4 also conflicts with row 3.")
+  })
+}
+
+test "pasted headings are refused in another order, and other capitals" with scenarios {
+  with_tool(() => {
+    expect refusal("Paid?,Action\nyes,Refund\nACTION,paid?\nWait,no\n")
+      .contains("row 3: it's another row of headings")
+  })
+}
+
+test "a case may have words from the headings, and Y and Yes are different endings" with scenarios {
+  table = """
+    Refund [yes | no],Needs?,Action [Y | Yes | Refund]
+    no,action,Refund
+    yes,action,y
+    ,advice,YES
+    """
+  with_tool(() => {
+    expect run_command("- --out chart.svg", input: table) == CommandResult {
+      stderr: "The chart has 6 boxes. The average call is asked 1.7 questions.\n",
+    }
+
+    expect read_file("chart.svg") is some(chart) and chart.contains(each(">Y<", ">Yes<"))
+  })
+}
+
+test "a broken list of actions is quoted, though semicolons separate the cells" with scenarios {
+  with_tool(() => {
+    expect refusal("Paid?;Action [Wait | Refund\nyes;Wait\n")
+      .contains("row 1: \"Action [Wait | Refund\"")
+  })
+}
+
+test "an Arabic action with a code and two numbers is drawn exactly so" with scenarios {
+  action =
+    "اطلب *150*00# ثم اتصل بالعميل على \u{202a}+255 22 123 4567\u{202c} وأعد 10\u{a0}500 فرنك"
+  lines = [
+    "<tspan x='10' y='24'>\u{202b}اطلب \u{202d}*150*00#\u{202c} ثم\u{202c}</tspan>",
+    "<tspan x='10' y='42'>\u{202b}اتصل بالعميل على\u{202c}</tspan>",
+    "<tspan x='10' y='60'>\u{202b}\u{202d}+255 22 123 4567\u{202c} وأعد\u{202c}</tspan>",
+    "<tspan x='10' y='78'>\u{202b}10\u{a0}500 فرنك\u{202c}</tspan>",
+  ]
+  with_tool(() => {
+    expect run_command("- --title Refunds", input: "Action\n{action}\n") == CommandResult {
+      stdout: """
+        <svg xmlns='http://www.w3.org/2000/svg' width='496' height='236' viewBox='0 0 496 236' font-family='Arial, Helvetica, Liberation Sans, sans-serif'>
+        <title>Refunds</title>
+        <rect width='496' height='236' fill='#ffffff'/>
+        <text font-size='24' font-weight='700' fill='#1c2733'><tspan x='28' y='52'>Refunds</tspan></text>
+        <text font-size='13' font-weight='400' fill='#5a6673'><tspan x='28' y='75'>There&#39;s nothing to ask, since every call ends the same way.</tspan></text>
+        <g transform='translate(28 98)'>
+        <g class='action'><rect x='0' y='0' width='192' height='110' rx='10' fill='#e6f4e4'/><text font-size='14' font-weight='400' fill='#1c2733'>{lines.join("")}</text><text font-size='13' font-weight='400' fill='#5a6673'><tspan x='10' y='97'>100% of calls</tspan></text><rect x='0' y='0' width='192' height='110' rx='10' fill='none' stroke='#0b5cad' stroke-width='3' stroke-dasharray='none'/></g>
+        </g>
+        </svg>
+
+        """,
+      stderr: "The chart has 1 box. The average call is asked 0.0 questions.\n",
+    }
+  })
+}
