@@ -6,12 +6,13 @@ import ./cases { Table }
 import ./chart { Chart }
 import ./division
 import ./document
+import ./first { WrongName }
 import ./graph { Graph }
 import ./layout { Layout }
 import ./original { Original }
 import ./paper { Frame, Paper }
 import ./picture
-import ./sheet { WrongName }
+import ./sheet
 import ./usage { Usage }
 
 // Turns a table of troubleshooting cases into a question chart, drawn as SVG.
@@ -111,7 +112,7 @@ fn run(options: Options) {
 
   // Nothing is drawn or saved until a chart has been made for the very names that were given.
   claim before write_chart(_, _) {
-    any sheet.find_questions(table, names) returned named {
+    any first.find_questions(table, names) returned named {
       names == options.first and Chart.new(table, named) returned _
     }
   }
@@ -121,7 +122,7 @@ fn run(options: Options) {
   }
 
   table = sheet.read_table(input) catch e { fail Failure { exit: :bad_table, message: e.message } }
-  named = sheet.find_questions(table, options.first) catch e {
+  named = first.find_questions(table, options.first) catch e {
     fail Failure { exit: :bad_input, message: explain(e, table) }
   }
 

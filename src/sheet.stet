@@ -2,58 +2,15 @@
 import csv
 import unicode
 import ./cases { Condition, Question, Row, Table, not_covered_text }
-import ./spacing
+import ./names { Names, answer_key, means_any_answer, name_key, tidy }
 
 // Something in the spreadsheet that the supervisor has to put right.
 pub data Mistake { message: Text }
 
 fn mistake(row: Size, problem: Str) -> Mistake { Mistake { message: "row {row}: {problem}" } }
 
-// Two names are the same if they have the same key. Pasted text often has invisible characters or a
-// curly apostrophe, and an agent couldn't tell it from what's typed.
-fn name_key(name: Str) -> Text {
-  var visible = ""
-  for letter in name.chars {
-    if unicode.is_default_ignorable(letter) { continue }
-    visible.push_char(if letter == '\u{2019}' { '\'' } else { letter })
-  }
-
-  unicode.name_key(unicode.words(visible).join(" "))
-}
-
-// Line breaks and runs of spaces in a cell are only there for the spreadsheet's looks. A cell that
-// looks blank is blank.
-fn tidy(cell: Str) -> Text {
-  if name_key(cell).is_empty() { "" } else { spacing.single_spaced(cell) }
-}
-
-// Two answers are the same if they have the same key.
-fn answer_key(answer: Str) -> Text {
-  key = name_key(answer)
-  match key[..] {
-    "y" | "true" => "yes"
-    "n" | "false" => "no"
-    else => key
-  }
-}
-
-fn means_any_answer(key: Str) -> Bool { key is "" | "-" | "*" | "any" }
-
-// Names in the order that they were first seen, each as it was first spelled.
-type Names { spellings: List<Text> = [], positions: Map<Text, Size> = Map() }
-  claim every _, position in @positions { position < @spellings.size }
-
-fn Names.add(edit self, key: Str, spelling: Str) -> Size {
-  claim result < @spellings.size and old @spellings.size <= @spellings.size
-
-  if @positions.get(key) is some(position) { return position }
-  @positions[key] = @spellings.size
-  @spellings.push(spelling)
-  @spellings.size - 1
-}
-
 // A question's column, with the answers that have been seen so far.
-type Column { at: Size, text: Text, answers: Names = Names {}, is_listed: Bool = false }
+type Column { at: Size, text: Text, answers: Names = Names(), is_listed: Bool = false }
 
 // Splits a cell such as "Airtime | Bill".
 fn split_answers(cell: Str, row: Size) -> List<Text> {
@@ -374,7 +331,7 @@ pub fn read_table(bytes: [u8]) -> Table {
   [first, _, ..] = lines
     else fail Mistake { message: "the table needs a row of headings, and at least one case" }
 
-  var header = read_header(first.cells, first.number), actions = Names {}, rows = List<Row>()
+  var header = read_header(first.cells, first.number), actions = Names(), rows = List<Row>()
   for line in lines[1..] {
     invariant every row in rows {
       row.action < actions.spellings.size
@@ -411,34 +368,4 @@ pub fn read_table(bytes: [u8]) -> Table {
   for column in header.columns { column.check_is_question(header.action_at, first.number) }
   questions = header.columns.map(column => column.question())
   Table { questions, actions: actions.spellings, rows }
-}
-
-// Why a name that was given for a question can't be used.
-pub type WrongName = unknown(Text) | repeated(Text)
-
-// Returns the question that each name stands for, comparing them as headings are compared.
-pub fn find_questions(table: Table, names: [Text]) -> List<Size> fails WrongName {
-  claim if succeeds {
-    result.size == names.size and every at, question in result {
-      question < table.questions.size
-        and name_key(table.questions[question].text) == name_key(names[at])
-    }
-  }
-
-  // The names are taken exactly when each is a question's, and no two are the same.
-  claim succeeds == every at, name in names {
-    (any question in table.questions { name_key(question.text) == name_key(name) })
-      and every earlier in 0..at { name_key(names[earlier]) != name_key(name) }
-  }
-
-  var found = List<Size>()
-  for name in names {
-    key = name_key(name)
-    at = table.questions.find_where(question => name_key(question.text) == key)
-      else fail WrongName.unknown(name)
-    if found.has(at) { fail WrongName.repeated(table.questions[at].text) }
-    found.push(at)
-  }
-
-  found
 }
