@@ -1,6 +1,7 @@
 // Decides which spellings of a question, an answer or an action are the same. A name's *key* is
 // what all of its spellings have in common.
 import unicode
+import ./mistake { Mistake }
 import ./spacing
 
 // Two names are the same if they have the same key. Pasted text often has invisible characters or a
@@ -33,6 +34,16 @@ pub fn answer_key(answer: Str) -> Text {
 
 pub fn means_any_answer(key: Str) -> Bool { key is "" | "-" | "*" | "any" }
 
+// Splits a cell, or a heading's list, such as "Airtime | Bill".
+pub fn split_answers(cell: Str, row: Size) -> List<Text> {
+  answers = cell.split('|').map(answer => tidy(answer))
+  if answers.any(answer => means_any_answer(name_key(answer))) {
+    fail Mistake.in_row(row, "each answer in \"{cell}\" needs a name other than -, * or any")
+  }
+
+  answers
+}
+
 // Names in the order that they were first seen, each as it was first spelled.
 pub type Names {
   pub readonly spellings: List<Text> = [],
@@ -44,6 +55,7 @@ pub fn Names.new() -> Names { Names {} }
 
 pub fn Names.add(edit self, key: Str, spelling: Str) -> Size {
   claim result < @spellings.size and old @spellings.size <= @spellings.size
+  claim @spellings == old @spellings or @spellings == old @spellings + [spelling]
 
   if @positions.get(key) is some(position) { return position }
   @positions[key] = @spellings.size

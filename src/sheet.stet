@@ -1,72 +1,20 @@
 // Reads the supervisor's spreadsheet, saved as CSV, into a table of cases.
 import csv
-import unicode
 import ./cases { Condition, Question, Row, Table, not_covered_text }
-import ./names { Names, answer_key, means_any_answer, name_key, tidy }
-
-// Something in the spreadsheet that the supervisor has to put right.
-pub data Mistake { message: Text }
-
-fn mistake(row: Size, problem: Str) -> Mistake { Mistake { message: "row {row}: {problem}" } }
+import ./heading { Heading }
+import ./mistake { Mistake }
+import ./names { Names, answer_key, means_any_answer, name_key, split_answers, tidy }
 
 // A question's column, with the answers that have been seen so far.
-type Column { at: Size, text: Text, answers: Names = Names(), is_listed: Bool = false }
+type Column { at: Size, text: Text, answers: Names, is_listed: Bool }
 
-// Splits a cell such as "Airtime | Bill".
-fn split_answers(cell: Str, row: Size) -> List<Text> {
-  answers = cell.split('|').map(answer => tidy(answer))
-  if answers.any(answer => means_any_answer(name_key(answer))) {
-    fail mistake(row, "each answer in \"{cell}\" needs a name other than -, * or any")
-  }
+// `listed` has the answers in its heading's list, if there is one.
+fn Column.new(at: Size, text: Str, listed: List<Text>?) -> Column {
+  claim result.at == at and result.is_listed == (listed is not none)
 
-  answers
-}
-
-fn is_unseen(letter: Char) -> Bool { letter.is_space() or unicode.is_default_ignorable(letter) }
-
-// A bar after an opening bracket can only be meant for a list.
-fn starts_list(heading: Str) -> Bool { heading.cut('[').1 is some(rest) and rest.has('|') }
-
-// Returns a heading's name, and the list in brackets if it ends with one. It only does if all of
-// its brackets pair up, and each bar after the first of them is between two of that list's entries.
-fn split_heading(heading: Str) -> (Str, Str?) {
-  (seen, _) = unicode.split_suffix_where(heading, is_unseen)
-  open = seen.strip_suffix("]") else return (heading, none)
-  var depth = 0, start: Size? = none, has_bar = false
-  for at, byte in open.bytes {
-    match byte {
-      '[' if depth > 0 => depth += 1
-      '[' if not has_bar => (depth, start) = (1, at)
-      ']' if depth > 0 => depth -= 1
-      '|' if start is none => {}
-      '|' if depth == 1 => has_bar = true
-      '[' | ']' | '|' => return (heading, none)
-      else => {}
-    }
-  }
-
-  if depth == 1 and has_bar and start is some(at) { return (open[..at], open[at + 1..]) }
-  (heading, none)
-}
-
-// Reads a heading such as "Did a message arrive?" or "What was bought? [Airtime | Bill]".
-fn read_heading(heading: Str, at: Size, row: Size) -> Column {
-  claim if succeeds { result.at == at }
-
-  // A list is never ignored.
-  claim if succeeds and starts_list(heading) { result.is_listed }
-
-  var column = Column { at, text: heading }
-  if split_heading(heading) is (text, some(list)) {
-    column = Column { at, text: tidy(text), is_listed: true }
-    for answer in split_answers(list, row) { _ = column.answers.add(answer_key(answer), answer) }
-  } else if starts_list(heading) {
-    rule = "its brackets have to pair up, with the list last, and a | only between its entries"
-    fail mistake(row, "\"{heading}\" can't be read as a heading with a list, since {rule}")
-  }
-
-  if column.text.is_empty() { fail mistake(row, "column {at + 1} has no question") }
-  column
+  var answers = Names()
+  for answer in listed else [] { _ = answers.add(answer_key(answer), answer) }
+  Column { at, text, answers, is_listed: listed is not none }
 }
 
 // N/A and its like stand for a blank, unless the heading lists them as answers. Where it lists N/A
@@ -99,14 +47,14 @@ fn Column.read_condition(edit self, cell: Str, row: Size) -> Condition {
   for answer in split_answers(cell, row) {
     key = answer_key(answer)
     if @takes_as_blank(key) {
-      fail mistake(
+      fail Mistake.in_row(
         row,
         "each answer in \"{cell}\" needs a name other than {answer}, unless the heading lists it",
       )
     }
 
     if @is_listed and not @answers.positions.has(key) {
-      fail mistake(row, "\"{answer}\" isn't one of the answers listed for \"{@text}\"")
+      fail Mistake.in_row(row, "\"{answer}\" isn't one of the answers listed for \"{@text}\"")
     }
 
     allowed.push_unique(@answers.add(key, answer))
@@ -132,7 +80,7 @@ fn Column.check_is_question(self, action_at: Size, row: Size) {
   }
 
   ways_out = "head it Count, head it Notes, or add a question mark"
-  fail mistake(row, "\"{@text}\" doesn't look like a question, as {reason}, so {ways_out}")
+  fail Mistake.in_row(row, "\"{@text}\" doesn't look like a question, as {reason}, so {ways_out}")
 }
 
 // Adds the answers that a caller could give though no row names them, so that the chart has
@@ -156,9 +104,9 @@ fn Column.question(self) -> Question {
 type ActionList { by_key: Map<Text, Text> }
   claim every key, action in @by_key { name_key(action) == key }
 
-fn read_action_list(heading: Str, row: Size) -> ActionList? {
+fn ActionList.new(listed: [Text]) -> ActionList {
   var by_key = Map<Text, Text>()
-  for action in split_answers(try split_heading(heading).1, row) {
+  for action in listed {
     key = name_key(action)
     if not by_key.has(key) { by_key[key] = action }
   }
@@ -168,99 +116,121 @@ fn read_action_list(heading: Str, row: Size) -> ActionList? {
 
 type Header { columns: List<Column>, action_at: Size, listed_actions: ActionList?, count_at: Size? }
 
-fn read_header(cells: [Text], row: Size) -> Header {
+fn read_header(headings: [Heading], row: Size) -> Header {
   claim if succeeds {
-    result.action_at < cells.size
-      and (result.count_at is not some(at) or at < cells.size)
-      and every column in result.columns { column.at < cells.size }
+    result.action_at < headings.size
+      and (result.count_at is not some(at) or at < headings.size)
+      and every column in result.columns { column.at < headings.size }
+  }
+
+  // Neither a question's list nor Action's is ever ignored.
+  claim if succeeds {
+    (every column in result.columns { column.is_listed or not headings[column.at].starts_list() })
+      and (result.listed_actions is not none or not headings[result.action_at].starts_list())
   }
 
   var columns = List<Column>(), action_at: Size? = none, count_at: Size? = none
-  var seen = Set<Text>()
-  for at, cell in cells {
+  var listed_actions: ActionList? = none, seen = Set<Text>()
+  for at, heading in headings {
     // Spreadsheets often save empty columns. A row that has something in one is refused later.
-    if cell.is_empty() { continue }
+    if heading.text.is_empty() { continue }
 
-    column = read_heading(cell, at, row)
-    key = name_key(column.text)
-    if key == "notes" { continue }
-    if not seen.add(key) {
-      fail mistake(row, "two columns are headed \"{column.text}\"")
+    listed = heading.entries(row)
+    name = tidy(heading.name)
+    if name.is_empty() { fail Mistake.in_row(row, "column {at + 1} has no question") }
+    if heading.key == "notes" { continue }
+    if not seen.add(heading.key) {
+      fail Mistake.in_row(row, "two columns are headed \"{name}\"")
     }
 
-    match key[..] {
-      "action" => action_at = at
-      "count" => count_at = at
-      else => columns.push(column)
+    if heading.is_action() {
+      action_at = at
+      listed_actions = listed.map(actions => ActionList(actions))
+    } else if heading.key == "count" {
+      count_at = at
+    } else {
+      columns.push(Column(at, name, listed))
     }
   }
 
-  action = action_at else fail mistake(row, "no column is headed Action")
-  listed_actions = read_action_list(cells[action], row)
+  action = action_at else fail Mistake.in_row(row, "no column is headed Action")
   Header { columns, action_at: action, listed_actions, count_at }
 }
 
 // Returns the action as the heading's list spells it, if there is one.
 fn Header.read_action(self, cell: Str, row: Size) -> Text {
-  if cell.is_empty() { fail mistake(row, "it has no action") }
+  if cell.is_empty() { fail Mistake.in_row(row, "it has no action") }
 
   key = name_key(cell)
   if key == name_key(not_covered_text) {
     ways_out = "leave the row out, or write what the agent should do"
-    fail mistake(row, "\"{cell}\" is what the chart says where no row fits, so {ways_out}")
+    fail Mistake.in_row(row, "\"{cell}\" is what the chart says where no row fits, so {ways_out}")
   }
 
   listed = @listed_actions else return cell
   listed.by_key.get(key)
-    else fail mistake(row, "\"{cell}\" isn't one of the actions listed in the heading")
+    else fail Mistake.in_row(row, "\"{cell}\" isn't one of the actions listed in the heading")
 }
 
 fn read_count(cell: Str, row: Size) -> u64 {
-  cell.to_u64() else fail mistake(row, "the count has to be a whole number, not \"{cell}\"")
+  cell.to_u64() else fail Mistake.in_row(row, "the count has to be a whole number, not \"{cell}\"")
 }
 
 // The cells of a row that isn't blank.
 type Line { number: Size, cells: List<Text> }
 
-// Lists that were pasted together bring their own headings, perhaps in another order.
-fn repeats_headings(line: Line, headings: [Text], action_at: Size) -> Bool {
-  action = line.cells.get(action_at) else return false
-  if line.cells.any(cell => heading_key(cell) == "action" and split_heading(cell).1 is not none) {
-    return headings.any(heading => heading_key(heading) == heading_key(action))
-  }
+// Tables that were pasted together bring their own headings, perhaps in another order. Then some
+// cell says Action, and the cell in the Action column is one of the first row's headings.
+fn repeats_headings(line: Line, headings: [Heading], action_at: Size) -> Bool {
+  cells = line.cells.map(cell => Heading(cell))
+  if not cells.any(cell => cell.is_action()) { return false }
+  in_action_column = cells.get(action_at) else return false
 
-  has_action_heading(line.cells) and headings.any(heading => name_key(heading) == name_key(action))
+  // A real case can have the answer "action", and the action "Refund" where a column is headed
+  // "Refund [yes | no]". So the lists have to match too, unless the row has a list of actions,
+  // which shows that it's no case.
+  if cells.any(cell => cell.is_action() and cell.has_list()) {
+    headings.any(heading => heading.key == in_action_column.key)
+  } else {
+    headings.any(heading => name_key(heading.text) == name_key(in_action_column.text))
+  }
 }
 
-// A heading's key, without any list that it ends with.
-fn heading_key(heading: Str) -> Text { name_key(split_heading(heading).0) }
+// What one separator makes of the first row that isn't blank.
+type Trial { separator: csv.Separator, cell_count: Size, has_action: Bool, starts_list: Bool }
 
-fn has_action_heading(cells: [Text]) -> Bool { cells.any(cell => heading_key(cell) == "action") }
-
-// Whether this separator makes one of the headings Action, and how many cells it makes of them.
-// With no Action, they only count if one has a list, so that a mistake in it can be quoted.
-fn count_headings(text: Str, separator: csv.Separator) -> (Bool, Size) {
+// Returns none if there's no such row, or it can't be read. If that's so with every separator,
+// `read_lines` says why.
+fn try_separator(text: Str, separator: csv.Separator) -> Trial? {
   var reader = csv.reader(text, separator)
-
-  // If the text can't be read with any separator, `read_lines` says why.
   while (reader.next() catch _ { false }) {
     decreases reader.remaining().size
 
     cells = reader.row.map(cell => tidy(cell))
     if cells.all(cell => cell.is_empty()) { continue }
-    has_action = has_action_heading(cells)
-    if has_action or cells.any(cell => starts_list(cell)) { return (has_action, cells.size) }
-    break
+    headings = cells.map(cell => Heading(cell))
+    return Trial {
+      separator,
+      cell_count: cells.size,
+      has_action: headings.any(heading => heading.is_action()),
+      starts_list: headings.any(heading => heading.starts_list()),
+    }
   }
 
-  (false, 0)
+  none
 }
 
 // Excel separates cells with semicolons in some countries. `csv.guess_separator` won't do, since it
 // can take the bars between answers for separators.
 fn find_separator(text: Str) -> csv.Separator {
   separators: [csv.Separator; 3] = [',', ';', '\t']
-  separators.max_by(separator => count_headings(text, separator)) else ','
+  trials = separators.filter_map(separator => try_separator(text, separator))
+  var likely = trials.filter(trial => trial.has_action)
+
+  // A heading whose list is broken isn't seen to be Action. The table will be refused, but it takes
+  // the right separator to quote just that heading.
+  if likely.is_empty() { likely = trials.filter(trial => trial.starts_list) }
+  likely.max_by(trial => trial.cell_count)?.separator else ','
 }
 
 fn read_lines(text: Str) -> List<Line> {
@@ -279,19 +249,19 @@ fn read_lines(text: Str) -> List<Line> {
 }
 
 // A cell that's missing, or has no heading, usually means that the others have slipped sideways.
-fn check_shape(line: Line, headings: [Text]) {
+fn check_shape(line: Line, headings: [Heading]) {
   claim if succeeds { line.cells.size == headings.size }
 
   if line.cells.size != headings.size {
-    fail mistake(
+    fail Mistake.in_row(
       line.number,
       "it has {line.cells.size.with_noun("cell", "cells")}, but the first row has {headings.size}",
     )
   }
 
   for at, cell in line.cells {
-    if headings[at].is_empty() and not cell.is_empty() {
-      fail mistake(line.number, "column {at + 1} has no heading")
+    if headings[at].text.is_empty() and not cell.is_empty() {
+      fail Mistake.in_row(line.number, "column {at + 1} has no heading")
     }
   }
 }
@@ -331,7 +301,8 @@ pub fn read_table(bytes: [u8]) -> Table {
   [first, _, ..] = lines
     else fail Mistake { message: "the table needs a row of headings, and at least one case" }
 
-  var header = read_header(first.cells, first.number), actions = Names(), rows = List<Row>()
+  headings = first.cells.map(cell => Heading(cell))
+  var header = read_header(headings, first.number), actions = Names(), rows = List<Row>()
   for line in lines[1..] {
     invariant every row in rows {
       row.action < actions.spellings.size
@@ -343,14 +314,14 @@ pub fn read_table(bytes: [u8]) -> Table {
 
     invariant every action in actions.spellings { name_key(action) != name_key(not_covered_text) }
 
-    if repeats_headings(line, first.cells, header.action_at) {
-      fail mistake(
+    if repeats_headings(line, headings, header.action_at) {
+      fail Mistake.in_row(
         line.number,
         "it's another row of headings, and only the first row can have those",
       )
     }
 
-    check_shape(line, first.cells)
+    check_shape(line, headings)
     conditions = read_conditions(edit header.columns, line)
     action = header.read_action(line.cells[header.action_at], line.number)
     rows.push(Row {

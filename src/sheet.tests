@@ -1,3 +1,5 @@
+import unicode
+
 fn answers_of(text: Str) -> List<Text> { read_table(text).questions[0].answers }
 
 fn refusal(text: [u8]) -> Text {
