@@ -1,104 +1,10 @@
 // Reads the supervisor's spreadsheet, saved as CSV, into a table of cases.
-import csv
-import ./cases { Condition, Question, Row, Table, not_covered_text }
+import ./cases { Condition, Row, Table, not_covered_text }
+import ./column { Column }
 import ./heading { Heading }
+import ./lines { Line, read_lines }
 import ./mistake { Mistake }
-import ./names { Names, answer_key, means_any_answer, name_key, split_answers, tidy }
-
-// A question's column, with the answers that have been seen so far.
-type Column { at: Size, text: Text, answers: Names, is_listed: Bool }
-
-// `listed` has the answers in its heading's list, if there is one.
-fn Column.new(at: Size, text: Str, listed: List<Text>?) -> Column {
-  claim result.at == at and result.is_listed == (listed is not none)
-
-  var answers = Names()
-  for answer in listed else [] { _ = answers.add(answer_key(answer), answer) }
-  Column { at, text, answers, is_listed: listed is not none }
-}
-
-// N/A and its like stand for a blank, unless the heading lists them as answers. Where it lists N/A
-// in one spelling, the other was probably meant for that answer.
-fn Column.takes_as_blank(self, key: Str) -> Bool {
-  known = @answers.positions
-  match key {
-    "n/a" | "not applicable" => not known.has("n/a") and not known.has("not applicable")
-    "–" | "—" => not known.has(key)
-    else => means_any_answer(key)
-  }
-}
-
-spec fn mean_the_same(key: Str, other: Str) -> Bool {
-  key == other or (key is "n/a" | "not applicable" and other is "n/a" | "not applicable")
-}
-
-fn Column.read_condition(edit self, cell: Str, row: Size) -> Condition {
-  claim @at == old @at and @answers.spellings.size >= old @answers.spellings.size
-  claim if succeeds { result.is_within(@answers.spellings.size) }
-
-  // A cell that could mean one of the column's answers is never taken to fit every caller.
-  claim if succeeds and result is :anything and not means_any_answer(name_key(cell)) {
-    every key, _ in @answers.positions { not mean_the_same(key, name_key(cell)) }
-  }
-
-  if @takes_as_blank(name_key(cell)) { return :anything }
-
-  var allowed = List<Size>()
-  for answer in split_answers(cell, row) {
-    key = answer_key(answer)
-    if @takes_as_blank(key) {
-      fail Mistake.in_row(
-        row,
-        "each answer in \"{cell}\" needs a name other than {answer}, unless the heading lists it",
-      )
-    }
-
-    if @is_listed and not @answers.positions.has(key) {
-      fail Mistake.in_row(row, "\"{answer}\" isn't one of the answers listed for \"{@text}\"")
-    }
-
-    allowed.push_unique(@answers.add(key, answer))
-  }
-
-  :one_of(allowed)
-}
-
-// The second is the Arabic one, and the third is the Chinese and Japanese one.
-fn is_question_mark(letter: Char) -> Bool { letter is '?' | '\u{61f}' | '\u{ff1f}' }
-
-// Counts, case numbers or comments would be put to the caller, and would hide conflicts by telling
-// the rows apart. This needs all of the column's answers. `row` is the row of headings.
-fn Column.check_is_question(self, action_at: Size, row: Size) {
-  if @is_listed or @text.chars.any(is_question_mark) or @answers.spellings.is_empty() { return }
-
-  reason = if @at > action_at {
-    "it's to the right of Action"
-  } else if @answers.positions.all((key, _) => key.bytes.all(byte => byte.is_digit())) {
-    "its answers are all whole numbers"
-  } else {
-    return
-  }
-
-  ways_out = "head it Count, head it Notes, or add a question mark"
-  fail Mistake.in_row(row, "\"{@text}\" doesn't look like a question, as {reason}, so {ways_out}")
-}
-
-// Adds the answers that a caller could give though no row names them, so that the chart has
-// somewhere to send that caller.
-fn Column.question(self) -> Question {
-  claim never panics
-  claim result.answers.size >= @answers.spellings.size
-
-  var answers = @answers
-  if answers.positions.all((key, _) => key[..] is "yes" | "no") {
-    _ = answers.add("yes", "yes")
-    _ = answers.add("no", "no")
-  } else if not @is_listed and not answers.positions.has("other") {
-    _ = answers.add("anything else", "Anything else")
-  }
-
-  Question { text: @text, answers: answers.spellings }
-}
+import ./names { Names, name_key, tidy }
 
 // The actions that a heading lists. They aren't keyed as answers are, so Y and Yes differ.
 type ActionList { by_key: Map<Text, Text> }
@@ -176,9 +82,6 @@ fn read_count(cell: Str, row: Size) -> u64 {
   cell.to_u64() else fail Mistake.in_row(row, "the count has to be a whole number, not \"{cell}\"")
 }
 
-// The cells of a row that isn't blank.
-type Line { number: Size, cells: List<Text> }
-
 // Tables that were pasted together bring their own headings, perhaps in another order. Then some
 // cell says Action, and the cell in the Action column is one of the first row's headings.
 fn repeats_headings(line: Line, headings: [Heading], action_at: Size) -> Bool {
@@ -193,58 +96,6 @@ fn repeats_headings(line: Line, headings: [Heading], action_at: Size) -> Bool {
     headings.any(heading => heading.key == in_action_column.key)
   } else {
     headings.any(heading => name_key(heading.text) == name_key(in_action_column.text))
-  }
-}
-
-// What one separator makes of the first row that isn't blank.
-type Trial { separator: csv.Separator, cell_count: Size, has_action: Bool, starts_list: Bool }
-
-// Returns none if there's no such row, or it can't be read. If that's so with every separator,
-// `read_lines` says why.
-fn try_separator(text: Str, separator: csv.Separator) -> Trial? {
-  var reader = csv.reader(text, separator)
-  while (reader.next() catch _ { false }) {
-    decreases reader.remaining().size
-
-    cells = reader.row.map(cell => tidy(cell))
-    if cells.all(cell => cell.is_empty()) { continue }
-    headings = cells.map(cell => Heading(cell))
-    return Trial {
-      separator,
-      cell_count: cells.size,
-      has_action: headings.any(heading => heading.is_action()),
-      starts_list: headings.any(heading => heading.starts_list()),
-    }
-  }
-
-  none
-}
-
-// Excel separates cells with semicolons in some countries. `csv.guess_separator` won't do, since it
-// can take the bars between answers for separators.
-fn find_separator(text: Str) -> csv.Separator {
-  separators: [csv.Separator; 3] = [',', ';', '\t']
-  trials = separators.filter_map(separator => try_separator(text, separator))
-  var likely = trials.filter(trial => trial.has_action)
-
-  // A heading whose list is broken isn't seen to be Action. The table will be refused, but it takes
-  // the right separator to quote just that heading.
-  if likely.is_empty() { likely = trials.filter(trial => trial.starts_list) }
-  likely.max_by(trial => trial.cell_count)?.separator else ','
-}
-
-fn read_lines(text: Str) -> List<Line> {
-  var reader = csv.reader(text, find_separator(text)), lines = List<Line>()
-  loop {
-    decreases reader.remaining().size
-
-    has_row = reader.next() catch e { fail Mistake { message: "{e}" } }
-    if not has_row { return lines }
-
-    cells = reader.row.map(cell => tidy(cell))
-    if cells.any(cell => not cell.is_empty()) {
-      lines.push(Line { number: reader.row_number, cells })
-    }
   }
 }
 

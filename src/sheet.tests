@@ -1,4 +1,5 @@
 import unicode
+import ./cases { Question }
 
 fn answers_of(text: Str) -> List<Text> { read_table(text).questions[0].answers }
 
