@@ -3,7 +3,7 @@
 import unicode
 import unicode/wrapping
 import ./amount { Amount }
-import ./direction
+import ./marks
 
 // In hundredths of the font's size.
 fn letter_width(letter: Char) -> u8 {
@@ -59,7 +59,7 @@ pub fn wrap(text: Str, font_size: u8, room: Amount) -> List<Text> {
   claim terminates
 
   lines = wrapping.at_spaces(text, F64(room), word => F64(width(word, font_size)))
-  direction.carry_spans(lines.flat_map(line => if width(line, font_size) > 2 * room {
+  marks.carry_spans(lines.flat_map(line => if width(line, font_size) > 2 * room {
     cut_up(line, font_size, room)
   } else {
     [line]
@@ -129,10 +129,10 @@ pub fn wrap_strictly(text: Str, font_size: u8, room: Amount) -> List<Text> {
 
   // Words that are nearly as long as a line can leave most lines nearly empty. Then the text is cut
   // wherever a line is full, so that there's a limit to how tall a short text can be.
-  if by_words.size <= 3 { return direction.carry_spans(by_words) }
+  if by_words.size <= 3 { return marks.carry_spans(by_words) }
   by_letters = cut_strictly(text, font_size, room)
   is_too_tall = by_words.size > by_letters.size * 3 / 2 + 1
-  direction.carry_spans(if is_too_tall { by_letters } else { by_words })
+  marks.carry_spans(if is_too_tall { by_letters } else { by_words })
 }
 
 expect wrap("Ask the caller to try again", 14, 100) == ["Ask the caller", "to try again"]
