@@ -1,4 +1,5 @@
-// Adds the invisible marks that tell a viewer which way each part of a line runs.
+// Adds the invisible marks that tell a viewer which way each part of a line runs. A dial code such
+// as *150*00# has to read from the left in any language, and so does a number that's kept together.
 import unicode
 import ./marks {
   Context, Lean, block_lean, can_reverse, is_right_to_left_letter, is_span_mark, isolate_end,
@@ -6,16 +7,11 @@ import ./marks {
 }
 import ./spacing
 
-// The right-to-left scripts that are in everyday use.
-fn is_right_to_left(letter: Char) -> Bool {
-  unicode.script(letter) is :arabic | :hebrew | :thaana | :nko | :adlam | :syriac | :hanifi_rohingya
-}
-
 // These marks set the direction of the text between them.
 fn right_to_left(text: Str) -> Text { "{right_embedding}{text}{span_end}" }
 
-// It steps aside for each of the text's own marks, so that they still pair up. The invisible letter
-// after each keeps two spans that touch from running together.
+// The override steps aside for each of the text's own marks, so that they still pair up. The
+// invisible letter after each keeps two spans that touch from running together.
 fn left_to_right(text: Str) -> Text {
   var marked = "{left_override}"
   for letter in text.chars {
@@ -29,67 +25,108 @@ fn left_to_right(text: Str) -> Text {
   "{marked}{span_end}"
 }
 
+// Makes `run` read from the left. With the last letter's lean on both sides, it takes the place
+// that a plain number would. An isolate can't overlap a span, so a run with a mark in it does
+// without.
+fn set_apart(run: Str, before: Lean, after: Lean) -> Text {
+  if run.chars.any(is_span_mark) { return left_to_right(run) }
+  "{before.mark}{left_isolate}{left_to_right(run)}{isolate_end}{after.mark}"
+}
+
 fn is_on_keypad(letter: Char) -> Bool { letter is '*' | '#' or unicode.is_digit(letter) }
 
-// Makes `keys` read from the left. With the last letter's lean on both sides, they take the place
-// that a plain number would. An isolate can't overlap a span, so keys with one among them do
-// without.
-fn set_apart(keys: Str, before: Lean, after: Lean) -> Text {
-  if keys.chars.any(is_span_mark) { return left_to_right(keys) }
-  "{before.mark}{left_isolate}{left_to_right(keys)}{isolate_end}{after.mark}"
-}
+// A part of a word that's all right-to-left letters, or has none. Its *run* is what may be a code
+// or a number. That goes from the first character that's on a keypad to the last, with any letters
+// that touch them, as in *150*PIN, and it may be empty.
+type Stretch { before: Text, run: Text, after: Text }
 
-// The keys run from the first character that's on a keypad to the last, with any letters that touch
-// them, as in *150*PIN. Returns what's before them, the keys, and what's after.
-fn split_keys(part: Str) -> (Text, Text, Text) {
-  (before, rest) = unicode.split_prefix_where(part, letter => not is_on_keypad(letter))
-  if rest.is_empty() { return (part, "", "") }
+fn Stretch.new(text: Str) -> Stretch {
+  (before, rest) = unicode.split_prefix_where(text, letter => not is_on_keypad(letter))
+  if rest.is_empty() { return Stretch { before, run: "", after: "" } }
 
-  (keys, after) = unicode.split_suffix_where(rest, letter => not is_on_keypad(letter))
+  (middle, after) = unicode.split_suffix_where(rest, letter => not is_on_keypad(letter))
   (start, first_word) = unicode.split_suffix_where(before, unicode.is_letter)
   (last_word, end) = unicode.split_prefix_where(after, unicode.is_letter)
-  (start, "{first_word}{keys}{last_word}", end)
+  Stretch { before: start, run: "{first_word}{middle}{last_word}", after: end }
 }
+
+fn Stretch.has_any(self, is_wanted: fn(Char) -> Bool) -> Bool {
+  @before.chars.any(is_wanted) or @run.chars.any(is_wanted) or @after.chars.any(is_wanted)
+}
+
+fn Stretch.has_star_or_hash(self) -> Bool { @run.has('*') or @run.has('#') }
 
 // Stars or hashes that are by themselves, as for emphasis, read the same from either side.
-fn is_only_punctuation(part: Str) -> Bool {
-  not part.chars.any(letter => unicode.is_letter(letter) or unicode.is_digit(letter))
-    and not (part.has('*') and part.has('#'))
+fn Stretch.is_code(self) -> Bool {
+  (@run.has('*') and @run.has('#'))
+    or (@has_star_or_hash() and (@has_any(unicode.is_letter) or @has_any(unicode.is_digit)))
 }
 
-// Marks the codes and numbers in a word, in each stretch between its right-to-left letters. A code
-// such as *150*00# is dialed from the left in any language. A no-break space is nearly always
+// How the runs of a word's code follow each other, where right-to-left letters interrupt it. They
+// all go the way that the first did, or two of them could end up touching.
+type Course = not_begun | from_the_left | from_the_right
+
+// From the right, even a lone star has to be held in its place. A no-break space is nearly always
 // enough for a number, so that only gets marks where it isn't.
-fn mark_word(edit context: Context, word: Str, is_reversed: Bool) -> Text {
-  letters = word.char_list()
-  parts = letters.chunks_by(is_right_to_left_letter).map(chunk => Text.from_chars(chunk))
-  is_unbroken = parts.count(part => part.chars.any(is_on_keypad)) == 1
+fn Course.needs_marks(self, stretch: Stretch) -> Bool {
+  stretch.is_code()
+    or (self is :from_the_right and stretch.has_star_or_hash())
+    or spacing.has_weak_joint(stretch.run)
+}
 
-  // The rest of an interrupted code goes the way that it began, or its runs could end up touching.
-  var marked = "", code_lean: Lean? = none
-  for part in parts {
-    (before, keys, after) = split_keys(part)
-    context.read(before)
+// Sets apart each run that needs it, in the place that a plain number would take.
+fn mark_runs(edit context: Context, stretches: [Stretch]) -> Text {
+  var marked = "", course: Course = :not_begun
+  for stretch in stretches {
+    context.read(stretch.before)
 
-    // Keys that run on into a Latin word have to stay beside it.
-    lean: Lean = if part.chars.any(unicode.is_letter) { :left } else { context.lean }
-    has_sign = keys.has('*') or keys.has('#')
-    is_code = has_sign and (code_lean is some(:right | :arabic) or not is_only_punctuation(part))
-    if is_code and code_lean is none { code_lean = lean }
-
-    own = if has_sign and is_unbroken and is_reversed {
-      left_to_right(keys)
-    } else if is_code or spacing.has_weak_joint(keys) {
-      set_apart(keys, if code_lean == :left { :left } else { lean }, lean)
-    } else {
-      keys
+    // A run that goes on into a Latin word has to stay beside it.
+    lean: Lean = if stretch.has_any(unicode.is_letter) { :left } else { context.lean }
+    if course is :not_begun and stretch.is_code() {
+      course = if lean is :left { :from_the_left } else { :from_the_right }
     }
 
-    context.read(own + after)
-    marked.add("{before}{own}{after}")
+    run = if course.needs_marks(stretch) {
+      set_apart(stretch.run, if course is :from_the_left { :left } else { lean }, lean)
+    } else {
+      stretch.run
+    }
+
+    context.read(run + stretch.after)
+    marked.add("{stretch.before}{run}{stretch.after}")
   }
 
   marked
+}
+
+// Returns the word with its code marked to stand as a Latin word does, or none unless it has just
+// one run, with a star or a hash.
+fn mark_whole_code(stretches: [Stretch]) -> Text? {
+  if stretches.count(stretch => not stretch.run.is_empty()) != 1 { return none }
+  code_at = try stretches.find_where(stretch => stretch.has_star_or_hash())
+  var marked = ""
+  for at, stretch in stretches {
+    run = if at == code_at { left_to_right(stretch.run) } else { "" }
+    marked.add("{stretch.before}{run}{stretch.after}")
+  }
+
+  marked
+}
+
+fn mark_word(edit context: Context, word: Str, is_reversed: Bool) -> Text {
+  letters = word.char_list()
+  stretches =
+    letters.chunks_by(is_right_to_left_letter).map(chunk => Stretch(Text.from_chars(chunk)))
+
+  // In a reversed text, a whole code can stand as a Latin word does, since the line's own direction
+  // keeps the Arabic words on either side in order. In any other text a Latin word would make those
+  // words swap sides, so there the code has to stand as a number does.
+  if is_reversed and mark_whole_code(stretches) is some(marked) {
+    context.read(marked)
+    return marked
+  }
+
+  mark_runs(edit context, stretches)
 }
 
 // An embedding leaves groups of Arabic digits running from the right, so around a number it becomes
@@ -122,18 +159,32 @@ fn mark_line(line: Str, is_reversed: Bool) -> Text {
 }
 
 // A viewer lays each line out from left to right, which scrambles the codes and Latin names in an
-// Arabic sentence. So if most of a text's letters run the other way, each line is marked to say so.
-// Either way, each code, and each number that's kept together, is made to read from the left.
+// Arabic sentence. So a text is *reversed* if most of its letters run the other way. Only the
+// scripts that are in everyday use count toward that.
+fn should_reverse(lines: [Text]) -> Bool {
+  letters = lines.flat_map(line => line.char_list()).filter(letter => unicode.is_letter(letter))
+  in_favor = letters.count(letter => {
+    unicode.script(letter) is :arabic | :hebrew | :thaana | :nko | :adlam | :syriac
+      | :hanifi_rohingya
+  })
+
+  in_favor > letters.size / 2
+}
+
+fn may_have_code_or_kept_number(line: Str) -> Bool {
+  line.has('*') or line.has('#') or line.chars.any(spacing.is_no_break)
+}
+
+// Marks each of a text's lines with its direction if the text is reversed, and either way makes its
+// codes and kept numbers read from the left. No span of the text's own may run on from one line to
+// the next, which `marks.carry_spans` sees to.
 pub fn with_direction(lines: [Text]) -> List<Text> {
   if not lines.any(line => line.chars.any(can_reverse)) { return lines }
 
-  letters = lines.flat_map(line => line.char_list()).filter(letter => unicode.is_letter(letter))
-  is_reversed = letters.count(letter => is_right_to_left(letter)) > letters.size / 2
-
   // An override would reverse even the plainest piece of a code or a number, unlike an embedding.
-  has_keys =
-    lines.any(line => line.has('*') or line.has('#') or line.chars.any(spacing.is_no_break))
-  opener = if has_keys { right_embedding } else { right_override }
+  is_at_risk = lines.any(line => may_have_code_or_kept_number(line))
+  opener = if is_at_risk { right_embedding } else { right_override }
+  is_reversed = should_reverse(lines)
   lines.map(line => mark_line(line.replace("{right_override}", "{opener}"), is_reversed))
 }
 
