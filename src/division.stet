@@ -296,7 +296,7 @@ fn Job.lone_ending(self) -> Excerpt {
   if Excerpt.new(@whole.graph, [0], @marker, room) is some(usual) { return usual }
 
   text = @whole.items[0].text
-  lines = lettering.wrap_strictly(text, cards.font_size, amount.of(room.width - 2 * cards.padding))
+  lines = lettering.wrap(text, cards.font_size, amount.of(room.width - 2 * cards.padding), :strict)
   var wide = @whole.graph
   wide.cards[0].lines = lines
   wide.cards[0].width = room.width

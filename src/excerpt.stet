@@ -137,7 +137,7 @@ pub data Room { width: Amount, height: Amount }
 const line_overhang = 4
 
 fn Room.holds_words(self, lines: [Text], size: u8, left: Int) -> Bool {
-  lines.all(line => left + padding + lettering.safe_width(line, size) <= @width)
+  lines.all(line => left + padding + lettering.width(line, size, :strict) <= @width)
 }
 
 fn Room.holds_box(self, placed: Placed) -> Bool {

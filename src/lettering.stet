@@ -5,6 +5,27 @@ import unicode/wrapping
 import ./amount { Amount }
 import ./marks
 
+// A text may overrun its box a little, but not a page's margin. So it's fitted loosely in a box,
+// and strictly where there's no space to spare. These are all of the differences.
+pub type Fit = loose | strict
+
+fn Fit.allows_for_wide_letters(self) -> Bool { self is :strict }
+
+// Otherwise the widths of a line's words add up to exactly the line's.
+fn Fit.rounds_each_word_up(self) -> Bool { self is :loose }
+
+// A word such as a USSD code is easier to read out whole, so a box may double in width for it.
+fn Fit.longest_word(self, room: Amount) -> Int {
+  if self is :loose { 2 * room } else { room }
+}
+
+// There's no limit to how many letters can be joined into one grapheme.
+fn Fit.cuts_graphemes(self) -> Bool { self is :strict }
+
+// Words that are nearly as long as a line can leave most lines nearly empty. Cutting such a text
+// wherever a line is full puts a limit on how tall a short text can be.
+fn Fit.limits_height(self) -> Bool { self is :strict }
+
 // In hundredths of the font's size.
 fn letter_width(letter: Char) -> u8 {
   match letter {
@@ -25,47 +46,6 @@ fn letter_width(letter: Char) -> u8 {
   }
 }
 
-// In pixels.
-pub fn width(text: Str, font_size: u8) -> Amount {
-  var hundredths: Amount = 0
-  for letter in text.chars {
-    hundredths = amount.of(hundredths + Int(letter_width(letter)) * font_size)
-  }
-
-  hundredths.ceil_div(100)
-}
-
-pub fn widest(lines: [Text], font_size: u8) -> Amount {
-  lines.map(line => width(line, font_size)).max() else 0
-}
-
-fn cut_up(line: Str, font_size: u8, room: Amount) -> List<Text> {
-  var pieces = List<Text>(), piece = ""
-  for grapheme in unicode.graphemes(line) {
-    if not piece.is_empty() and width("{piece}{grapheme}", font_size) > room {
-      pieces.push(replace(edit piece, ""))
-    }
-
-    piece.add(grapheme)
-  }
-
-  pieces + [piece]
-}
-
-// Breaks text at its spaces, into lines that fit in `room`. A word such as a USSD code is easier to
-// read out whole, so it's only cut if it needs more than twice that.
-pub fn wrap(text: Str, font_size: u8, room: Amount) -> List<Text> {
-  claim never panics except [amount.too_large]
-  claim terminates
-
-  lines = wrapping.at_spaces(text, F64(room), word => F64(width(word, font_size)))
-  marks.carry_spans(lines.flat_map(line => if width(line, font_size) > 2 * room {
-    cut_up(line, font_size, room)
-  } else {
-    [line]
-  }))
-}
-
 // These are wider in Arial than `letter_width` says.
 const wide_letters: List<Char> = "æǽœŵẁẃẅπψωώмфшщыюљњЉЊЩЮ№₧".char_list()
 
@@ -76,82 +56,97 @@ fn extra_width(letter: Char) -> u8 {
   if letter > '~' and wide_letters.has(letter) { 26 } else { 0 }
 }
 
-// In hundredths of a pixel, so that the widths of a line's words add up to the line's.
-fn exact_safe_width(text: Str, font_size: u8) -> Amount {
+// In hundredths of a pixel.
+fn exact_width(text: Str, font_size: u8, fit: Fit) -> Amount {
   var hundredths: Amount = 0
   for letter in text.chars {
-    hundredths =
-      amount.of(hundredths + (Int(letter_width(letter)) + extra_width(letter)) * font_size)
+    extra = if fit.allows_for_wide_letters() { extra_width(letter) } else { 0 }
+    hundredths = amount.of(hundredths + (Int(letter_width(letter)) + extra) * font_size)
   }
 
   hundredths
 }
 
-// A text may overrun its box a little, but not a page's margin, so this allows for wide letters.
-pub fn safe_width(text: Str, font_size: u8) -> Amount {
-  exact_safe_width(text, font_size).ceil_div(100)
+// In pixels.
+pub fn width(text: Str, font_size: u8, fit: Fit = :loose) -> Amount {
+  exact_width(text, font_size, fit).ceil_div(100)
 }
 
-fn cut_strictly(line: Str, font_size: u8, room: Amount) -> List<Text> {
-  var pieces = List<Text>(), piece = ""
-  for grapheme in unicode.graphemes(line) {
-    // There's no limit to how many letters can be joined into one.
-    parts: List<Text> = if safe_width(grapheme, font_size) > room {
+pub fn widest(lines: [Text], font_size: u8, fit: Fit = :loose) -> Amount {
+  lines.map(line => width(line, font_size, fit)).max() else 0
+}
+
+// Cuts a text wherever a line is full.
+fn cut_up(text: Str, font_size: u8, room: Amount, fit: Fit) -> List<Text> {
+  var lines = List<Text>(), line = ""
+  for grapheme in unicode.graphemes(text) {
+    parts: List<Text> = if fit.cuts_graphemes() and width(grapheme, font_size, fit) > room {
       grapheme.char_list().map(letter => "{letter}")
     } else {
       [grapheme]
     }
 
     for part in parts {
-      if not piece.is_empty() and safe_width("{piece}{part}", font_size) > room {
-        pieces.push(replace(edit piece, ""))
+      if not line.is_empty() and width("{line}{part}", font_size, fit) > room {
+        lines.push(replace(edit line, ""))
       }
 
-      piece.add(part)
+      line.add(part)
     }
   }
 
-  pieces + [piece]
+  lines + [line]
 }
 
-// Like `wrap`, for where there's no space to spare, so it cuts any word that's wider than `room`.
-pub fn wrap_strictly(text: Str, font_size: u8, room: Amount) -> List<Text> {
-  claim never panics except [amount.too_large]
-  claim terminates
+// Breaks a text at its spaces, and cuts up any word that's still too long.
+fn break_at_spaces(text: Str, font_size: u8, room: Amount, fit: Fit) -> List<Text> {
+  lines = wrapping.at_spaces(text, 100.0 * F64(room), word => {
+    exact = exact_width(word, font_size, fit)
+    F64(if fit.rounds_each_word_up() { exact.round_up(100) } else { exact })
+  })
 
-  lines =
-    wrapping.at_spaces(text, 100.0 * F64(room), word => F64(exact_safe_width(word, font_size)))
-  by_words = lines.flat_map(line => if safe_width(line, font_size) > room {
-    cut_strictly(line, font_size, room)
+  lines.flat_map(line => if width(line, font_size, fit) > fit.longest_word(room) {
+    cut_up(line, font_size, room, fit)
   } else {
     [line]
   })
+}
 
-  // Words that are nearly as long as a line can leave most lines nearly empty. Then the text is cut
-  // wherever a line is full, so that there's a limit to how tall a short text can be.
-  if by_words.size <= 3 { return marks.carry_spans(by_words) }
-  by_letters = cut_strictly(text, font_size, room)
-  is_too_tall = by_words.size > by_letters.size * 3 / 2 + 1
-  marks.carry_spans(if is_too_tall { by_letters } else { by_words })
+// Breaks a text into lines that fit in `room`.
+//
+// This adds the first of two sets of direction marks: those that carry the text's own spans on from
+// line to line. They can't wait until it's drawn, since a tab joins the lines of several texts.
+// `picture.text_block` adds the rest.
+pub fn wrap(text: Str, font_size: u8, room: Amount, fit: Fit = :loose) -> List<Text> {
+  claim never panics except [amount.too_large]
+  claim terminates
+
+  var lines = break_at_spaces(text, font_size, room, fit)
+  if fit.limits_height() and lines.size > 3 {
+    full_lines = cut_up(text, font_size, room, fit)
+    if lines.size > full_lines.size * 3 / 2 + 1 { lines = full_lines }
+  }
+
+  marks.carry_spans(lines)
 }
 
 expect wrap("Ask the caller to try again", 14, 100) == ["Ask the caller", "to try again"]
 expect wrap("Dial *150*00*1234#", 14, 70) == ["Dial", "*150*00*1234#"]
 expect wrap("请确认短信是否已经收到", 14, 70) == ["请确认短", "信是否已", "经收到"]
-expect wrap_strictly("Dial *150*00*1234#", 14, 70) == ["Dial", "*150*00*1", "234#"]
-expect wrap_strictly("Anything else", 13, safe_width("Anything else", 13)) == ["Anything else"]
+expect wrap("Dial *150*00*1234#", 14, 70, :strict) == ["Dial", "*150*00*1", "234#"]
+expect wrap("Anything else", 13, width("Anything else", 13, :strict), :strict) == ["Anything else"]
 
 // Otherwise they could make a heading too long for a page. Hangul's fillers do take room.
 test "invisible characters take no room" {
   for code in 0..=0xe0fff {
     letter = Char.of(u32(code)) else continue
     if unicode.is_default_ignorable(letter) and unicode.script(letter) is not :hangul {
-      expect safe_width("{letter}", 14) == 0
+      expect width("{letter}", 14, :strict) == 0
     }
   }
 }
 
 test "no line is wider than its room, whatever it's made of" (text: Text) {
   awkward = each("", "œ", "👩\u{200d}").repeat(50)
-  expect wrap_strictly("{awkward}{text}", 14, 70).all(line => safe_width(line, 14) <= 70)
+  expect wrap("{awkward}{text}", 14, 70, :strict).all(line => width(line, 14, :strict) <= 70)
 }

@@ -4,7 +4,7 @@ import ./amount { Amount }
 import ./cards { Card, Kind, font_size, line_height, padding, small_font_size, small_line_height }
 import ./diagram { Id }
 import ./excerpt { is_next_question }
-import ./lettering { safe_width, wrap_strictly }
+import ./lettering
 import ./original { Answer, Item, Original }
 
 // The entries are this far in, so that the heavy line can run down their left.
@@ -55,13 +55,14 @@ pub spec fn Listing.is_of(self, whole: Original) -> Bool {
 }
 
 fn note_width(note: Text?) -> Int {
-  if note is some(text) { note_gap + safe_width(text, small_font_size) } else { 0 }
+  if note is some(text) { note_gap + lettering.width(text, small_font_size, :strict) } else { 0 }
 }
 
 // A note that doesn't fit beside the last line gets a line of its own.
 fn wrap_ending(text: Str, note: Text?, room: Amount) -> List<Text> {
-  var lines = wrap_strictly(text, font_size, room)
-  if lines.last() is some(last) and safe_width(last, font_size) + note_width(note) > room {
+  var lines = lettering.wrap(text, font_size, room, :strict)
+  if lines.last() is some(last)
+      and lettering.width(last, font_size, :strict) + note_width(note) > room {
     lines.push("")
   }
 
@@ -72,7 +73,11 @@ fn wrap_ending(text: Str, note: Text?, room: Amount) -> List<Text> {
 fn width_beside(whole: Original, answer: Answer) -> Amount {
   if whole.is_question(answer.to) { return cards.usual_width }
   note = whole.graph.cards[answer.to].note
-  amount.of(safe_width(whole.items[answer.to].text, font_size) + note_width(note) + 2 * padding)
+  amount.of(
+    lettering.width(whole.items[answer.to].text, font_size, :strict)
+      + note_width(note)
+      + 2 * padding
+  )
 }
 
 // Each room is the width that's left for a column's words.
@@ -89,7 +94,7 @@ fn Entry.new(
   claim result.answer.to == answer.to
     and (result.kind is :reference) == whole.is_question(answer.to)
 
-  answer_lines = wrap_strictly(answer.text, small_font_size, answer_room)
+  answer_lines = lettering.wrap(answer.text, small_font_size, answer_room, :strict)
   if whole.is_question(answer.to) {
     return Entry { answer, answer_lines, kind: :reference, lines: [], note: none, is_busiest }
   }
@@ -108,11 +113,12 @@ fn widths(whole: Original, answers: [Answer], heading: [Text], room: Amount) -> 
 
   shared = room - indent
   beside = answers.map(answer => width_beside(whole, answer)).max() else 0
-  widest = answers.map(answer => safe_width(answer.text, small_font_size)).max() else 0
+  widest =
+    answers.map(answer => lettering.width(answer.text, small_font_size, :strict)).max() else 0
   answer_width = amount.of(
     min(max(widest + 2 * padding, min_answer_width), max(shared - beside, shared * 2 / 5))
   )
-  heading_width = (heading.map(line => safe_width(line, font_size)).max() else 0) + 2 * padding
+  heading_width = lettering.widest(heading, font_size, :strict) + 2 * padding
   (answer_width, amount.of(min(max(indent + answer_width + beside, heading_width), room)))
 }
 
@@ -129,7 +135,7 @@ pub fn Listing.new(whole: Original, question: Id, room: Amount) -> Listing {
   }
 
   Item { text, answers, .. } = whole.items[question]
-  heading = wrap_strictly(text, font_size, amount.of(room - 2 * padding))
+  heading = lettering.wrap(text, font_size, amount.of(room - 2 * padding), :strict)
   (answer_width, width) = widths(whole, answers, heading, room)
   answer_room = amount.of(answer_width - 2 * padding)
   ending_room = amount.of(width - indent - answer_width - 2 * padding)

@@ -44,12 +44,13 @@ pub fn Frame.new(paper: Paper, title: Str, caption: Str) -> Frame {
   width = paper.width() - 2 * margin
   Frame {
     paper,
-    title: lettering.wrap_strictly(
+    title: lettering.wrap(
       title.words().list().join(" "),
       title_size,
       width - page_number_width,
+      :strict,
     ),
-    caption: lettering.wrap_strictly(caption, small_font_size, width),
+    caption: lettering.wrap(caption, small_font_size, width, :strict),
   }
 }
 

@@ -65,7 +65,9 @@ fn line_colors(page: Layout) -> List<Text> {
   colors
 }
 
-// `top` is the top of the first line.
+// `top` is the top of the first line. `lettering.wrap` has carried the text's own direction marks
+// on from line to line, and this adds the rest: each line's direction, and those for codes and
+// numbers.
 pub fn text_block(
   lines: [Text],
   x: Int,
