@@ -6,11 +6,12 @@ import ./cards { font_size, line_inset, small_font_size }
 import ./diagram { Id }
 import ./excerpt { Excerpt }
 import ./labels { Label }
+import ./layout_picture
 import ./lettering
 import ./list_picture
 import ./listing { Listing }
 import ./paper { Frame, Paper, margin }
-import ./picture { ink, quiet_ink, small_text }
+import ./pen { bold, ink, quiet_ink, regular, small_text, text_block }
 
 // The pictures have their own margins. With none on the sheet, a browser adds no date or address.
 fn sheet_style(size: Paper) -> Html {
@@ -36,11 +37,11 @@ fn draw_header(frame: Frame, page: Size, page_count: Size) -> List<Html> {
   number = "Page {page + 1} of {page_count}"
   number_left = frame.width() - lettering.width(number, small_font_size)
   var parts: List<Html> = [
-    picture.text_block(frame.title, 0, 0, paper.title_size, paper.title_line_height, ink, 700),
-    small_text([number], number_left, paper.title_size - small_font_size, ink, 700),
+    text_block(frame.title, 0, 0, paper.title_size, paper.title_line_height, ink, bold),
+    small_text([number], number_left, paper.title_size - small_font_size, ink, bold),
   ]
   if page == 0 {
-    parts.push(small_text(frame.caption, 0, frame.title_height() + 4, quiet_ink, 400))
+    parts.push(small_text(frame.caption, 0, frame.title_height() + 4, quiet_ink, regular))
   }
 
   parts
@@ -52,7 +53,7 @@ const label_height = 20
 fn draw_label(label: Label, box_left: Amount, box_top: Amount) -> Html {
   (x, y) = (box_left + line_inset + cards.grid, box_top - label_height)
   text = label.text()
-  words = picture.text_block([text], x + 8, y + 1, font_size, cards.line_height, "#ffffff", 700)
+  words = text_block([text], x + 8, y + 1, font_size, cards.line_height, "#ffffff", bold)
   """
     <g class='label'><rect x='{x}' y='{y}' width='{lettering.width(text, font_size) + 16}' height='{label_height}' fill='{ink}'/>{words}</g>
 
@@ -74,7 +75,7 @@ fn draw_excerpt(drawing: Excerpt, all_labels: Map<Id, Label>) -> List<Html> {
     }
   }
 
-  picture.draw_chart(layout) + tags
+  layout_picture.draw(layout) + tags
 }
 
 fn draw_list(list: Listing, number: Size, all_labels: Map<Id, Label>) -> List<Html> {
@@ -127,7 +128,7 @@ fn draw_parts(page: [Part], number: Size, top: Amount, all_labels: Map<Id, Label
 fn draw_page(frame: Frame, page: Size, page_count: Size, content: [Html]) -> Html {
   size = frame.paper
   """
-    <svg xmlns='http://www.w3.org/2000/svg' width='{millimeters(size.long_side)}' height='{millimeters(size.short_side)}' viewBox='0 0 {size.width()} {size.height()}' font-family='Arial, Helvetica, Liberation Sans, sans-serif' text-rendering='geometricPrecision'>
+    <svg xmlns='http://www.w3.org/2000/svg' width='{millimeters(size.long_side)}' height='{millimeters(size.short_side)}' viewBox='0 0 {size.width()} {size.height()}' font-family='{pen.font_family}' text-rendering='geometricPrecision'>
     <rect width='{size.width()}' height='{size.height()}' fill='#ffffff'/>
     <g transform='translate({margin} {margin})'>
     {draw_header(frame, page, page_count)}

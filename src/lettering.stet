@@ -116,7 +116,7 @@ fn break_at_spaces(text: Str, font_size: u8, room: Amount, fit: Fit) -> List<Tex
 //
 // This adds the first of two sets of direction marks: those that carry the text's own spans on from
 // line to line. They can't wait until it's drawn, since a tab joins the lines of several texts.
-// `picture.text_block` adds the rest.
+// `pen.text_block` adds the rest.
 pub fn wrap(text: Str, font_size: u8, room: Amount, fit: Fit = :loose) -> List<Text> {
   claim never panics except [amount.too_large]
   claim terminates
