@@ -10,7 +10,7 @@ import ./layout_picture
 import ./lettering
 import ./list_picture
 import ./listing { Listing }
-import ./paper { Frame, Paper, margin }
+import ./paper { Frame, PageNumber, Paper, margin }
 import ./pen { bold, ink, quiet_ink, regular, small_text, text_block }
 
 // The pictures have their own margins. With none on the sheet, a browser adds no date or address.
@@ -33,14 +33,14 @@ const page_style: Html = """
 
 fn millimeters(tenths: u16) -> Text { "{tenths / 10}.{tenths % 10}mm" }
 
-fn draw_header(frame: Frame, page: Size, page_count: Size) -> List<Html> {
-  number = "Page {page + 1} of {page_count}"
-  number_left = frame.width() - lettering.width(number, small_font_size)
+fn draw_header(frame: Frame, page_number: PageNumber, page_count: Size) -> List<Html> {
+  numbering = "Page {page_number} of {page_count}"
+  numbering_left = frame.width() - lettering.width(numbering, small_font_size)
   var parts: List<Html> = [
     text_block(frame.title, 0, 0, paper.title_size, paper.title_line_height, ink, bold),
-    small_text([number], number_left, paper.title_size - small_font_size, ink, bold),
+    small_text([numbering], numbering_left, paper.title_size - small_font_size, ink, bold),
   ]
-  if page == 0 {
+  if page_number == 1 {
     parts.push(small_text(frame.caption, 0, frame.title_height() + 4, quiet_ink, regular))
   }
 
@@ -60,40 +60,52 @@ fn draw_label(label: Label, box_left: Amount, box_top: Amount) -> Html {
     """
 }
 
-fn draw_excerpt(drawing: Excerpt, all_labels: Map<Id, Label>) -> List<Html> {
-  proved require every question in drawing.references { all_labels.has(question) }
-  claim never panics except [amount.too_large]
-  claim terminates
-
-  var layout = drawing.layout, tags = List<Html>()
-  for at, source in drawing.sources {
-    placed = drawing.layout.boxes[at]
-    if drawing.references.has(source) {
-      layout.boxes[at].card.lines = [cards.reference_text(all_labels[source].text())]
-    } else if all_labels.get(source) is some(label) {
-      tags.push(draw_label(label, placed.corner.x, placed.corner.y))
-    }
+// The labels aren't known until every page is filled, so this is where references get their words.
+fn fill_in_references(edit part: Part, all_labels: Map<Id, Label>) {
+  proved require every question: Id {
+    if part.refers_to(question) { all_labels.has(question) }
   }
 
-  layout_picture.draw(layout) + tags
+  claim never panics
+  claim terminates
+
+  words = Map.of(part.references(), question => {
+    lines: List<Text> = [cards.reference_text(all_labels[question].text())]
+    (question, lines)
+  })
+
+  match edit part {
+    :drawn(drawing) => for at in 0..drawing.sources.size {
+      if words.get(drawing.sources[at]) is some(lines) {
+        drawing.layout.boxes[at].card.lines = lines
+      }
+    }
+    :listed(list) => for edit entry in list.entries {
+      if words.get(entry.answer.to) is some(lines) { entry.lines = lines }
+    }
+  }
 }
 
-fn draw_list(list: Listing, number: Size, all_labels: Map<Id, Label>) -> List<Html> {
-  proved require every entry in list.entries {
-    entry.kind is not :reference or all_labels.has(entry.answer.to)
-  }
-
+fn draw_excerpt(drawing: Excerpt, all_labels: Map<Id, Label>) -> List<Html> {
   claim never panics except [amount.too_large]
   claim terminates
 
-  var filled_in = copy list
-  for edit entry in filled_in.entries {
-    if entry.kind is :reference {
-      entry.lines = [cards.reference_text(all_labels[entry.answer.to].text())]
+  var drawn = layout_picture.draw(drawing.layout)
+  for at, source in drawing.sources {
+    if not drawing.references.has(source) and all_labels.get(source) is some(label) {
+      corner = drawing.layout.boxes[at].corner
+      drawn.push(draw_label(label, corner.x, corner.y))
     }
   }
 
-  var drawn: List<Html> = [list_picture.draw(filled_in, number)]
+  drawn
+}
+
+fn draw_list(list: Listing, page_number: PageNumber, all_labels: Map<Id, Label>) -> List<Html> {
+  claim never panics except [amount.too_large]
+  claim terminates
+
+  var drawn: List<Html> = [list_picture.draw(list, page_number)]
   if not list.is_continued and all_labels.get(list.question) is some(label) {
     drawn.push(draw_label(label, 0, 0))
   }
@@ -101,7 +113,12 @@ fn draw_list(list: Listing, number: Size, all_labels: Map<Id, Label>) -> List<Ht
   drawn
 }
 
-fn draw_parts(page: [Part], number: Size, top: Amount, all_labels: Map<Id, Label>) -> List<Html> {
+fn draw_parts(
+  page: [Part],
+  page_number: PageNumber,
+  top: Amount,
+  all_labels: Map<Id, Label>,
+) -> List<Html> {
   proved require every question: Id {
     if refers_to(page, question) { all_labels.has(question) }
   }
@@ -111,9 +128,11 @@ fn draw_parts(page: [Part], number: Size, top: Amount, all_labels: Map<Id, Label
 
   var drawn = List<Html>()
   for at, part in page {
-    content = match part {
+    var filled_in = copy part
+    fill_in_references(edit filled_in, all_labels)
+    content = match filled_in {
       :drawn(drawing) => draw_excerpt(drawing, all_labels)
-      :listed(list) => draw_list(list, number, all_labels)
+      :listed(list) => draw_list(list, page_number, all_labels)
     }
 
     y = top + book.next_top(page[..at])
@@ -125,13 +144,13 @@ fn draw_parts(page: [Part], number: Size, top: Amount, all_labels: Map<Id, Label
 
 // Unless it's asked for precision, a browser may round each letter's width up, and overrun a
 // margin.
-fn draw_page(frame: Frame, page: Size, page_count: Size, content: [Html]) -> Html {
+fn draw_page(frame: Frame, page_number: PageNumber, page_count: Size, content: [Html]) -> Html {
   size = frame.paper
   """
     <svg xmlns='http://www.w3.org/2000/svg' width='{millimeters(size.long_side)}' height='{millimeters(size.short_side)}' viewBox='0 0 {size.width()} {size.height()}' font-family='{pen.font_family}' text-rendering='geometricPrecision'>
     <rect width='{size.width()}' height='{size.height()}' fill='#ffffff'/>
     <g transform='translate({margin} {margin})'>
-    {draw_header(frame, page, page_count)}
+    {draw_header(frame, page_number, page_count)}
     {content}</g>
     </svg>
 
@@ -145,13 +164,10 @@ pub fn draw(bound: Book, frame: Frame, title: Str) -> Text {
 
   pages = bound.pages
   all_labels = labels.assign(pages)
-  sheets: List<Html> = List.filled_by(pages.size, number => {
-    draw_page(
-      frame,
-      number,
-      pages.size,
-      draw_parts(pages[number], number, frame.top(number), all_labels),
-    )
+  sheets: List<Html> = List.filled_by(pages.size, at => {
+    page_number = at + 1
+    content = draw_parts(pages[at], page_number, frame.top(at), all_labels)
+    draw_page(frame, page_number, pages.size, content)
   })
 
   document: Html = """

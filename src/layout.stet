@@ -1,4 +1,4 @@
-// Puts a graph's cards and lines on the page. Distances are in pixels, from the top left.
+// Gives a graph's cards and lines their places. Distances are in pixels, from the top left.
 part proofs/layout
 
 import ./amount { Amount }
@@ -132,7 +132,7 @@ fn entries_of(layer: [Slot], lines: [Amount]) -> Map<Id, Amount> {
   entries
 }
 
-// The page, as far down as it has been laid out.
+// The layout, as far down as it has been made.
 type Progress {
   boxes: Map<Id, Placed> = Map(),
   finished: List<Wire> = [],
@@ -207,35 +207,35 @@ pub fn Layout.new(graph: Graph) -> Layout {
 
   lines = placement.place(all_layers, all_cards, has_busiest: not graph.busiest.is_empty())
 
-  var page = Progress {}
+  var so_far = Progress {}
   for depth, layer in all_layers {
-    invariant every wire in page.open { depth > 0 and has_exit(all_layers[depth - 1], wire.to) }
-    invariant every box, _ in page.boxes { box < all_cards.size }
+    invariant every wire in so_far.open { depth > 0 and has_exit(all_layers[depth - 1], wire.to) }
+    invariant every box, _ in so_far.boxes { box < all_cards.size }
     invariant every done in all_layers[..depth] {
       every box: Id {
-        if has_box(done, box) { page.boxes.has(box) }
+        if has_box(done, box) { so_far.boxes.has(box) }
       }
     }
 
-    prove every wire in page.open { has_slot(layer, wire.to) }
+    prove every wire in so_far.open { has_slot(layer, wire.to) }
     entries = entries_of(layer, lines[depth])
-    top = if depth == 0 { 0 } else { cross_gap(edit page.open, entries, page.bottom) }
-    leaving = page.add_boxes(layer, entries, top, all_cards)
-    page.finish_wires(entries, top)
-    prove every wire in page.open { has_exit(layer, wire.to) }
-    page.open.append(leaving)
+    top = if depth == 0 { 0 } else { cross_gap(edit so_far.open, entries, so_far.bottom) }
+    leaving = so_far.add_boxes(layer, entries, top, all_cards)
+    so_far.finish_wires(entries, top)
+    prove every wire in so_far.open { has_exit(layer, wire.to) }
+    so_far.open.append(leaving)
   }
 
   prove every box: Id {
-    if box < all_cards.size { page.boxes.has(box) }
+    if box < all_cards.size { so_far.boxes.has(box) }
   } by {
     layers.box_is_placed(all_layers, graph, box)
   }
 
   Layout {
-    boxes: List.filled_by(all_cards.size, id => page.boxes[id]),
-    wires: page.finished,
-    width: page.width,
-    height: page.bottom,
+    boxes: List.filled_by(all_cards.size, id => so_far.boxes[id]),
+    wires: so_far.finished,
+    width: so_far.width,
+    height: so_far.bottom,
   }
 }

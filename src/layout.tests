@@ -42,16 +42,16 @@ fn sample(seed: u32) -> (Chart, Usage, Layout) {
 }
 
 test "each tab has a wire to the top of its own box" (seed: u32) {
-  (_, _, page) = sample(seed)
-  expect page.wires.size == page.boxes.sum(placed => placed.card.tabs.size)
-  for placed in page.boxes {
+  (_, _, layout) = sample(seed)
+  expect layout.wires.size == layout.boxes.sum(placed => placed.card.tabs.size)
+  for placed in layout.boxes {
     var left = placed.corner.x
     for tab in placed.card.tabs {
-      leaving = page.wires.filter(wire => {
+      leaving = layout.wires.filter(wire => {
         left < wire.points[0].x < left + tab.width and wire.points[0].y == placed.area().bottom
       })
 
-      target = page.boxes[tab.to].area()
+      target = layout.boxes[tab.to].area()
       expect leaving is [wire]
         and target.left < wire.end().x < target.right
         and wire.end().y == target.top
@@ -60,22 +60,24 @@ test "each tab has a wire to the top of its own box" (seed: u32) {
   }
 }
 
-test "cards keep clear of each other and of the wires, and all is on the page" (seed: u32) {
-  (_, _, page) = sample(seed)
-  for id, placed in page.boxes {
+test "cards keep clear of each other and of the wires, and all is inside the layout's edges" (
+  seed: u32,
+) {
+  (_, _, layout) = sample(seed)
+  for id, placed in layout.boxes {
     area = placed.area()
     expect 0 <= area.left
-      and area.right <= page.width
+      and area.right <= layout.width
       and 0 <= area.top
-      and area.bottom <= page.height
-    expect not page.boxes[..id].any(other => other.area().is_within(16, area))
-    for wire in page.wires {
+      and area.bottom <= layout.height
+    expect not layout.boxes[..id].any(other => other.area().is_within(16, area))
+    for wire in layout.wires {
       distance = if id == wire.from or id == wire.to { 0 } else { 8 }
       expect not wire.pieces().any(piece => piece.is_within(distance, area))
     }
   }
 
-  expect page.wires.all(wire => wire.points.all(point => 0 <= point.x <= page.width))
+  expect layout.wires.all(wire => wire.points.all(point => 0 <= point.x <= layout.width))
 }
 
 fn expect_clear_crossings(wires: [Wire]) {
@@ -95,8 +97,8 @@ fn expect_clear_crossings(wires: [Wire]) {
 }
 
 test "wires never go up, and those for different boxes meet only at right angles" (seed: u32) {
-  (_, _, page) = sample(seed)
-  expect_clear_crossings(page.wires)
+  (_, _, layout) = sample(seed)
+  expect_clear_crossings(layout.wires)
 }
 
 // The wire in each column of the grid has to cross one gap, to the column that `targets` gives it.
@@ -131,8 +133,8 @@ test "wires for neighboring lanes don't step aside into each other" {
 test "the busiest route is a straight line down the left, with nothing else in its column" (
   seed: u32,
 ) {
-  (_, use, page) = sample(seed)
-  for id, placed in page.boxes {
+  (_, use, layout) = sample(seed)
+  for id, placed in layout.boxes {
     expect placed.is_busiest == use.busiest.boxes.has(id)
     expect if placed.is_busiest {
       placed.corner.x == 0
@@ -141,7 +143,7 @@ test "the busiest route is a straight line down the left, with nothing else in i
     }
   }
 
-  heavy = page.wires.filter(wire => wire.is_busiest)
+  heavy = layout.wires.filter(wire => wire.is_busiest)
   expect heavy.map(wire => wire.to) == use.busiest.boxes[1..]
   expect heavy.all(wire => wire.points.map(point => point.x) == [line_inset, line_inset])
 }
@@ -159,13 +161,13 @@ fn graph_of(exits: [List<Id>], busiest: [Id]) -> Graph {
 }
 
 test "several starts stand side by side, from the left if the busiest route isn't there" {
-  page = Layout.new(graph_of([[], [], [0, 1], [0, 1]], []))
-  expect page.boxes[2..].map(placed => (placed.corner.x, placed.corner.y)) == [(0, 0), (208, 0)]
-  expect_clear_crossings(page.wires)
+  layout = Layout.new(graph_of([[], [], [0, 1], [0, 1]], []))
+  expect layout.boxes[2..].map(placed => (placed.corner.x, placed.corner.y)) == [(0, 0), (208, 0)]
+  expect_clear_crossings(layout.wires)
 }
 
 test "the busiest route keeps to the left when it starts below another box" {
-  page = Layout.new(graph_of([[], [], [0, 1], [2, 1]], [2, 0]))
-  expect page.boxes.map(placed => placed.corner.x == 0) == [true, false, true, false]
-  expect page.wires.filter(wire => wire.is_busiest).map(wire => (wire.from, wire.to)) == [(2, 0)]
+  layout = Layout.new(graph_of([[], [], [0, 1], [2, 1]], [2, 0]))
+  expect layout.boxes.map(placed => placed.corner.x == 0) == [true, false, true, false]
+  expect layout.wires.filter(wire => wire.is_busiest).map(wire => (wire.from, wire.to)) == [(2, 0)]
 }

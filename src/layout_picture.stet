@@ -12,18 +12,18 @@ const corner_radius = 7
 const shared_colors = ["#b35c00", "#7b3fa0", "#00796b", "#b0306e", "#6b7500", "#7a5138"]
 
 // The color of the lines that lead to each box.
-fn line_colors(page: Layout) -> List<Text> {
+fn line_colors(layout: Layout) -> List<Text> {
   claim never panics
-  claim result.size == page.boxes.size
+  claim result.size == layout.boxes.size
 
-  var is_reached = List.filled(page.boxes.size, false), is_shared = copy is_reached
-  for wire in page.wires {
+  var is_reached = List.filled(layout.boxes.size, false), is_shared = copy is_reached
+  for wire in layout.wires {
     is_shared[wire.to] = is_reached[wire.to]
     is_reached[wire.to] = true
   }
 
   var colors = List<Text>(), shared = 0
-  for id, placed in page.boxes {
+  for id, placed in layout.boxes {
     if placed.card.kind is :not_covered {
       colors.push(Look.not_covered.edge)
     } else if is_shared[id] {
@@ -130,22 +130,22 @@ fn draw_clearing(wires: [Wire]) -> Html {
   "<path d='{path}' fill='none' stroke='#ffffff' stroke-width='8'/>"
 }
 
-pub fn draw(page: Layout) -> List<Html> {
+pub fn draw(layout: Layout) -> List<Html> {
   claim never panics except [amount.too_large]
 
-  colors = line_colors(page)
+  colors = line_colors(layout)
   var parts = List<Html>()
-  for box, wires in page.wires.group_by(wire => wire.to) {
+  for box, wires in layout.wires.group_by(wire => wire.to) {
     parts.push(draw_clearing(wires))
     parts.push(draw_wires(wires, colors[box], pen.line_thickness))
   }
 
-  for wire in page.wires {
+  for wire in layout.wires {
     if wire.is_busiest {
       parts.push(draw_wires([wire], busiest_color, pen.heavy_line_thickness))
     }
   }
 
-  for placed in reverse page.boxes { parts.push(draw_box(placed)) }
+  for placed in reverse layout.boxes { parts.push(draw_box(placed)) }
   parts
 }

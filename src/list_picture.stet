@@ -4,12 +4,13 @@ import ./amount { Amount }
 import ./cards { font_size, line_height, padding, small_font_size }
 import ./lettering
 import ./listing { Entry, Listing, entry_padding, footer_height, indent }
+import ./paper { PageNumber }
 import ./pen { bold, busiest_color, ink, quiet_ink, regular, small_text, text_block }
 
 // Where the heavy line runs, to the left of the entries.
 const line_x = 12
 
-fn draw_heading(list: Listing, number: Size) -> Html {
+fn draw_heading(list: Listing, page_number: PageNumber) -> Html {
   height = list.heading_height()
   look = pen.look(:question)
   var words: List<Html> = [
@@ -17,7 +18,7 @@ fn draw_heading(list: Listing, number: Size) -> Html {
   ]
   if list.is_continued {
     top = height - padding - cards.small_line_height
-    words.push(small_text(["Continued from page {number}"], padding, top, ink, regular))
+    words.push(small_text(["Continued from page {page_number - 1}"], padding, top, ink, regular))
   }
 
   outline = look.outline(list.is_busiest())
@@ -68,8 +69,8 @@ fn draw_heavy_line(top: Amount, stops: [Amount], bottom: Amount) -> Html {
   "<path d='M{line_x} {top}V{bottom}{tails}' fill='none' stroke='{busiest_color}' stroke-width='{thickness}'/>{heads}"
 }
 
-// `number` is its page's, counted from 0. Each entry's `lines` has its reference by now.
-pub fn draw(list: Listing, number: Size) -> Html {
+// Each entry's `lines` has its reference by now.
+pub fn draw(list: Listing, page_number: PageNumber) -> Html {
   claim never panics except [amount.too_large]
 
   var parts = List<Html>(), stops = List<Amount>(), y = list.heading_height()
@@ -80,7 +81,9 @@ pub fn draw(list: Listing, number: Size) -> Html {
   }
 
   if list.has_more {
-    parts.push(small_text(["More answers follow on page {number + 2}"], indent, y + 8, ink, bold))
+    parts.push(
+      small_text(["More answers follow on page {page_number + 1}"], indent, y + 8, ink, bold)
+    )
   }
 
   end: Amount? = if list.is_busiest_further {
@@ -93,5 +96,5 @@ pub fn draw(list: Listing, number: Size) -> Html {
     parts.push(draw_heavy_line(list.heading_height(), stops, bottom))
   }
 
-  "<g class='list'>{parts}{draw_heading(list, number)}</g>"
+  "<g class='list'>{parts}{draw_heading(list, page_number)}</g>"
 }

@@ -37,6 +37,9 @@ pub const title_size = 18
 pub const title_line_height = 24
 const page_number_width = 150
 
+// A page's number as it's printed, which is one more than its position among the pages.
+pub type PageNumber = Int where 1 <= it <= amount.limit
+
 // What every page has above the chart. Only the first has the caption.
 pub data Frame { paper: Paper, title: List<Text>, caption: List<Text> }
 

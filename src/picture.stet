@@ -24,17 +24,17 @@ pub fn caption(use: Usage) -> Text {
     """
 }
 
-pub fn draw(page: Layout, use: Usage, title: Str) -> Text {
+pub fn draw(layout: Layout, use: Usage, title: Str) -> Text {
   claim never panics except [amount.too_large]
   claim terminates
 
-  room: Amount = max(page.width, min_width)
+  room: Amount = max(layout.width, min_width)
   title_lines = lettering.wrap(title, title_size, room)
   caption_lines = lettering.wrap(caption(use), cards.small_font_size, room)
   caption_top = margin + title_lines.size * title_line_height + 4
   chart_top = caption_top + caption_lines.size * cards.small_line_height + 20
   width = max(room, lettering.widest(title_lines, title_size)) + 2 * margin
-  height = chart_top + page.height + margin
+  height = chart_top + layout.height + margin
 
   picture: Html = """
     <svg xmlns='http://www.w3.org/2000/svg' width='{width}' height='{height}' viewBox='0 0 {width} {height}' font-family='{pen.font_family}'>
@@ -43,7 +43,7 @@ pub fn draw(page: Layout, use: Usage, title: Str) -> Text {
     {text_block(title_lines, margin, margin, title_size, title_line_height, ink, bold)}
     {small_text(caption_lines, margin, caption_top, quiet_ink, regular)}
     <g transform='translate({margin} {chart_top})'>
-    {layout_picture.draw(page)}</g>
+    {layout_picture.draw(layout)}</g>
     </svg>
 
     """
