@@ -121,7 +121,7 @@ test "a second row of headings isn't a case" {
   expect refusal("Refund,Needs,Action\nyes,advice,Refund\nno,action,Wait") == "accepted"
 }
 
-test "nor is one that lists the actions, where the first doesn't" {
+test "a second row of headings is refused even if only it lists the actions" {
   pasted = each("Paid?,Action [Wait | Refund]", "ACTION [Wait | Refund],Paid? [yes | no]")
   expect refusal("Paid?,Action\nyes,Wait\n{pasted}\nno,Refund\n")
     == "row 3: it's another row of headings, and only the first row can have those"
@@ -267,7 +267,7 @@ test "a question's list is read whole, or the table is refused" {
   }
 }
 
-test "so is a list of actions, whatever separates the cells" {
+test "a list of actions is read whole or refused, whatever separates the cells" {
   (gap, start) = (each(",", ";", "\t"), each("Action [Wait, or not|", "Action [Send [it]|b"))
   for ending in all_texts("[]|a", 5) {
     heading = "{start}{ending}"
