@@ -1,18 +1,13 @@
-import ./cases { Table }
-import ./chart { Chart }
-import ./paper { Paper }
-import ./samples { is_close }
-import ./usage
+import ./samples { Measured, is_close }
 
-type Sample { table: Table, chart: Chart, whole: Original, frame: Frame, pages: Book }
+type Sample { measured: Measured, whole: Original, frame: Frame, pages: Book }
 
 // A title of several lines makes the pages small, so that even these charts need a few.
 fn sample(seed: u32) -> Sample {
-  table = samples.sound_table(seed, 6)
-  chart = Chart.new(table)
-  whole = Original.new(chart, table, usage.measure(chart, table))
+  measured = Measured(samples.sound_table(seed, 6))
+  whole = measured.original()
   frame = Frame.new(:letter, "Helpline ".repeat(40 * Int(seed % 5)), "Start here")
-  Sample { table, chart, whole, frame, pages: divide(whole, frame) }
+  Sample { measured, whole, frame, pages: divide(whole, frame) }
 }
 
 fn asks(part: Part, question: Id) -> Bool {
@@ -49,11 +44,12 @@ test "no page is empty or too full" (seed: u32) {
 
 test "the average call's pages are those found by following every combination" (seed: u32) {
   found = sample(seed)
-  shares = samples.shares(found.table)
+  Measured { table, chart, .. } = found.measured
+  shares = samples.shares(table)
   var total = 0.0
-  for at, answers in samples.combinations(found.table) {
+  for at, answers in samples.combinations(table) {
     var visited = Set.of([0])
-    for box in samples.route(found.chart, answers) { visited.extend(found.pages_with(box)) }
+    for box in samples.route(chart, answers) { visited.extend(found.pages_with(box)) }
     total += shares[at] * F64(visited.size)
   }
 

@@ -1,16 +1,9 @@
-import ./chart { Chart }
-import ./samples
-import ./sheet
-import ./usage
+import ./samples { Measured }
 
 const marker = cards.reference_card("2A")
 const plenty = Room { width: 100_000, height: 100_000 }
 
-fn graph_for(text: Str) -> Graph {
-  table = sheet.read_table(text)
-  chart = Chart.new(table)
-  Graph.new(chart, table, usage.measure(chart, table))
-}
+fn graph_for(text: Str) -> Graph { Measured.from_csv(text).graph() }
 
 // The busiest route is Paid?, Late?, Refund.
 const refunds = """
@@ -44,9 +37,7 @@ test "the busiest route's ending isn't marked where that route doesn't lead to i
 }
 
 test "all of a chart fits the room that its single picture takes" (seed: u32) {
-  table = samples.sound_table(seed)
-  chart = Chart.new(table)
-  whole = Graph.new(chart, table, usage.measure(chart, table))
+  whole = Measured(samples.sound_table(seed)).graph()
   picture = Layout.new(whole)
   all = List.filled_by(whole.cards.size, id => Id(id))
   room = Room { width: picture.width + 12, height: picture.height }

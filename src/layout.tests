@@ -1,7 +1,5 @@
 import random
-import ./chart { Chart }
-import ./samples
-import ./usage { Usage }
+import ./samples { Measured }
 
 // A card, or a straight piece of a wire. It includes its edges.
 type Area { left: Int, top: Int, right: Int, bottom: Int }
@@ -30,19 +28,17 @@ fn Wire.pieces(self) -> List<Area> {
 }
 
 // Some answers are long, so that the cards differ in size.
-fn sample(seed: u32) -> (Chart, Usage, Layout) {
+fn sample(seed: u32) -> Measured {
   var table = samples.sound_table(seed)
   if edit table.questions.first() is some(question) {
     question.answers[0] = "a long answer ".repeat(3)
   }
 
-  chart = Chart.new(table)
-  use = usage.measure(chart, table)
-  (chart, use, Layout.new(Graph.new(chart, table, use)))
+  Measured(table)
 }
 
 test "each tab has a wire to the top of its own box" (seed: u32) {
-  (_, _, layout) = sample(seed)
+  layout = Layout.new(sample(seed).graph())
   expect layout.wires.size == layout.boxes.sum(placed => placed.card.tabs.size)
   for placed in layout.boxes {
     var left = placed.corner.x
@@ -63,7 +59,7 @@ test "each tab has a wire to the top of its own box" (seed: u32) {
 test "cards keep clear of each other and of the wires, and all is inside the layout's edges" (
   seed: u32,
 ) {
-  (_, _, layout) = sample(seed)
+  layout = Layout.new(sample(seed).graph())
   for id, placed in layout.boxes {
     area = placed.area()
     expect 0 <= area.left
@@ -97,7 +93,7 @@ fn expect_clear_crossings(wires: [Wire]) {
 }
 
 test "wires never go up, and those for different boxes meet only at right angles" (seed: u32) {
-  (_, _, layout) = sample(seed)
+  layout = Layout.new(sample(seed).graph())
   expect_clear_crossings(layout.wires)
 }
 
@@ -133,9 +129,10 @@ test "wires for neighboring lanes don't step aside into each other" {
 test "the busiest route is a straight line down the left, with nothing else in its column" (
   seed: u32,
 ) {
-  (_, use, layout) = sample(seed)
+  measured = sample(seed)
+  (layout, busiest) = (Layout.new(measured.graph()), measured.use.busiest.boxes)
   for id, placed in layout.boxes {
-    expect placed.is_busiest == use.busiest.boxes.has(id)
+    expect placed.is_busiest == busiest.has(id)
     expect if placed.is_busiest {
       placed.corner.x == 0
     } else {
@@ -144,7 +141,7 @@ test "the busiest route is a straight line down the left, with nothing else in i
   }
 
   heavy = layout.wires.filter(wire => wire.is_busiest)
-  expect heavy.map(wire => wire.to) == use.busiest.boxes[1..]
+  expect heavy.map(wire => wire.to) == busiest[1..]
   expect heavy.all(wire => wire.points.map(point => point.x) == [line_inset, line_inset])
 }
 

@@ -1,11 +1,8 @@
-import ./chart { Chart }
-import ./sheet
-import ./usage
+import ./samples { Measured }
 
 fn list_for(text: Str) -> Listing {
-  table = sheet.read_table(text)
-  chart = Chart.new(table)
-  Listing.new(Original.new(chart, table, usage.measure(chart, table)), chart.start, 1000)
+  measured = Measured.from_csv(text)
+  Listing.new(measured.original(), measured.chart.start, 1000)
 }
 
 const codes = """

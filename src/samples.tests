@@ -1,8 +1,13 @@
-// Small generated tables, and a slow, obvious reading of them, for other modules' tests.
+// Small generated tables, a slow, obvious reading of them, and their measured charts, for other
+// modules' tests.
 import random
 import ./cases { Condition, Outcome, Question, Row, Table }
 import ./chart { Chart }
 import ./diagram { Id }
+import ./graph { Graph }
+import ./original { Original }
+import ./sheet
+import ./usage { Usage }
 
 fn random_condition(edit rng: random.Rng, answer_count: Size) -> Condition {
   if rng.below(3) == 0 { return :anything }
@@ -116,3 +121,17 @@ pub fn follow(chart: Chart, box: Id, answers: [Size]) -> Outcome {
     :fork(question, branches) => follow(chart, branches[answers[question]], answers)
   }
 }
+
+// A table with its chart and that chart's figures, which is what all drawing starts from.
+pub data Measured { table: Table, chart: Chart, use: Usage }
+
+pub fn Measured.new(table: Table) -> Measured {
+  chart = Chart.new(table)
+  Measured { table, chart, use: usage.measure(chart, table) }
+}
+
+pub fn Measured.from_csv(text: Str) -> Measured { Measured(sheet.read_table(text)) }
+
+pub fn Measured.graph(self) -> Graph { Graph.new(@chart, @table, @use) }
+
+pub fn Measured.original(self) -> Original { Original.new(@chart, @table, @use) }
