@@ -1,5 +1,5 @@
 #!/usr/bin/env python3
-"""Checks that Chromium shows lines in the order that test/viewer.py says. It needs Chromium, so the gate doesn't run it.
+"""Checks that Chromium shows lines in the order that test/helpers/viewer.py says. It needs Chromium, so the gate doesn't run it.
 
     stet build && PROGRAM=tmp/main slow/shown.py
 """
@@ -14,8 +14,8 @@ import tempfile
 import unicodedata
 
 sys.path.insert(0, str(pathlib.Path(__file__).parent.parent / "test"))
-from sentences import Sample
-from viewer import from_the_left, is_visible, match_isolates
+from helpers.sentences import Sample
+from helpers.viewer import from_the_left, is_visible, match_isolates
 
 # Reports each line, and where the middle of each of its characters is.
 MEASURE = """<script>
@@ -56,4 +56,4 @@ check("".join(f"<svg><text><tspan x='0' y='20'>{random_line(random.Random(seed))
 for options in [], ["--paper", "A4"]:
     charts = "".join(Sample(random.Random(seed), seed % 2 == 1).chart(options) for seed in range(100))
     check("".join(re.findall("<svg .*?</svg>", charts, re.DOTALL)))
-print("Chromium shows each line as test/viewer.py says.")
+print("Chromium shows each line as test/helpers/viewer.py says.")

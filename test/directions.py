@@ -7,7 +7,7 @@ import subprocess
 import unicodedata
 import xml.etree.ElementTree as ElementTree
 
-from picture import SVG
+from helpers.picture import SVG
 
 # Arabic, Urdu, Hebrew, Dhivehi, N'Ko, Adlam, English, Russian, Amharic and Hindi.
 WORDS = ["الرسالة", "ٹیلیفون", "ההודעה", "މެސެޖުން", "ߞߏߝߐߟߌ", "𞤀𞤣𞤤𞤢𞤥", "message", "сообщение", "መልእክቶች", "समाचार"]

@@ -7,9 +7,9 @@ a set of callers is kept as a number, with one bit for each caller.
 import math
 import random
 
-from picture import Picture
-from rules import check_geometry, check_order, check_tabs, follow_heavy_line
-from tables import Row, Table, overlap
+from helpers.picture import Picture
+from helpers.picture_rules import check_geometry, check_order, check_tabs, follow_heavy_line
+from helpers.tables import Row, Table, overlap
 
 
 class Callers:

@@ -1,7 +1,7 @@
 #!/usr/bin/env python3
 """Tables whose calls are asked 100 questions or more."""
-from effort import all_of, check_quick, numbered
-from tables import Row
+from helpers.hard_tables import all_of, check_quick, numbered
+from helpers.tables import Row
 
 checks = numbered("Check", 200)
 check_quick("one row with 200 conditions", checks, [Row(all_of(checks, "yes"), "Approve", 1)], 200 + 2)

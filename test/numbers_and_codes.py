@@ -3,8 +3,8 @@
 import html
 import re
 
-from picture import run
-from viewer import is_visible, shown
+from helpers.picture import run
+from helpers.viewer import is_visible, shown
 
 
 def check(action, *lines):

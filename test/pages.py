@@ -2,9 +2,9 @@
 """Follows the built program's pages as an agent would, and compares them with its single picture."""
 import random
 
-from page_rules import check_pages
-from printout import MILLIMETERS, ListPart, Printout
-from tables import Row, Table, sound_table
+from helpers.page_rules import check_pages
+from helpers.printout import MILLIMETERS, ListPart, Printout
+from helpers.tables import Row, Table, sound_table
 
 YES_NO = ["yes", "no"]
 

@@ -8,8 +8,8 @@ import itertools
 import random
 import re
 
-from sentences import LRO, PDF, RLE, Sample, visible
-from viewer import from_the_left, is_visible, shown
+from helpers.sentences import LRO, PDF, RLE, Sample, visible
+from helpers.viewer import from_the_left, is_visible, shown
 
 
 def pieces_on_lines(pieces, lines):

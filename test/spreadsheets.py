@@ -9,9 +9,9 @@ import io
 import random
 import re
 
-from picture import run
-from rules import check_chart
-from tables import Row, Table, fits, random_row, sound_table
+from helpers.picture import run
+from helpers.picture_rules import check_chart
+from helpers.tables import Row, Table, fits, random_row, sound_table
 
 ANSWER_SETS = [
     ["yes", "no"],

@@ -1,7 +1,7 @@
 """The rules in NOTES.md for charts on paper, as checks of the pages against the single picture."""
-from picture import SVG, Drawing, Picture
-from printout import ListPart, Printout
-from rules import check_geometry, close_pairs, follow_heavy_line, is_inside, nearest
+from helpers.picture import SVG, Drawing, Picture
+from helpers.picture_rules import check_geometry, close_pairs, follow_heavy_line, is_inside, nearest
+from helpers.printout import ListPart, Printout
 
 
 def check_same_chart(printout, picture):

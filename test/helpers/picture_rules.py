@@ -3,7 +3,7 @@ import math
 from collections import Counter
 from fractions import Fraction
 
-from picture import Picture
+from helpers.picture import Picture
 
 
 def nearest(number):

@@ -2,11 +2,11 @@
 """Names some questions with --first, and follows the built program's pictures and pages."""
 import random
 
-from effort import all_of, check_quick, numbered
-from page_rules import check_pages
-from printout import MILLIMETERS
-from rules import check_chart
-from tables import Row, sound_table
+from helpers.hard_tables import all_of, check_quick, numbered
+from helpers.page_rules import check_pages
+from helpers.picture_rules import check_chart
+from helpers.printout import MILLIMETERS
+from helpers.tables import Row, sound_table
 
 ANSWERS = [["yes", "no"], ["yes", "no"], ["red", "amber", "green"]]
 

@@ -5,7 +5,7 @@ It goes only by what's drawn: words, lines, labels and references.
 import re
 import xml.etree.ElementTree as ElementTree
 
-from picture import SVG, Drawing, Panel, naming, points_in, run, words_in
+from helpers.picture import SVG, Drawing, Panel, naming, points_in, run, words_in
 
 MILLIMETERS = {"A4": (297, 210), "A3": (420, 297), "Letter": (279.4, 215.9)}
 

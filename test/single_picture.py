@@ -2,9 +2,9 @@
 """Uses the built program's pictures as an agent would, and compares them with their tables."""
 import random
 
-from picture import Picture
-from rules import check_chart, check_endings, check_geometry, follow_heavy_line
-from tables import Row, Table, sound_table
+from helpers.picture import Picture
+from helpers.picture_rules import check_chart, check_endings, check_geometry, follow_heavy_line
+from helpers.tables import Row, Table, sound_table
 
 YES_NO = ["yes", "no"]
 

@@ -3,8 +3,8 @@ import csv
 import io
 from collections import namedtuple
 
-from picture import run
-from viewer import is_visible
+from helpers.picture import run
+from helpers.viewer import is_visible
 
 LRE, RLE, PDF, LRO, RLO, LRI, RLI, PDI = "\u202a\u202b\u202c\u202d\u202e\u2066\u2067\u2069"
 STRAY_MARKS = [LRE, RLE, PDF, LRO, RLO, LRI, RLI, PDI, "\u2068", "\u200e", "\u200f", "\u061c"]

@@ -1,7 +1,7 @@
 """Checks that a small table which is hard to plan still gets its chart in seconds."""
-from picture import Picture
-from rules import check_order
-from tables import Table
+from helpers.picture import Picture
+from helpers.picture_rules import check_order
+from helpers.tables import Table
 
 YES_NO = ["yes", "no"]
 

@@ -2,8 +2,8 @@
 """Tables whose charts are only small if questions that belong together are asked together."""
 import random
 
-from effort import all_of, check_quick, numbered
-from tables import Row
+from helpers.hard_tables import all_of, check_quick, numbered
+from helpers.tables import Row
 
 uses, owes = numbered("Uses service", 24), numbered("Owes for service", 24)
 debts = [Row(all_of(pair, "yes"), "Collect", 1) for pair in zip(uses, owes)]
