@@ -3,16 +3,16 @@
 
     stet build && PROGRAM=tmp/main slow/browser.py
 """
-import html
-import json
-import os
 import pathlib
 import re
-import subprocess
-import tempfile
+import sys
+
+sys.path.insert(0, str(pathlib.Path(__file__).parent.parent / "test"))
+from helpers.chromium import measure, print_to_pdf
+from helpers.picture import run
+from helpers.printout import MILLIMETERS
 
 EXAMPLES = pathlib.Path(__file__).parent.parent / "examples"
-MILLIMETERS = {"A4": (297, 210), "A3": (420, 297), "Letter": (279.4, 215.9)}
 
 # Reports each page's narrowest margin in millimeters, and its smallest text in points.
 MEASURE = """<script>
@@ -28,25 +28,17 @@ document.body.textContent = JSON.stringify([...document.querySelectorAll("svg")]
 </script>"""
 
 
-def chromium(*arguments):
-    return subprocess.run(["chromium", "--headless", "--no-sandbox", *arguments], capture_output=True, text=True, timeout=120).stdout
-
-
 def check(text, paper, title):
-    result = subprocess.run([os.environ["PROGRAM"], "-", "--paper", paper, "--title", title], input=text, capture_output=True, text=True, check=True)
+    result = run(text, options=["--paper", paper, "--title", title])
+    assert result.returncode == 0, result.stderr
     count = int(re.search(r"Pages: (\d+)", result.stderr)[1])
-    with tempfile.TemporaryDirectory() as folder:
-        page, pdf = pathlib.Path(folder, "chart.html"), pathlib.Path(folder, "chart.pdf")
-        page.write_text(result.stdout)
-        chromium(f"--print-to-pdf={pdf}", page)
-        sheets = re.findall(rb"/MediaBox \[0 0 ([\d.]+) ([\d.]+)\]", pdf.read_bytes())
-        assert len(sheets) == count, f"{count} pages of {paper} took {len(sheets)} sheets"
-        for sheet in sheets:
-            assert all(abs(float(points) * 25.4 / 72 - side) < 0.5 for points, side in zip(sheet, MILLIMETERS[paper])), sheet
+    sheets = re.findall(rb"/MediaBox \[0 0 ([\d.]+) ([\d.]+)\]", print_to_pdf(result.stdout))
+    assert len(sheets) == count, f"{count} pages of {paper} took {len(sheets)} sheets"
+    for sheet in sheets:
+        assert all(abs(float(points) * 25.4 / 72 - side) < 0.5 for points, side in zip(sheet, MILLIMETERS[paper])), sheet
 
-        page.write_text(result.stdout.replace("</body>", MEASURE + "</body>"))
-        measured = json.loads(html.unescape(re.search("<body>(.*)</body>", chromium("--dump-dom", page), re.DOTALL)[1]))
-        assert len(measured) == count and all(margin >= 10 and size >= 9 for margin, size in measured), (paper, title, measured)
+    measured = measure(result.stdout, MEASURE)
+    assert len(measured) == count and all(margin >= 10 and size >= 9 for margin, size in measured), (paper, title, measured)
 
 
 def all_of_one_letter(letter):

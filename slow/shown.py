@@ -3,17 +3,14 @@
 
     stet build && PROGRAM=tmp/main slow/shown.py
 """
-import html
-import json
 import pathlib
 import random
 import re
-import subprocess
 import sys
-import tempfile
 import unicodedata
 
 sys.path.insert(0, str(pathlib.Path(__file__).parent.parent / "test"))
+from helpers.chromium import measure
 from helpers.sentences import Sample
 from helpers.viewer import from_the_left, is_visible, match_isolates
 
@@ -33,12 +30,7 @@ def has_stray_end(line):
 
 
 def check(pictures):
-    with tempfile.TemporaryDirectory() as folder:
-        page = pathlib.Path(folder, "chart.html")
-        page.write_text(f"<meta charset='utf-8'><style>text {{ font-variant-ligatures: none }}</style><body>{pictures}{MEASURE}</body>")
-        command = ["chromium", "--headless", "--no-sandbox", "--dump-dom", page]
-        printed = subprocess.run(command, capture_output=True, text=True, timeout=120).stdout
-    lines = json.loads(html.unescape(re.search("<body>(.*)</body>", printed, re.DOTALL)[1]))
+    lines = measure(f"<meta charset='utf-8'><style>text {{ font-variant-ligatures: none }}</style><body>{pictures}</body>", MEASURE)
     assert len(lines) == pictures.count("<tspan")
     for line, middles in lines:
         if has_stray_end(line):

@@ -9,7 +9,7 @@ import random
 
 from helpers.picture import Picture
 from helpers.picture_rules import check_geometry, check_order, check_tabs, follow_heavy_line
-from helpers.tables import Row, Table, overlap
+from helpers.tables import YES_NO, Row, Table, full_table, overlap
 
 
 class Callers:
@@ -83,7 +83,7 @@ def check_large_chart(table, first=()):
 def random_questions(rng, count):
     """They have at most about a million combinations."""
     wide = rng.sample(range(count), min(4, 20 - count))
-    return {f"Q{at}": ["red", "amber", "green", "off"][: rng.choice([3, 4])] if at in wide else ["yes", "no"] for at in range(count)}
+    return {f"Q{at}": ["red", "amber", "green", "off"][: rng.choice([3, 4])] if at in wide else YES_NO for at in range(count)}
 
 
 def scattered_table(rng, questions):
@@ -118,10 +118,7 @@ def flowchart_table(rng, questions):
 
 def check_odd_or_even():
     """Ten questions matter, and two don't. Each of the ten only needs to know whether the count so far is odd."""
-    table = Table({f"Q{at}": ["yes", "no"] for at in range(12)}, [])
-    for caller in table.callers():
-        is_odd = list(caller.values())[1:11].count("yes") % 2
-        table.rows.append(Row({text: [answer] for text, answer in caller.items()}, ["Even", "Odd"][is_odd], 1))
+    table = full_table(12, lambda caller: ["Even", "Odd"][list(caller.values())[1:11].count("yes") % 2])
     assert len(check_large_chart(table).boxes) == 1 + 2 * 9 + 2
 
 

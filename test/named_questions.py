@@ -6,9 +6,9 @@ from helpers.hard_tables import all_of, check_quick, numbered
 from helpers.page_rules import check_pages
 from helpers.picture_rules import check_chart
 from helpers.printout import MILLIMETERS
-from helpers.tables import Row, sound_table
+from helpers.tables import YES_NO, Row, sound_table
 
-ANSWERS = [["yes", "no"], ["yes", "no"], ["red", "amber", "green"]]
+ANSWERS = [YES_NO, YES_NO, ["red", "amber", "green"]]
 
 
 def check_small_table(rng):

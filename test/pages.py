@@ -4,9 +4,7 @@ import random
 
 from helpers.page_rules import check_pages
 from helpers.printout import MILLIMETERS, ListPart, Printout
-from helpers.tables import Row, Table, sound_table
-
-YES_NO = ["yes", "no"]
+from helpers.tables import YES_NO, Row, Table, patternless_table, sound_table
 
 
 def padded(rng, text):
@@ -39,9 +37,7 @@ def table_of_codes(rng):
 
 def check_large_table(rng):
     """1,024 rows with no pattern."""
-    table = Table({f"Q{number}": YES_NO for number in range(10)}, [])
-    for caller in table.callers():
-        table.rows.append(Row({text: [answer] for text, answer in caller.items()}, f"Action {rng.randrange(4)}", 1))
+    table = patternless_table(rng, 10)
     printout = check_pages(table.csv(), "A4", seconds=90)
     assert printout.html == Printout(table.csv(), "A4").html, "the same table gave other pages"
 

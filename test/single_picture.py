@@ -4,9 +4,7 @@ import random
 
 from helpers.picture import Picture
 from helpers.picture_rules import check_chart, check_endings, check_geometry, follow_heavy_line
-from helpers.tables import Row, Table, sound_table
-
-YES_NO = ["yes", "no"]
+from helpers.tables import YES_NO, Row, Table, patternless_table, sound_table
 
 
 def check_small_table(rng):
@@ -43,9 +41,7 @@ def check_exact_limits(answer_count, percent):
 
 def check_large_table(rng):
     """4,096 rows with no pattern, which make a chart far too large for any desk."""
-    table = Table({f"Q{number}": YES_NO for number in range(12)}, [])
-    for caller in table.callers():
-        table.rows.append(Row({text: [answer] for text, answer in caller.items()}, f"Action {rng.randrange(4)}", 1))
+    table = patternless_table(rng, 12)
     picture = Picture(table.csv())
     check_endings(picture, table, rng.sample(table.callers(), 300))
     follow_heavy_line(picture)

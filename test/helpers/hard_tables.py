@@ -1,9 +1,7 @@
 """Checks that a small table which is hard to plan still gets its chart in seconds."""
 from helpers.picture import Picture
 from helpers.picture_rules import check_order
-from helpers.tables import Table
-
-YES_NO = ["yes", "no"]
+from helpers.tables import YES_NO, Table
 
 
 def check_quick(name, questions, rows, box_count=None, first=()):

@@ -6,6 +6,8 @@ from fractions import Fraction
 # `conditions` maps each question that the row cares about to the answers that it allows.
 Row = namedtuple("Row", "conditions action count")
 
+YES_NO = ["yes", "no"]
+
 
 def fits(row, caller):
     return all(caller[question] in allowed for question, allowed in row.conditions.items())
@@ -39,6 +41,19 @@ class Table:
             for at in fitting:
                 shares[at] += Fraction(row.count, total * len(fitting))
         return shares
+
+
+def full_table(question_count, action_for):
+    """It has yes-or-no questions, and a row for every caller."""
+    table = Table({f"Q{number}": YES_NO for number in range(question_count)}, [])
+    for caller in table.callers():
+        table.rows.append(Row({text: [answer] for text, answer in caller.items()}, action_for(caller), 1))
+    return table
+
+
+def patternless_table(rng, question_count):
+    """Each caller gets any of four actions, so there's little to skip or share."""
+    return full_table(question_count, lambda _: f"Action {rng.randrange(4)}")
 
 
 def overlap(first, second):
