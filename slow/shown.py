@@ -5,12 +5,12 @@
 """
 import pathlib
 import random
-import re
 import sys
 import unicodedata
 
 sys.path.insert(0, str(pathlib.Path(__file__).parent.parent / "test"))
 from helpers.chromium import measure
+from helpers.picture import pictures_in
 from helpers.sentences import Sample
 from helpers.viewer import from_the_left, is_visible, match_isolates
 
@@ -47,5 +47,5 @@ def random_line(rng):
 check("".join(f"<svg><text><tspan x='0' y='20'>{random_line(random.Random(seed))}</tspan></text></svg>" for seed in range(3000)))
 for options in [], ["--paper", "A4"]:
     charts = "".join(Sample(random.Random(seed), seed % 2 == 1).chart(options) for seed in range(100))
-    check("".join(re.findall("<svg .*?</svg>", charts, re.DOTALL)))
+    check("".join(pictures_in(charts)))
 print("Chromium shows each line as test/helpers/viewer.py says.")

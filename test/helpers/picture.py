@@ -14,6 +14,13 @@ def run(text, seconds=None, options=()):
     return subprocess.run([os.environ["PROGRAM"], "-", *options], input=text, capture_output=True, encoding="utf-8", timeout=seconds)
 
 
+def draw(text, options=()):
+    """Returns the picture or the pages of a table that mustn't be refused."""
+    result = run(text, options=options)
+    assert result.returncode == 0, (result.stderr, text)
+    return result.stdout
+
+
 def naming(first):
     return [word for name in first for word in ("--first", name)]
 
@@ -23,9 +30,24 @@ def points_in(text):
     return list(zip(numbers[::2], numbers[1::2]))
 
 
+def pictures_in(chart):
+    """The single picture, or each page."""
+    return re.findall("<svg .*?</svg>", chart, re.DOTALL)
+
+
+def lines_in(text):
+    return [span.text or "" for span in text]
+
+
+def texts_in(chart, kind=None):
+    """The lines of each text in the picture or the pages, with all their marks. `kind` picks out one kind of box."""
+    path = f".//{SVG}g[@class='{kind}']/{SVG}text" if kind else f".//{SVG}text"
+    return [lines_in(text) for picture in pictures_in(chart) for text in ElementTree.fromstring(picture).findall(path)]
+
+
 def words_in(text):
     """It leaves out the marks that the program puts around a code, which test/reading_order.py checks."""
-    words = " ".join(span.text for span in text if span.text)
+    words = " ".join(line for line in lines_in(text) if line)
     return re.sub("[\u200e\u200f\u061c]\u2066\u202d(.*?)\u202c\u2069[\u200e\u200f\u061c]", r"\1", words)
 
 

@@ -5,7 +5,7 @@ It goes only by what's drawn: words, lines, labels and references.
 import re
 import xml.etree.ElementTree as ElementTree
 
-from helpers.picture import SVG, Drawing, Panel, naming, points_in, run, words_in
+from helpers.picture import SVG, Drawing, Panel, naming, pictures_in, points_in, run, words_in
 
 MILLIMETERS = {"A4": (297, 210), "A3": (420, 297), "Letter": (279.4, 215.9)}
 
@@ -70,7 +70,7 @@ class Printout:
         result = run(text, seconds, ["--paper", paper, "--title", title, *naming(first)])
         assert result.returncode == 0, result.stderr
         self.html, self.summary = result.stdout, result.stderr
-        pictures = re.findall(r"<svg .*?</svg>", self.html, re.DOTALL)
+        pictures = pictures_in(self.html)
         self.pages = [Page(ElementTree.fromstring(svg), number, paper) for number, svg in enumerate(pictures, 1)]
         self.parts = [part for page in self.pages for part in page.parts]
         self.start = self.parts[0].boxes[0] if isinstance(self.parts[0], ListPart) else self.parts[0].box_at(1, 0)

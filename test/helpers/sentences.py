@@ -3,7 +3,7 @@ import csv
 import io
 from collections import namedtuple
 
-from helpers.picture import run
+from helpers.picture import draw
 from helpers.viewer import is_visible
 
 LRE, RLE, PDF, LRO, RLO, LRI, RLI, PDI = "\u202a\u202b\u202c\u202d\u202e\u2066\u2067\u2069"
@@ -115,6 +115,4 @@ class Sample:
         self.title, self.table = typed(title), file.getvalue()
 
     def chart(self, options):
-        result = run(self.table, options=["--title", self.title, *options])
-        assert result.returncode == 0, (result.stderr, self.table)
-        return result.stdout
+        return draw(self.table, ["--title", self.title, *options])
