@@ -1,7 +1,7 @@
 // Makes the question chart for a table.
 part proofs/chart
 
-import ./cases { Outcome, Row, Table }
+import ./cases { Outcome, Table }
 import ./conflicts { Conflict, contradict, lists_pair }
 import ./diagram {
   Diagram, Id, are_alike, asked, asks, depends_on, grew, has_no_repeats, has_no_twins, has_way_in,

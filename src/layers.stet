@@ -174,12 +174,12 @@ fn crossings(layers: [Layer]) -> Amount {
   count
 }
 
-fn mean(positions: [Int]) -> F64 { F64(amount.sum(positions)) / F64(positions.size) }
+fn mean(positions: [Int]) -> F64 { positions.sum(at => F64(at)) / F64(positions.size) }
 
 // Puts each slot of `layer` under the exits that lead to it.
 fn follow_layer_above(edit layer: Layer, above: [Slot]) {
   proved require leads_into(above, layer)
-  claim never panics except [amount.too_large]
+  claim never panics
   claim is_rearranged(old layer, layer)
 
   var sources = Map<Id, List<Int>>()
@@ -190,7 +190,7 @@ fn follow_layer_above(edit layer: Layer, above: [Slot]) {
 // Puts each slot of `layer` over the slots that it leads to. An ending stays beside its neighbor.
 fn follow_layer_below(edit layer: Layer, below: [Slot]) {
   proved require leads_into(layer, below)
-  claim never panics except [amount.too_large]
+  claim never panics
   claim is_rearranged(old layer, layer)
 
   position_of = positions(below)

@@ -164,7 +164,7 @@ pub fn Listing.is_busiest(self) -> Bool {
 }
 
 fn count_fitting(entries: [Entry], room: Amount) -> Size {
-  claim never panics except [amount.too_large]
+  claim never panics
   claim result <= entries.size
 
   var left = room

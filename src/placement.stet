@@ -5,7 +5,7 @@ part proofs/placement
 
 import ./amount { Amount }
 import ./cards { Card, grid, line_inset, usual_width }
-import ./layers { Layer, Slot, has_exit, leads_into }
+import ./layers { Layer, Slot, leads_into }
 
 // Each slot has a card, with a tab for each exit.
 pub spec fn has_cards(layer: [Slot], all_cards: [Card]) -> Bool {
