@@ -30,7 +30,6 @@
 ### Reports
 - Only the first problem is reported. A mistake in the headings or rows comes first, then a column that doesn't look like a question, then the first wrong name after `--first`, and then any conflicts.
 - Each row that conflicts with earlier ones gets one report, with an example for the first of them and the numbers of the rest. Rows are numbered as in a spreadsheet.
-- The number of boxes and the average call's length go to standard error.
 
 ### The chart
 - After any that are named by `--first`, the order of questions aims for few questions on the average call, and an extra box is worth having if it saves a question on more than 1 call in 50. That's an aim and not a guarantee, and a very large chart trades longer calls for fewer boxes. Where the same decision is left to make on two routes, it's drawn once, even if two differently ordered copies would be a little quicker.
@@ -39,7 +38,6 @@
 - Percentages are rounded to whole numbers, but a share below 1% is "under 1%", and one between 99% and 100% is "over 99%". A difference of less than one call in a million million counts as none there.
 - Answers that lead to the same box share a tab. Tabs are ordered to keep lines from crossing, so yes isn't always first.
 - The chart's own words are English. Wide letters may overrun a box, as 13 of œ in a row do. A page's margins allow for the wide letters of Latin, Greek and Cyrillic, and go by the estimates for other scripts.
-- A saved chart is replaced whole or not at all, and `--out` can't name a file that holds the table, even if the table came on standard input or the file is an exact copy.
 
 ### Right-to-left text
 - A text whose letters are mostly Arabic, Hebrew or another right-to-left script reads from right to left, with its lines against the left of its box.
